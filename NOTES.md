@@ -1,0 +1,47 @@
+# Notes
+
+## Open questions about the spec
+
+- **How long is an overdue car expected to stay out?** We count it as out on every coming day, until its return or a new return date is recorded. A car that's out and not yet overdue is expected back on its date, or nobody could ever reserve it.
+- **Does a moved reservation count as newly made?** We say no, so it keeps its place in line. In exchange, it can only move to days that take a car from nobody.
+- **Does a reservation that's short on one day keep its other days?** We say yes, until it's moved or canceled, since the customer may want a car for part of the repair.
+- **Can a car go out again on the day that it's due back?** We don't promise that. Both the pickup day and the return day count, but a car is free as soon as its return is recorded.
+
+## Rules that must always hold
+
+Who may see and do what:
+
+- A visitor sees only the sign-in form. Nobody gets an account unless a manager invites them.
+- An adviser sees the fleet and the whole book, and reserves cars for their own customers.
+- Only a customer's own adviser or a manager may move, cancel or correct a reservation, hand over its car, or record a delay or a call. Any adviser may record a return, or undo one.
+- Only a customer's own adviser and the managers see the customer's phone number.
+- An adviser's call list has only their own customers. A manager may see everyone's.
+- Only a manager changes the fleet, the settings or the team, or gives a customer to another adviser.
+
+The book:
+
+- A car that's out counts as out until its return is recorded, however overdue it is.
+- A car is never out with two customers, or out while it's off the road or retired.
+- No day promises more cars than there are, and nobody goes without while a car is spare.
+- Shortages fall on the most recently made reservations first.
+- A new reservation joins the back of the line, and none is ever erased.
+- Reserving, moving or handing over a car never takes a car from another customer.
+- The dates that are offered have a car on every day, and no nearer ones would.
+- Every change to a reservation is in its history, which is never rewritten.
+
+## Other rules that a user would notice
+
+- A reservation is refused if any of its days has no car. There's no waiting list.
+- A delay is never refused for the shortage that it causes, and nor is taking a car off the road.
+- Dates that are entered have to be from today to 365 days ahead, which catches a mistyped year.
+- "Today" is the date in the dealership's time zone, which is UTC until a manager chooses one.
+- The offers are the nearest earlier and the nearest later stay of the same length, and the longest part of the customer's own days. Each begins and ends on a day when the department is open, which at first is Monday to Saturday. An adviser may still type in a closed day.
+- An offer holds no car. Two customers may be offered the same dates, and the first to be moved gets them.
+- A car may be handed over early, if one is spare on the extra days.
+- A customer who misses their pickup keeps the rest of their days. Once those have passed they hold no car, but stay on the call list until they're moved or canceled.
+- A car that's off the road past its expected date counts as away until a manager puts it back.
+- A return can be undone on the same day, if the car is still on the lot.
+- A customer is on the call list if they have no car, are overdue, have missed their pickup, or were told that they had no car and now have one.
+- A call about a shortage counts until another of the customer's days goes short. A call about an overdue car or a missed pickup counts for that day.
+- Every adviser can read a reservation's history, with the notes on its delays and calls.
+- No two cars have the same tag, whatever its capitals. A car is retired, and never deleted.
