@@ -13,3 +13,4 @@
 .wordmark { display: flex; gap: .6rem; align-items: center; justify-content: center; font-size: 1.4rem; font-weight: 650; color: var(--primary-text) }
 .short-form { max-width: 32rem }
 .form-dialog { width: 34rem }
+.tight { --gap: .4rem }

@@ -3,6 +3,7 @@
 import server/members
 import server/saved_state
 import server/store
+import ./calendar { Calendar }
 import ./car { Car, CarIndexes }
 import ./roles { Role }
 
@@ -14,6 +15,7 @@ pub type State {
   // By user id. Show these to others, and not email addresses.
   pub names: store.Table<Text, UserName> = store.Table(),
   pub cars: store.Table<Text, Car, store.InMemory, CarIndexes> = store.Table(),  // by id
+  pub calendar: Calendar = Calendar {},
 }
 
 pub State is store.Tables
@@ -38,7 +40,7 @@ pub State is saved_state.Stored {
   // This runs after every change, whichever mutation, job or sign-up made it. If a rule is broken,
   // nothing is saved.
   fn rules(before: State, after: State, edit tx: saved_state.Tx) {
-    State { names, cars } = after
+    State { names, cars, calendar: _ } = after
 
     only_own_name = names.all_changes(before.names, (member_id, _, _) => member_id == tx.user_id)
     tx.guard_rule(
@@ -52,5 +54,11 @@ pub State is saved_state.Stored {
       is_fleet_unchanged or roles.is_manager(tx.role),
     )
     proved require kept_fleet
+
+    kept_settings = tx.keeps_rule(
+      "only a manager changes the settings",
+      after.calendar == before.calendar or roles.is_manager(tx.role),
+    )
+    proved require kept_settings
   }
 }

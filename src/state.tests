@@ -21,3 +21,8 @@ test "only a manager changes the fleet" {
   expect is_allowed("meg", Role.manager.rank(), current => current.cars.put("1", camry))
   expect not is_allowed("ann", current => current.cars.put("1", camry))
 }
+
+test "only a manager changes the settings" {
+  expect is_allowed("meg", Role.manager.rank(), current => { current.calendar.zone = "Asia/Tokyo" })
+  expect not is_allowed("ann", current => { current.calendar.zone = "Asia/Tokyo" })
+}

@@ -67,6 +67,7 @@ view AccountMenu(me: account.Me) {
     <menus.MenuLink href="/account">"Your account"</menus.MenuLink>
     if me.is_manager {
       <menus.MenuLink href="/people">"Team"</menus.MenuLink>
+      <menus.MenuLink href="/settings">"Settings"</menus.MenuLink>
     }
     <menus.MenuItem on.click={Server.sign_out("/")}>"Sign out"</menus.MenuItem>
   </menus.Menu>

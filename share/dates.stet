@@ -1,0 +1,34 @@
+// Dates, and how both the page and the server's messages write them.
+import time { Date }
+
+// The days on which a customer has a car. Both the first and the last count.
+pub data Stay { first: Date, last: Date }
+  where first <= last, "The return can't be before the pickup."
+
+// How far ahead a date may be entered. This catches a mistyped year.
+pub const max_days_ahead = 365
+
+pub table Weekday | label: Str {
+  monday          | "Mon"
+  tuesday         | "Tue"
+  wednesday       | "Wed"
+  thursday        | "Thu"
+  friday          | "Fri"
+  saturday        | "Sat"
+  sunday          | "Sun"
+}
+
+pub fn weekday(date: Date) -> Weekday { Weekday.all[date.weekday() - 1] }
+
+pub fn month_and_day(date: Date) -> Text {
+  "{time.month_names[date.month - 1].first_bytes(3)} {date.day}"
+}
+
+// As in "Mon, Mar 1".
+pub fn label(date: Date) -> Text { "{weekday(date).label}, {month_and_day(date)}" }
+
+pub fn Stay.label(self) -> Text {
+  if @first == @last { label(@first) } else { "{label(@first)} – {label(@last)}" }
+}
+
+pub fn Stay.day_count(self) -> Int { time.days_between(@first, @last) + 1 }
