@@ -1,0 +1,86 @@
+// The recount: how many cars each coming day has, and which reservations get them.
+//
+// Reservations aren't tied to cars. A car that has come back is never expected to leave the fleet
+// again, so a reservation that has a car on each of its days can keep the same one throughout.
+import time { DayNumber }
+
+// Both the first day and the last count.
+pub data Span { first: DayNumber, last: DayNumber }
+
+pub fn Span.has(self, day: Int) -> Bool { @first <= day <= @last }
+
+// A reservation that's waiting for a car. One that was made later has a higher number.
+pub data Request { number: Int, span: Span }
+
+// A car is away if it's with a customer or off the road. It may have no day when it's due.
+pub type Presence = on_lot | away(due: DayNumber?)
+
+pub data Forecast { today: DayNumber, cars: List<Presence>, requests: List<Request> }
+
+pub fn Presence.is_expected(self, day: Int, today: Int) -> Bool {
+  // A car that's overdue isn't counted on for any day.
+  claim if self is :away(some(due)) and due < today { not result }
+
+  // Nor is one that's away counted on for today, whenever it's due.
+  claim if self is :away(_) and day == today { not result }
+  claim if self is :away(some(due)) and due >= today { result == (day > due) }
+
+  match self {
+    :on_lot => true
+    :away(some(due)) => today <= due < day
+    :away(none) => false
+  }
+}
+
+pub fn Forecast.cars_on(self, day: Int) -> Size { @cars.count(car => car.is_expected(day, @today)) }
+
+pub fn Forecast.wanted_on(self, day: Int) -> Size {
+  @requests.count(request => request.span.has(day))
+}
+
+// How many of the reservations that want this day were made before reservation `number`.
+pub fn ahead_of(requests: [Request], number: Int, day: Int) -> Size {
+  requests.count(request => request.number < number and request.span.has(day))
+}
+
+// How many reservations want this day, apart from reservation `number`.
+pub fn rivals_of(requests: [Request], number: Int, day: Int) -> Size {
+  requests.count(request => request.number != number and request.span.has(day))
+}
+
+// Each day's cars go to its reservations in the order that they were made.
+pub fn Forecast.has_car(self, request: Request, day: Int) -> Bool {
+  request.span.has(day) and ahead_of(@requests, request.number, day) < @cars_on(day)
+}
+
+// The coming days on which this reservation has no car, in order.
+pub fn Forecast.short_days(self, request: Request) -> List<DayNumber> {
+  claim every day: DayNumber {
+    result.has(day) == (day >= @today and request.span.has(day) and not @has_car(request, day))
+  }
+
+  var days = List<DayNumber>()
+  for day in max(@today, request.span.first)..=request.span.last {
+    if not @has_car(request, day) { days.push(day) }
+  }
+
+  days
+}
+
+// Whether reservation `number`, which may be a new one, could have a car that day at nobody's cost.
+// Either one is spare, or the reservation already has one.
+pub fn Forecast.is_free_for(self, number: Int, day: Int) -> Bool {
+  rivals_of(@requests, number, day) < @cars_on(day)
+    or @requests.any(own => own.number == number and @has_car(own, day))
+}
+
+pub fn Forecast.fits(self, request: Request) -> Bool {
+  claim result
+    == every day in request.span.first..=request.span.last { @is_free_for(request.number, day) }
+
+  for day in request.span.first..=request.span.last {
+    if not @is_free_for(request.number, day) { return false }
+  }
+
+  true
+}
