@@ -1,0 +1,82 @@
+// Finds the nearest dates that would work for a customer whose own don't.
+import time { DayNumber }
+import ../share/dates { max_days_ahead, Weekday }
+import ./forecast { Forecast, Request, Span }
+
+// A search on behalf of one reservation, which needn't be in the book yet.
+pub data Search { book: Forecast, open_days: List<Weekday>, wanted: Request }
+
+// Day 0 was a Thursday.
+fn Search.is_open(self, day: DayNumber) -> Bool {
+  @open_days.has(Weekday.all[(day + 3).floor_mod(7)])
+}
+
+// The stay of the wanted length that begins on `first`, if that would work.
+fn Search.starting(self, first: Int) -> Span? {
+  spec last_day = first + (@wanted.span.last - @wanted.span.first)
+  claim if result is some(span) {
+    span.first == first
+      and span.last == last_day
+      and first >= @book.today
+      and every day in first..=last_day { @book.is_free_for(@wanted.number, day) }
+  }
+
+  start = try DayNumber.of(first)
+  span = Span {
+    first: start,
+    last: try DayNumber.of(start + (@wanted.span.last - @wanted.span.first)),
+  }
+
+  if span.first < @book.today or span.last > @book.today + max_days_ahead { return none }
+  if not (@is_open(span.first) and @is_open(span.last)) { return none }
+  if @book.fits(Request { number: @wanted.number, span }) { span } else { none }
+}
+
+pub fn Search.earlier(self) -> Span? {
+  claim if result is some(span) {
+    span.first < @wanted.span.first and @starting(span.first) == span
+  }
+
+  claim every first in @book.today..@wanted.span.first {
+    if @starting(first) is not none { result is some(span) and span.first >= first }
+  }
+
+  for first in reverse @book.today..@wanted.span.first {
+    if @starting(first) is some(span) { return span }
+  }
+
+  none
+}
+
+pub fn Search.later(self) -> Span? {
+  claim if result is some(span) {
+    span.first > @wanted.span.first and @starting(span.first) == span
+  }
+
+  claim every first in @wanted.span.first + 1..=@book.today + max_days_ahead {
+    if @starting(first) is not none { result is some(span) and span.first <= first }
+  }
+
+  for first in max(@wanted.span.first + 1, @book.today)..=@book.today + max_days_ahead {
+    if @starting(first) is some(span) { return span }
+  }
+
+  none
+}
+
+// The longest run of the wanted days that has a car. Of two that tie, it's the earlier.
+pub fn Search.longest_part(self) -> Span? {
+  var best: Span? = none, run_start: DayNumber? = none
+  for day in max(@book.today, @wanted.span.first)..=@wanted.span.last {
+    if not @book.is_free_for(@wanted.number, day) {
+      run_start = none
+    } else if @is_open(day) {
+      first = run_start else day
+      run_start = first
+      if best is some(span) and span.last - span.first >= day - first { continue }
+      best = Span { first, last: day }
+    }
+  }
+
+  best
+}

@@ -1,0 +1,67 @@
+import ../share/dates { march }
+import ./forecast { crowded_book, NearDay, request }
+
+fn in_march(first: Int, last: Int) -> Span {
+  Span { first: march(first).day_number(), last: march(last).day_number() }
+}
+
+test "offers step over full days, and don't begin or end on a closed one" {
+  requests: List<Request> = [
+    Request { number: 1, span: in_march(9, 11) },
+    Request { number: 2, span: in_march(11, 12) },
+  ]
+  search = Search {
+    book: Forecast { today: march(1).day_number(), cars: [:on_lot], requests },
+    open_days: [:monday, :tuesday, :wednesday, :thursday, :friday],
+    wanted: requests[1],
+  }
+
+  expect search.earlier() == in_march(4, 5)
+  expect search.later() == in_march(15, 16)
+  expect search.longest_part() == in_march(12, 12)
+}
+
+test "nothing is offered while the only car is overdue" {
+  book = Forecast { today: 10, cars: [:away(9)], requests: [] }
+  search = Search { book, open_days: Weekday.all, wanted: request(1, 20, 21) }
+  expect search.earlier() is none and search.later() is none and search.longest_part() is none
+}
+
+test "nothing is offered that's too far ahead to reserve" {
+  book = Forecast { today: 0, cars: [:away(364)], requests: [] }
+  expect Search { book, open_days: Weekday.all, wanted: request(1, 0, 0) }.later()
+    == Span { first: 365, last: 365 }
+  expect Search { book, open_days: Weekday.all, wanted: request(1, 0, 1) }.later() is none
+}
+
+// Makes the move in a copy of the book, and recounts.
+fn is_harmless(book: Forecast, place: Size, span: Span) -> Bool {
+  var moved = copy book
+  moved.requests[place].span = span
+  moved.short_days(moved.requests[place]).is_empty()
+    and moved.requests.all(
+      other => moved.short_days(other).all(day => book.short_days(other).has(day))
+    )
+}
+
+test "the offers are the best that trying every move can find" (
+  today: NearDay,
+  dues: [NearDay?; 3],
+  stays: [(NearDay, NearDay); 5],
+) {
+  (book, place) = (crowded_book(today, dues, stays), each(0..5))
+  own = book.requests[place].span
+  var harmless = List<Span>()
+  for first in today..=13 {
+    for last in first..=first + own.last - own.first {
+      if is_harmless(book, place, Span { first, last }) { harmless.push(Span { first, last }) }
+    }
+  }
+
+  whole = harmless.filter(span => span.last - span.first == own.last - own.first)
+  parts = harmless.filter(span => own.first <= span.first and span.last <= own.last)
+  search = Search { book, open_days: Weekday.all, wanted: book.requests[place] }
+  expect search.earlier() == whole.last_where(span => span.first < own.first)
+  expect search.later() == whole.first_where(span => span.first > own.first)
+  expect search.longest_part() == parts.min_by(span => (span.first - span.last, span.first))
+}
