@@ -11,14 +11,22 @@ fn Search.is_open(self, day: DayNumber) -> Bool {
   @open_days.has(Weekday.all[(day + 3).floor_mod(7)])
 }
 
-// The stay of the wanted length that begins on `first`, if that would work.
+// Whether a stay of the wanted length could begin on `first`.
+spec fn Search.would_work(self, first: Int) -> Bool {
+  last = first + (@wanted.span.last - @wanted.span.first)
+  DayNumber.of(first) is some(pickup)
+    and DayNumber.of(last) is some(due)
+    and @book.today <= pickup
+    and due <= @book.today + max_days_ahead
+    and @is_open(pickup)
+    and @is_open(due)
+    and every day in pickup..=due { @book.is_free_for(@wanted.number, day) }
+}
+
 fn Search.starting(self, first: Int) -> Span? {
-  spec last_day = first + (@wanted.span.last - @wanted.span.first)
+  claim (result is not none) == @would_work(first)
   claim if result is some(span) {
-    span.first == first
-      and span.last == last_day
-      and first >= @book.today
-      and every day in first..=last_day { @book.is_free_for(@wanted.number, day) }
+    span.first == first and span.last - span.first == @wanted.span.last - @wanted.span.first
   }
 
   start = try DayNumber.of(first)
@@ -34,11 +42,13 @@ fn Search.starting(self, first: Int) -> Span? {
 
 pub fn Search.earlier(self) -> Span? {
   claim if result is some(span) {
-    span.first < @wanted.span.first and @starting(span.first) == span
+    span.first < @wanted.span.first
+      and @would_work(span.first)
+      and span.last - span.first == @wanted.span.last - @wanted.span.first
   }
 
   claim every first in @book.today..@wanted.span.first {
-    if @starting(first) is not none { result is some(span) and span.first >= first }
+    if @would_work(first) { result is some(span) and span.first >= first }
   }
 
   for first in reverse @book.today..@wanted.span.first {
@@ -50,11 +60,13 @@ pub fn Search.earlier(self) -> Span? {
 
 pub fn Search.later(self) -> Span? {
   claim if result is some(span) {
-    span.first > @wanted.span.first and @starting(span.first) == span
+    span.first > @wanted.span.first
+      and @would_work(span.first)
+      and span.last - span.first == @wanted.span.last - @wanted.span.first
   }
 
   claim every first in @wanted.span.first + 1..=@book.today + max_days_ahead {
-    if @starting(first) is not none { result is some(span) and span.first <= first }
+    if @would_work(first) { result is some(span) and span.first <= first }
   }
 
   for first in max(@wanted.span.first + 1, @book.today)..=@book.today + max_days_ahead {
