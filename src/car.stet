@@ -1,4 +1,5 @@
 // A loaner, as it's saved.
+import time { Date }
 import unicode
 import server/store
 
@@ -13,7 +14,10 @@ pub type Plate = Text where it.char_count() <= 16, "Keep the plate to 16 charact
 
 pub data Details { tag: Tag, model: Model, plate: Plate = "" }
 
-pub data Car { details: Details }
+// Whether a car is out isn't saved here, but on the reservation that has it.
+pub type Status = in_service | off_road(through: Date?) | retired
+
+pub data Car { details: Details, status: Status = :in_service }
 
 pub data CarIndexes { tag: store.Index<Text> }
 

@@ -2,7 +2,12 @@
 import ./forecast { ahead_of, Forecast, Request, rivals_of }
 
 // If a reservation has a car on some day, so does every earlier one that wants that day.
-pub proof fn shortages_fall_on_the_newest(book: Forecast, older: Request, newer: Request, day: Int) {
+pub proof fn shortages_fall_on_the_newest(
+  book: Forecast,
+  older: Request,
+  newer: Request,
+  day: Int,
+) {
   require older.number < newer.number and older.span.has(day)
   claim if book.has_car(newer, day) { book.has_car(older, day) }
 }
@@ -10,7 +15,8 @@ pub proof fn shortages_fall_on_the_newest(book: Forecast, older: Request, newer:
 // No day promises more cars than it has, and nobody goes without while one is spare.
 pub proof fn each_car_is_promised_once(book: Forecast, day: Int) {
   require is_in_order(book.requests)
-  claim book.requests.count(request => book.has_car(request, day)) == min(book.wanted_on(day), book.cars_on(day))
+  claim book.requests.count(request => book.has_car(request, day))
+    == min(book.wanted_on(day), book.cars_on(day))
 
   first_in_line_are_served(book, day, book.requests.size)
 }
@@ -20,12 +26,16 @@ pub proof fn each_car_is_promised_once(book: Forecast, day: Int) {
 pub proof fn a_free_day_costs_nobody(book: Forecast, taker: Int, other: Request, day: Int) {
   require book.requests.has(other) and other.number != taker
   claim if book.is_free_for(taker, day) and book.has_car(other, day) {
-    book.requests.count(it => it.number != taker and it.number < other.number and it.span.has(day)) + 1 < book.cars_on(day)
+    book.requests.count(it => it.number != taker and it.number < other.number and it.span.has(day))
+        + 1
+      < book.cars_on(day)
   }
 }
 
 spec fn is_in_order(requests: [Request]) -> Bool {
-  every i in 0..requests.size { every j in 0..i { requests[j].number < requests[i].number } }
+  every i in 0..requests.size {
+    every j in 0..i { requests[j].number < requests[i].number }
+  }
 }
 
 proof fn first_in_line_are_served(book: Forecast, day: Int, size: Size) {
@@ -35,6 +45,7 @@ proof fn first_in_line_are_served(book: Forecast, day: Int, size: Size) {
 
   if size > 0 {
     first_in_line_are_served(book, day, size - 1)
-    prove ahead_of(book.requests, book.requests[size - 1].number, day) == book.requests[..size - 1].count(request => request.span.has(day))
+    prove ahead_of(book.requests, book.requests[size - 1].number, day)
+      == book.requests[..size - 1].count(request => request.span.has(day))
   }
 }

@@ -84,3 +84,12 @@ pub fn Forecast.fits(self, request: Request) -> Bool {
 
   true
 }
+
+// The reservations that are short on some day when they weren't in `earlier`.
+pub fn Forecast.worse_off_than(self, earlier: Forecast) -> List<Request> {
+  @requests.filter(request => {
+    was = earlier.requests.first_where(it => it.number == request.number)
+    @short_days(request)
+      .any(day => not (was is some(own) and own.span.has(day) and not earlier.has_car(own, day)))
+  })
+}

@@ -1,11 +1,15 @@
 // What the server saves, and the rules that it follows. Rows are held in memory, and each change is
 // synced to a log on disk before the reply is sent.
 import server/members
-import server/saved_state
+import server/private_rows { Private }
+import server/saved_state { Tx }
 import server/store
 import ./calendar { Calendar }
 import ./car { Car, CarIndexes }
+import ./recount
+import ./reservation { Event, Phone, Reservation, ReservationIndexes }
 import ./roles { Role }
+import ./rules
 
 // A form shows the message that follows each `where`.
 pub type UserName = Text
@@ -15,6 +19,12 @@ pub type State {
   // By user id. Show these to others, and not email addresses.
   pub names: store.Table<Text, UserName> = store.Table(),
   pub cars: store.Table<Text, Car, store.InMemory, CarIndexes> = store.Table(),  // by id
+  pub reservations: store.Table<Int, Reservation, store.InMemory, ReservationIndexes> =
+    store.Table(),
+  // By reservation. Each belongs to that reservation's adviser.
+  pub phones: store.Table<Int, Private<Phone>> = store.Table(),
+  pub history: store.Table<(Int, Int), Event> = store.Table(),  // by reservation, and then in order
+  pub last_number: Int = 1000,
   pub calendar: Calendar = Calendar {},
 }
 
@@ -39,26 +49,116 @@ pub State is saved_state.Stored {
 
   // This runs after every change, whichever mutation, job or sign-up made it. If a rule is broken,
   // nothing is saved.
-  fn rules(before: State, after: State, edit tx: saved_state.Tx) {
-    State { names, cars, calendar: _ } = after
+  fn rules(before: State, after: State, edit tx: Tx) {
+    State { names, cars, reservations, phones, history, last_number, calendar: _ } = after
+    is_manager = roles.is_manager(tx.role)
+
+    // ## Who may change what
 
     only_own_name = names.all_changes(before.names, (member_id, _, _) => member_id == tx.user_id)
-    tx.guard_rule(
-      "only a manager can set someone else's name",
-      only_own_name or roles.is_manager(tx.role),
-    )
+    tx.guard_rule("only a manager can set someone else's name", only_own_name or is_manager)
 
-    is_fleet_unchanged = cars.all_changes(before.cars, (_, _, _) => false)
-    kept_fleet = tx.keeps_rule(
-      "only a manager changes the fleet",
-      is_fleet_unchanged or roles.is_manager(tx.role),
-    )
+    same_fleet = cars.all_changes(before.cars, (_, _, _) => false)
+    kept_fleet = tx.keeps_rule("only a manager changes the fleet", same_fleet or is_manager)
     proved require kept_fleet
 
-    kept_settings = tx.keeps_rule(
-      "only a manager changes the settings",
-      after.calendar == before.calendar or roles.is_manager(tx.role),
-    )
+    same_settings = after.calendar == before.calendar
+    kept_settings =
+      tx.keeps_rule("only a manager changes the settings", same_settings or is_manager)
     proved require kept_settings
+
+    only_own = reservations.all_changes(before.reservations, (_, was, now) => {
+      earlier = was else return true
+      earlier.adviser_id == tx.user_id
+        or (now is some(later) and rules.is_return_or_its_undoing(earlier, later))
+    })
+
+    kept_own =
+      tx.keeps_rule("only its adviser or a manager changes a reservation", only_own or is_manager)
+    proved require kept_own
+
+    for_self =
+      reservations.all_new_values(before.reservations, it => it.adviser_id, id => id == tx.user_id)
+    kept_advisers =
+      tx.keeps_rule("only a manager gives someone else a customer", for_self or is_manager)
+    proved require kept_advisers
+
+    own_phones = phones.all_old_rows(before.phones, phone => phone.owner == tx.user_id)
+    tx.guard_rule("only its adviser or a manager changes a phone number", own_phones or is_manager)
+
+    // ## The book
+
+    stays_out = reservations.all_changes(
+      before.reservations,
+      (_, was, now) => rules.stays_out_until_returned(was, now),
+    )
+    kept_out = tx.keeps_rule("a car is out until its return is recorded", stays_out)
+    proved require kept_out
+
+    in_line = last_number >= before.last_number
+      and reservations.all_changes(before.reservations, (number, was, now) => {
+        now is not none and (was is not none or before.last_number < number <= last_number)
+      })
+
+    kept_line = tx.keeps_rule("a reservation joins the back of the line, and stays", in_line)
+    proved require kept_line
+
+    takes_nothing =
+      reservations.all_changes(before.reservations, (_, was, now) => not rules.takes_days(was, now))
+    tx.guard_rule(
+      "nobody takes another customer's car",
+      takes_nothing or leaves_nobody_short(before, after, tx.now),
+    )
+
+    is_recorded = reservations.all_changes(before.reservations, (number, _, _) => {
+      history.count_under(number) > before.history.count_under(number)
+    })
+
+    kept_record = tx.keeps_rule("every change is in the history", is_recorded)
+    proved require kept_record
+
+    kept_history = tx.keeps_rule(
+      "the history is never rewritten",
+      history.all_old_rows(before.history, _ => false),
+    )
+    proved require kept_history
   }
+
+  // These are also tested on the rows that a new release starts with.
+  fn invariants(before: State, after: State, edit checks: saved_state.Checks) {
+    State { cars, reservations, phones, .. } = after
+
+    lent_in_service = reservations.all_new_values(
+      before.reservations,
+      it => it.stage,
+      stage => {
+        :out(car_id) = stage else return true
+        cars.get(car_id)?.status is some(:in_service)
+      },
+    )
+    stays_in_service = cars.all_changes(before.cars, (id, was, now) => {
+      now?.status is some(:in_service)
+        or now?.status == was?.status
+        or reservations.count_by(it => it.car, id) == 0
+    })
+
+    kept_in_service =
+      checks.keeps_rule("a car that's out is in service", lent_in_service and stays_in_service)
+    proved require kept_in_service
+
+    phones_follow = reservations.all_changes(
+      before.reservations,
+      (number, _, _) => after.phone_is_with_adviser(number),
+    ) and phones.all_changes(before.phones, (number, _, _) => after.phone_is_with_adviser(number))
+    checks.guard_rule("a phone number belongs to the customer's adviser", phones_follow)
+  }
+}
+
+fn State.phone_is_with_adviser(self, number: Int) -> Bool {
+  @phones.get(number)?.owner == @reservations.get(number)?.adviser_id
+}
+
+fn leaves_nobody_short(before: State, after: State, now: Moment) -> Bool {
+  today = after.calendar.date_at(now)
+  recount.of(after, today).worse_off_than(recount.of(before, today)).is_empty()
 }

@@ -1,28 +1,149 @@
-// These tests break each rule in `State.rules` on purpose. The mutations never do, so nothing else
-// would notice if a rule were weakened or removed. The same works for a rule that you add.
+// These tests break each rule on purpose. The mutations never do, so nothing else would notice if a
+// rule were weakened or removed.
+import ../share/dates { march, stay, Stay }
+import ./reservation { Customer, Event, Reservation, Return, Stage }
 
-// Returns whether the rules let `user_id` make this edit.
-fn is_allowed(user_id: Str, role: Int = 0, make_edit: fn(edit State)) -> Bool {
-  before = State {}
-  var after = copy before, tx = saved_state.fake_tx(user_id, Moment.epoch(), role)
+// There are two cars. Ann's first customer has car A until the 2nd, and her next two want cars on
+// the 3rd and 4th.
+fn sample_state() -> State {
+  var db = State {}
+  for tag in ["A", "B"] {
+    db.cars.insert(tag, Car { details: car.Details { tag, model: "Camry" } })
+  }
+
+  force_reservation(edit db, 1001, "ann", stay(1, 2), :out("A"))
+  for number in [1002, 1003] { force_reservation(edit db, number, "ann", stay(3, 4)) }
+  db
+}
+
+fn force_reservation(
+  edit db: State,
+  number: Int,
+  adviser_id: Str,
+  days: Stay,
+  stage: Stage = :reserved,
+) {
+  db.reservations.put(number, Reservation {
+    adviser_id,
+    customer: Customer { name: "Kim" },
+    stay: days,
+    stage,
+  })
+
+  db.phones.put(number, Private<Phone>.new(adviser_id, "555-0100"))
+  db.last_number = max(db.last_number, number)
+  add_event(edit db, number)
+}
+
+fn add_event(edit db: State, number: Int) {
+  event = Event { at: Moment.epoch(), user_id: "ann", summary: "Changed", note: "" }
+  db.history.put((number, db.history.count_under(number)), event)
+}
+
+// Returns the name of the rule that this edit breaks, if any. Meg is the manager.
+fn broken_by(user_id: Str, make_edit: fn(edit State)) -> Text? {
+  (before, role) = (sample_state(), if user_id == "meg" { Role.manager } else { Role.adviser })
+  var after = copy before, tx = saved_state.fake_tx(user_id, march(1).start_of_day(), role.rank())
   make_edit(edit after)
   saved_state.run_rules(before, after, edit tx)
-  tx.broken_rule is none  // It's an Error, whose text() is the rule's message, or else its name.
+  tx.broken_rule.map(error => Text("{error.text()}"))
 }
 
-test "only a manager can set someone else's name" {
-  expect is_allowed("ann", current => current.names.put("ann", "Ann"))
-  expect not is_allowed("bo", current => current.names.put("ann", "Ann"))
-  expect is_allowed("bo", Role.manager.rank(), current => current.names.put("ann", "Ann"))
+// The same for an edit of one reservation, which is put in its history.
+fn broken_by_edit(user_id: Str, number: Int, make_edit: fn(edit Reservation)) -> Text? {
+  broken_by(user_id, db => {
+    _ = db.reservations.update(number, row => make_edit(edit row))
+    add_event(edit db, number)
+  })
 }
 
-test "only a manager changes the fleet" {
-  camry = Car { details: car.Details { tag: "L1", model: "Camry" } }
-  expect is_allowed("meg", Role.manager.rank(), current => current.cars.put("1", camry))
-  expect not is_allowed("ann", current => current.cars.put("1", camry))
+test "only a manager changes the fleet, the settings or someone else's name" {
+  user = each("meg", "bo")
+  expect (broken_by(user, db => db.cars.remove("B")) is none) == (user == "meg")
+  expect (broken_by(user, db => { db.calendar.zone = "Asia/Tokyo" }) is none) == (user == "meg")
+  expect (broken_by(user, db => db.names.put("ann", "Ann")) is none) == (user == "meg")
+  expect broken_by(user, db => db.names.put(user, "Me")) is none
 }
 
-test "only a manager changes the settings" {
-  expect is_allowed("meg", Role.manager.rank(), current => { current.calendar.zone = "Asia/Tokyo" })
-  expect not is_allowed("ann", current => { current.calendar.zone = "Asia/Tokyo" })
+test "only its adviser or a manager changes a reservation" {
+  user = each("ann", "meg", "bo")
+  expected: Text? = if user == "bo" {
+    "only its adviser or a manager changes a reservation"
+  } else {
+    none
+  }
+
+  expect broken_by_edit(user, 1002, row => { row.stay = stay(8, 9) }) == expected
+  expect broken_by_edit(user, 1002, row => { row.stage = :canceled }) == expected
+  expect broken_by_edit(user, 1001, row => { row.stay = stay(1, 9) }) == expected
+}
+
+test "anyone may record a return, but can change nothing else with it" {
+  back = Stage.returned(Return { car_id: "A", date: march(1) })
+  expect broken_by_edit("bo", 1001, row => { row.stage = back }) is none
+  expect broken_by_edit("bo", 1001, row => {
+    row.stage = back
+    row.stay = stay(1, 1)
+  }) is not none
+}
+
+test "only a manager gives someone else a customer" {
+  number = each(1002, 1004)
+  expect broken_by("meg", db => force_reservation(edit db, number, "bo", stay(8, 9))) is none
+  expect broken_by("ann", db => force_reservation(edit db, number, "bo", stay(8, 9)))
+    == "only a manager gives someone else a customer"
+}
+
+test "a phone number stays with the customer's adviser" {
+  expect broken_by("bo", db => db.phones.put(1002, Private<Phone>.new("ann", "555-0199")))
+    == "only its adviser or a manager changes a phone number"
+  expect broken_by_edit("meg", 1002, row => { row.adviser_id = "bo" })
+    == "a phone number belongs to the customer's adviser"
+}
+
+test "a car is out until its return is recorded" {
+  stage = each(Stage.reserved, Stage.canceled, Stage.out("B"))
+  expect broken_by_edit("meg", 1001, row => { row.stage = stage })
+    == "a car is out until its return is recorded"
+}
+
+test "a reservation joins the back of the line, and stays" {
+  rule = "a reservation joins the back of the line, and stays"
+  expect broken_by("meg", db => force_reservation(edit db, 7, "ann", stay(8, 9))) == rule
+  expect broken_by("meg", db => db.reservations.remove(1002)) == rule
+  expect broken_by("meg", db => { db.last_number = 5 }) == rule
+}
+
+test "nobody takes another customer's car" {
+  rule = "nobody takes another customer's car"
+  expect broken_by("meg", db => force_reservation(edit db, 1004, "bo", stay(4, 5))) == rule
+  expect broken_by("meg", db => force_reservation(edit db, 1004, "bo", stay(1, 3), :out("B")))
+    == rule
+  expect broken_by("meg", db => force_reservation(edit db, 1004, "bo", stay(1, 2), :out("B")))
+    is none
+  expect broken_by("meg", db => {
+    for number in [1002, 1003] { force_reservation(edit db, number, "ann", stay(2, 4)) }
+  }) == rule
+}
+
+test "every change is in the history, which is never rewritten" {
+  expect broken_by("meg", db => {
+    _ = db.reservations.update(1002, row => { row.stage = :canceled })
+  }) == "every change is in the history"
+
+  expect broken_by("meg", db => db.history.remove((1002, 0))) == "the history is never rewritten"
+}
+
+test "a car that's out is in service" {
+  rule = "a car that's out is in service"
+  expect broken_by("meg", db => {
+    _ = db.cars.update("A", row => { row.status = :retired })
+  }) == rule
+
+  expect broken_by_edit("meg", 1002, row => { row.stage = :out("Z") }) == rule
+}
+
+test "a car can't be out with two customers" {
+  db = sample_state()
+  expect db.reservations.has_conflict(1002, db.reservations.get(1001) else never)
 }
