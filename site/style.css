@@ -12,5 +12,11 @@
 .lobby { max-width: 28rem; padding-top: 12vh }
 .wordmark { display: flex; gap: .6rem; align-items: center; justify-content: center; font-size: 1.4rem; font-weight: 650; color: var(--primary-text) }
 .short-form { max-width: 32rem }
-.form-dialog { width: 34rem }
+/* A dialog may be drawn inside a table's cell, whose styles it would inherit. */
+.form-dialog { width: 34rem; white-space: normal; text-align: start; font-size: var(--font-size); color: var(--foreground) }
+.form-dialog > h2 { margin-bottom: 1rem }
 .tight { --gap: .4rem }
+.pair { display: grid; grid-template-columns: repeat(auto-fit, minmax(9rem, 1fr)); gap: 1rem }
+
+/* A car's tag looks like the one on its key fob. */
+.tag { padding: .05rem .4rem; border: 1px solid var(--input); border-radius: .3rem; background: var(--card); color: var(--foreground); font: 600 .8rem ui-monospace, monospace; white-space: nowrap }

@@ -39,7 +39,11 @@ fn set_up_users(name: Str) -> Customer {
   Customer {
     people: [adviser],
     staff: [manager],
-    staff_only: ["/_calls/people/*", "/_calls/department/* except /_calls/department/today"],
+    staff_only: [
+      "/_calls/people/*",
+      "/_calls/fleet/* except /_calls/fleet/list /_calls/fleet/on_lot",
+      "/_calls/department/* except /_calls/department/today",
+    ],
     refused: [(signed_out, needs_an_account), (leaver, needs_an_account)],
   }
 }

@@ -23,6 +23,10 @@ pub fn of(db: State, today: Date) -> Forecast {
   Forecast { today: today.day_number(), cars, requests }
 }
 
+pub fn customer_names(db: State, requests: [Request]) -> List<Text> {
+  requests.filter_map(it => db.reservations.get(it.number)?.customer.name)
+}
+
 // The reservation that has this car out, and its number.
 pub fn loan_of(db: State, car_id: Str) -> (Int, Reservation)? {
   db.reservations.find(it => it.car, car_id)

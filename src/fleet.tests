@@ -1,0 +1,64 @@
+import test_tabs { css }
+import server/scenarios
+import ./fleet
+import ./main { play }
+import ./people { invited }
+import ./scenes { loaner, manager_of, set_car_status }
+
+with scenarios
+
+test "a manager adds a loaner and edits it, but can't reuse a tag" with test_tabs {
+  play(() => {
+    tab = manager_of(1).open_tab("/")
+    tab.click("Add a loaner")
+    tab.type("Key tag", " l1")
+    tab.type("Model and color", "RAV4, red")
+    tab.click("Add")
+    expect tab.is_visible("Another car already has that tag.")
+    tab.type("Key tag", "L2")
+    tab.click("Add")
+
+    tab.click("Change L2")
+    tab.click("Edit")
+    tab.type("License plate", "8KLM204")
+    tab.click("Save")
+    expect tab.has_text(css("tbody tr", showing: "RAV4, red"), "8KLM204")
+    expect tab.is_visible("2 loaners in service")
+  })
+}
+
+test "a manager takes a car off the road, puts it back, and retires it" with test_tabs {
+  play(() => {
+    tab = manager_of(2).open_tab("/")
+    tab.click("Change L1")
+    tab.click("Take off the road")
+    tab.type("Last day off the road", "2027-02-28")
+    tab.click("Take it off")
+    expect tab.is_visible("Sun, Feb 28, 2027 has already passed.")
+    tab.type("Last day off the road", "2027-03-03")
+    tab.click("Take it off")
+    expect tab.texts(css("td .status")) == ["Off the road", "On the lot"]
+    expect tab.is_visible("Through Wed, Mar 3") and tab.is_visible("1 loaner in service")
+
+    tab.click("Change L1")
+    tab.click("Put back in service")
+    tab.click("Change L2")
+    tab.click("Retire")
+    tab.click("Retire it")
+    expect tab.texts(css("td .status")) == ["On the lot", "Retired"]
+  })
+}
+
+test "an adviser sees the fleet, and can't change it" with test_tabs {
+  play(() => {
+    (_, (ann, _)) = (manager_of(1), invited("ann"))
+    tab = ann.open_tab("/")
+    expect tab.is_visible("Camry") and not tab.is_visible(each("Add a loaner", "Change L1"))
+
+    (first, details) = (loaner(ann, "L1"), Details { tag: "L9", model: "Supra" })
+    expect ann.send(Server.fleet.add(details)) fails e and e.kind is :forbidden
+    expect ann.send(Server.fleet.update(first.id, Edit.of(first.details, details))) fails e
+      and e.kind is :forbidden
+    expect set_car_status(ann, "L1", :retired) fails e and e.kind is :forbidden
+  })
+}
