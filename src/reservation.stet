@@ -35,3 +35,11 @@ pub ReservationIndexes is store.Indexes<Int, Reservation> {
 
 // A line of a reservation's history.
 pub data Event { at: Moment, user_id: Text, summary: Text, note: Note }
+
+// What to tell someone who has tried something that this stage doesn't allow.
+pub table Stage.explanation(self) -> Str {
+  :reserved    => "This customer's car hasn't left yet."
+  :out(_)      => "This customer already has a car out."
+  :returned(_) => "This customer's car has already been returned."
+  :canceled    => "This reservation has been canceled."
+}

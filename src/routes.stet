@@ -3,9 +3,12 @@ import server/backend
 import server/http
 import ./account
 import ./account_mail
+import ./availability
 import ./department
 import ./fleet
+import ./lookup
 import ./people
+import ./reserving
 import ./reset
 import ./state { database }
 
@@ -19,9 +22,12 @@ pub fn config() -> http.Config {
 // A file's add_routes serves its queries and mutations.
 pub fn add(edit router: backend.Router) {
   account.add_routes(edit router)
+  availability.add_routes(edit router)
   department.add_routes(edit router)
   fleet.add_routes(edit router)
+  lookup.add_routes(edit router)
   people.add_routes(edit router)
+  reserving.add_routes(edit router)
   reset.add_routes(edit router)
   backend.add_sign_out(edit router, database)
   router.background(() => account_mail.send_codes(database))

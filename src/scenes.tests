@@ -1,9 +1,14 @@
 // What the scenes share. Each begins on Monday, March 1, 2027.
 import calls { Seen }
 import server/scenarios { TestClient }
+import ../share/dates { Stay }
 import ./account { signed_in }
 import ./car { Details, Status }
+import ./entry { Version }
 import ./fleet { Loaner }
+import ./lookup { Record }
+import ./reservation { Customer, Phone }
+import ./reserving { Contact }
 
 // Returns the manager, who has listed the cars L1, L2 and so on.
 pub fn manager_of(car_count: Int) -> TestClient {
@@ -21,4 +26,27 @@ pub fn loaner(user: TestClient, tag: Str) -> Loaner {
 
 pub fn set_car_status(manager: TestClient, tag: Str, status: Status) {
   _ = manager.send(Server.fleet.set_status(Seen.of(loaner(manager, tag)), status))
+}
+
+pub fn contact(name: Str, phone: Phone = "555-0100") -> Contact {
+  Contact { customer: Customer { name }, phone }
+}
+
+pub fn record(user: TestClient, number: Int) -> Record { user.send(Server.lookup.one(number)) }
+
+// The reservation as a page that's up to date would have it.
+pub fn seen(user: TestClient, number: Int) -> Seen<Version> {
+  Seen.of(record(user, number).entry.version)
+}
+
+pub fn reserve(user: TestClient, name: Str, stay: Stay) -> Int {
+  user.send(Server.reserving.reserve(contact(name), stay))
+}
+
+pub fn move(user: TestClient, number: Int, stay: Stay) {
+  user.send(Server.reserving.move(seen(user, number), stay))
+}
+
+pub fn cancel(user: TestClient, number: Int) {
+  user.send(Server.reserving.cancel(seen(user, number)))
 }

@@ -1,0 +1,58 @@
+// Whether some dates would work, and which would if they don't.
+import calls
+import time { Date }
+import server/backend { Now, User }
+import ../share/dates { Stay }
+import ./calendar
+import ./entry { Entry }
+import ./forecast { Forecast, Request, Span }
+import ./offers { Search }
+import ./recount
+import ./state { State }
+
+pub type OfferKind = earlier | later | shorter
+
+pub data Offer { key kind: OfferKind, stay: Stay }
+
+// The dates work if `full_days` is empty.
+pub data Availability { full_days: List<Date>, offers: List<Offer> }
+
+// `number` is the reservation that would move, or none for a new one.
+export query check(_user: User, db: State, now: Now, number: Int?, stay: Stay) -> Availability {
+  today = db.calendar.date_at(now)
+  calendar.check_stay(stay, today)
+  (book, wanted) = (recount.of(db, today), recount.request(number else (db.last_number + 1), stay))
+  full_days = full_days_for(book, wanted.number, stay)
+  Availability {
+    full_days,
+    offers: if full_days.is_empty() { [] } else { offers_for(db, book, wanted) },
+  }
+}
+
+// The other dates for a customer who has no car, or has missed their pickup.
+pub fn offers_if_needed(db: State, book: Forecast, shown: Entry) -> List<Offer> {
+  if shown.standing is not :no_car | :not_picked_up { return [] }
+  offers_for(db, book, recount.request(shown.number, shown.stay))
+}
+
+fn offers_for(db: State, book: Forecast, wanted: Request) -> List<Offer> {
+  search = Search { book, open_days: db.calendar.open_days, wanted }
+  found: List<(OfferKind, Span?)> = [
+    (:earlier, search.earlier()), (:later, search.later()), (:shorter, search.longest_part()),
+  ]
+  found.filter_map(((kind, span)) => span.map(it => Offer {
+    kind,
+    stay: Stay { first: Date.from_day_number(it.first), last: Date.from_day_number(it.last) },
+  }))
+}
+
+// Refuses dates on which this reservation would have no car, or would take someone else's.
+pub fn check_fits(db: State, today: Date, number: Int, stay: Stay) {
+  if full_days_for(recount.of(db, today), number, stay).first() is some(day) {
+    fail calls.invalid("No loaner is free on {dates.label(day)}. Choose other dates.")
+  }
+}
+
+fn full_days_for(book: Forecast, number: Int, stay: Stay) -> List<Date> {
+  stay.first.through(stay.last).filter(day => not book.is_free_for(number, day.day_number()))
+}

@@ -1,0 +1,90 @@
+// A reservation as the page gets it.
+import calls { Seen }
+import time { Date }
+import server/backend { User }
+import ../share/dates { Stay }
+import ../share/standing { Standing }
+import ./access
+import ./account
+import ./forecast { Forecast }
+import ./recount
+import ./reservation { Customer, Reservation }
+import ./state { State }
+
+// A button passes back the version that was on the screen, so that nobody acts on old news.
+pub data Version { number: Int, revision: Int }
+
+pub data Entry {
+  key number: Int,
+  version: Version,
+  customer: Customer,
+  adviser: Text,
+  is_own: Bool,
+  may_change: Bool,
+  stay: Stay,  // Once the car is back, this ends on the day that it came.
+  standing: Standing,
+  car_tag: Text?,
+  short_days: List<Date>,
+}
+
+pub fn Entry.new(db: State, user: User, book: Forecast, number: Int, saved: Reservation) -> Entry {
+  short_days = short_days_of(book, number, saved)
+  Entry {
+    number,
+    version: version_of(db, number),
+    customer: saved.customer,
+    adviser: account.name_of(db, saved.adviser_id),
+    is_own: access.is_own(user, saved),
+    may_change: access.may_change(user, saved),
+    stay: actual_stay(saved),
+    standing: standing_of(
+      saved,
+      Date.from_day_number(book.today),
+      is_short: not short_days.is_empty(),
+    ),
+    car_tag: car_tag_of(db, saved),
+    short_days,
+  }
+}
+
+pub fn check_unchanged(db: State, seen: Seen<Version>) {
+  seen.check_unchanged(
+    version_of(db, seen.value.number),
+    message: "Someone has just changed this reservation. Check it, and try again.",
+  )
+}
+
+// Every change adds a line to the history, so its length serves as a revision.
+fn version_of(db: State, number: Int) -> Version {
+  Version { number, revision: db.history.count_under(number) }
+}
+
+fn short_days_of(book: Forecast, number: Int, saved: Reservation) -> List<Date> {
+  if saved.stage is not :reserved { return [] }
+  book.short_days(recount.request(number, saved.stay)).map(day => Date.from_day_number(day))
+}
+
+fn standing_of(saved: Reservation, today: Date, is_short: Bool) -> Standing {
+  match saved.stage {
+    :reserved if is_short => :no_car
+    :reserved => if saved.stay.first < today { :not_picked_up } else { :reserved }
+    :out(_) => if saved.stay.last < today { :overdue } else { :out }
+    :returned(_) => :returned
+    :canceled => :canceled
+  }
+}
+
+fn actual_stay(saved: Reservation) -> Stay {
+  :returned(back) = saved.stage else return saved.stay
+
+  // A change of time zone can put a return on the day before its departure.
+  Stay { first: min(saved.stay.first, back.date), last: back.date }
+}
+
+fn car_tag_of(db: State, saved: Reservation) -> Text? {
+  match saved.stage {
+    :out(car_id) => db.cars.get(car_id)?.details.tag
+    :returned(back) => db.cars.get(back.car_id)?.details.tag
+    :reserved | :canceled => none
+  }
+}

@@ -1,0 +1,59 @@
+// Making a reservation, and changing it before its car leaves.
+import calls { Seen }
+import server/backend { Tx, User }
+import server/private_rows { Private }
+import ../share/dates { Stay }
+import ./access
+import ./availability
+import ./calendar
+import ./entry { Version }
+import ./history
+import ./reservation { Customer, Phone, Reservation }
+import ./state { State }
+
+pub data Contact { customer: Customer, phone: Phone }
+
+// Returns the new reservation's number.
+export mutation reserve(
+  user: User,
+  edit db: State,
+  edit tx: Tx,
+  contact: Contact,
+  stay: Stay,
+) -> Int {
+  (number, today) = (db.last_number + 1, db.calendar.date_at(tx.now))
+  calendar.check_stay(stay, today)
+  availability.check_fits(db, today, number, stay)
+
+  db.last_number = number
+  db.phones.insert(number, Private(user.id, contact.phone))
+  made = Reservation { adviser_id: user.id, customer: contact.customer, stay }
+  history.save(edit db, tx, number, made, "Reserved for {stay.label()}")
+  number
+}
+
+// A reservation keeps its number, and so its place in line.
+export mutation move(user: User, edit db: State, edit tx: Tx, seen: Seen<Version>, stay: Stay) {
+  (number, today) = (seen.value.number, db.calendar.date_at(tx.now))
+  saved = waiting_reservation(db, user, seen)
+  if stay == saved.stay {
+    fail calls.invalid("The reservation already has those dates.")
+  }
+
+  calendar.check_stay(stay, today)
+  availability.check_fits(db, today, number, stay)
+  history.save(edit db, tx, number, Reservation { ..saved, stay }, "Moved to {stay.label()}")
+}
+
+export mutation cancel(user: User, edit db: State, edit tx: Tx, seen: Seen<Version>) {
+  canceled = Reservation { ..waiting_reservation(db, user, seen), stage: :canceled }
+  history.save(edit db, tx, seen.value.number, canceled, "Canceled")
+}
+
+// Returns the reservation that the user saw, if they may change it and its car hasn't left.
+pub fn waiting_reservation(db: State, user: User, seen: Seen<Version>) -> Reservation {
+  saved = access.reservation_to_change(db, user, seen.value.number)
+  if saved.stage is not :reserved { fail calls.invalid(saved.stage.explanation()) }
+  entry.check_unchanged(db, seen)
+  saved
+}

@@ -1,0 +1,71 @@
+import server/scenarios
+import ../share/dates { march, stay }
+import ./main { play }
+import ./people { invited }
+import ./scenes { manager_of, record, set_car_status }
+
+with scenarios
+
+test "a full day is refused, and the nearest dates are offered" {
+  play(() => {
+    (_, (ann, _)) = (manager_of(1), invited("ann"))
+    _ = scenes.reserve(ann, "Kim", stay(3, 4))
+    expect scenes.reserve(ann, "Lee", stay(4, 5)) fails e
+      and e.message == "No loaner is free on Thu, Mar 4. Choose other dates."
+    found = ann.send(Server.availability.check(none, stay(4, 5)))
+    expect found.full_days == [march(4)]
+    expect found.offers.map(it => it.stay) == [stay(1, 2), stay(5, 6), stay(5, 5)]
+  })
+}
+
+test "dates that have passed, are years away or are backwards are refused" {
+  play(() => {
+    manager = manager_of(1)
+    kim = scenes.reserve(manager, "Kim", stay(3, 4))
+    past = Stay { first: march(1).plus_days(-1) else never, last: march(2) }
+    far = Stay { first: march(2), last: march(2).plus_days(3_650) else never }
+    for (days, refusal) in [(past, "has already passed"), (far, "more than a year away")] {
+      expect scenes.reserve(manager, "Lee", days) fails e and e.message.contains(refusal)
+      expect scenes.move(manager, kim, days) fails e and e.message.contains(refusal)
+    }
+
+    call = Server.reserving.reserve(scenes.contact("Lee"), stay(8, 9))
+    expect manager.post(call.path, call.body.replace("03-09", "03-07"))
+      .contains("The return can't be before the pickup.")
+  })
+}
+
+test "only a customer's own adviser or a manager may move or cancel their reservation" {
+  play(() => {
+    (manager, (ann, _), (bo, _)) = (manager_of(1), invited("ann"), invited("bo"))
+    kim = scenes.reserve(ann, "Kim", stay(3, 4))
+    refusal = "Only ann or a manager can change this reservation."
+    expect scenes.move(bo, kim, stay(8, 9)) fails e and e.message == refusal
+    expect scenes.cancel(bo, kim) fails e and e.message == refusal
+    scenes.move(ann, kim, stay(4, 5))
+    scenes.move(manager, kim, stay(8, 9))
+    expect record(bo, kim).history.map(it => "{it.author}: {it.summary}") == [
+      "Service manager: Moved to Mon, Mar 8 – Tue, Mar 9",
+      "ann: Moved to Thu, Mar 4 – Fri, Mar 5",
+      "ann: Reserved for Wed, Mar 3 – Thu, Mar 4",
+    ]
+  })
+}
+
+test "a move can't take a newer reservation's car, but keeps its place in line" {
+  play(() => {
+    manager = manager_of(2)
+    kim = scenes.reserve(manager, "Kim", stay(3, 4))
+    (lee, max) =
+      (scenes.reserve(manager, "Lee", stay(8, 9)), scenes.reserve(manager, "Max", stay(8, 9)))
+    expect scenes.move(manager, kim, stay(9, 10)) fails e and e.message.contains("Tue, Mar 9")
+    scenes.cancel(manager, max)
+    expect scenes.move(manager, max, stay(15, 16)) fails e
+      and e.message == "This reservation has been canceled."
+
+    scenes.move(manager, kim, stay(9, 10))
+    set_car_status(manager, "L1", :retired)
+    expect record(manager, kim).entry.standing is :reserved
+    expect record(manager, lee).entry.short_days == [march(9)]
+  })
+}
