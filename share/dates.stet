@@ -32,3 +32,17 @@ pub fn Stay.label(self) -> Text {
 }
 
 pub fn Stay.day_count(self) -> Int { time.days_between(@first, @last) + 1 }
+
+// Joins each run of consecutive days into a stay.
+pub fn runs(in_order: [Date]) -> List<Stay> {
+  var stays = List<Stay>()
+  for day in in_order {
+    if stays.last() is some(run) and time.days_between(run.last, day) == 1 {
+      stays[stays.size - 1] = Stay { first: run.first, last: day }
+    } else {
+      stays.push(Stay { first: day, last: day })
+    }
+  }
+
+  stays
+}

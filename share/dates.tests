@@ -6,3 +6,4 @@ pub fn stay(first: Int, last: Int) -> Stay { Stay { first: march(first), last: m
 expect stay(1, 1).label() == "Mon, Mar 1"
 expect stay(5, 7).label() == "Fri, Mar 5 – Sun, Mar 7"
 expect stay(5, 7).day_count() == 3
+expect runs([2, 3, 5, 8, 9].map(march)) == [stay(2, 3), stay(5, 5), stay(8, 9)]

@@ -20,3 +20,20 @@
 
 /* A car's tag looks like the one on its key fob. */
 .tag { padding: .05rem .4rem; border: 1px solid var(--input); border-radius: .3rem; background: var(--card); color: var(--foreground); font: 600 .8rem ui-monospace, monospace; white-space: nowrap }
+
+/* A reservation that needs attention */
+.case { --tone: var(--warning); padding: 1rem 1.1rem; border: 1px solid var(--border); border-inline-start: 4px solid var(--tone); border-radius: var(--radius); background: var(--card); overflow-wrap: anywhere }
+.case[data-standing=no_car] { --tone: var(--destructive) }
+.case[data-standing=reserved] { --tone: var(--success) }
+.trouble { color: var(--tone); font-weight: 600 }
+
+.verdict { min-height: 1.5rem }
+.offers { display: flex; flex-wrap: wrap; gap: .5rem }
+.offer { display: grid; gap: 0; justify-items: start; height: auto; padding: .35rem .7rem; font-size: .875rem; line-height: 1.35 }
+div.offer { border-radius: var(--radius); background: var(--secondary) }
+.offer small { color: var(--muted-foreground); font-weight: 400 }
+
+.facts > div { display: grid; grid-template-columns: 8rem 1fr; padding-block: .4rem }
+.facts dt { color: var(--muted-foreground); font-weight: 400 }
+.facts dd, .history, h1 { overflow-wrap: anywhere }
+.history q { display: block; font-style: italic }

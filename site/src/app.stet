@@ -5,6 +5,8 @@ import ./layout { Lobby }
 import ./account_screen
 import ./fleet_screen
 import ./people_screen
+import ./reservation_screen
+import ./reserve_screen
 import ./reset_screens
 import ./settings_screen
 import ./sign_in { SignInForm }

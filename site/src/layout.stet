@@ -44,7 +44,13 @@ pub view Shell(children: view()) in Layout {
       <nav>
         <NavLink section=""><Icon name={icons.car}/>"Fleet"</NavLink>
       </nav>
-      <div class="row"><AccountMenu me={@me}/></div>
+      <div class="row">
+        <a class="button primary" href="/reserve" aria-label="New reservation">
+          <Icon name={icons.plus}/>
+          <span class="wide-only">"New reservation"</span>
+        </a>
+        <AccountMenu me={@me}/>
+      </div>
     </header>
     <main class="flow">children()</main>
   </div>

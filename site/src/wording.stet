@@ -1,6 +1,9 @@
 // Sentences that several screens use.
 import locale
+import time { Date }
 import widgets/toasts
+import ../../share/dates
+import ../../src/entry { Entry }
 
 // Says that something was saved. If it left customers short, the toast stays until it's dismissed.
 pub fn announce(news: Str, left_short: [Text]) {
@@ -10,4 +13,19 @@ pub fn announce(news: Str, left_short: [Text]) {
     kind: :warning,
     duration: 0s,
   )
+}
+
+pub fn days(in_order: [Date]) -> Text { dates.runs(in_order).map(run => run.label()).join(" and ") }
+
+// What has gone wrong with a reservation, if anything.
+pub fn trouble(entry: Entry, today: Date) -> Text? {
+  match entry.standing {
+    :no_car => "No car on {days(entry.short_days)}"
+    :overdue => {
+      late = time.days_between(entry.stay.last, today).with_noun("day", "days")
+      "{entry.car_tag else "The car"} is {late} overdue"
+    }
+    :not_picked_up => "Didn't pick up on {dates.label(entry.stay.first)}"
+    else => none
+  }
 }

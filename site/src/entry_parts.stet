@@ -1,0 +1,29 @@
+// The pieces from which the screens draw a reservation.
+import calls
+import widgets/dialog
+import widgets/toasts
+import ../../share/dates { Stay }
+import ../../share/standing { Standing }
+import ../../src/availability { Offer }
+import ../../src/entry { Entry }
+import ../../src/reserving
+import ./stay_fields { Offers }
+
+pub view StandingBadge(standing: Standing) { <span class="badge {standing.tone}">{standing.label}</span> }
+
+// The nearest dates that would work. They're buttons for someone who may move the reservation.
+pub view MoveOffers(entry: Entry, offers: [Offer]) {
+  live decision = calls.deciding_on(entry.version)
+
+  fn move_to(stay: Stay) {
+    name = copy entry.customer.name
+    detail = "This gives up {entry.stay.label()}, so agree it with them first."
+    if not await dialog.confirm("Move {name} to {stay.label()}?", detail: detail, accept: "Move it", decline: "Not yet") { return }
+    await Server.reserving.move(@decision.seen, stay)
+    toasts.show("{name} is moved to {stay.label()}.", kind: :success)
+  }
+
+  <Offers offers={offers} may_pick={entry.may_change} on.pick={await move_to(value)}/>
+}
+
+pub view PhoneLink(phone: Str) { <a class="phone" href="tel:{phone}">{phone}</a> }

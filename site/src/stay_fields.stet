@@ -1,0 +1,63 @@
+// A stay's two dates, which say whether they'd work as soon as they're entered.
+import time { Date }
+import ../../share/dates { Stay }
+import ../../src/availability { Offer, OfferKind }
+import ./layout { Field }
+import ./wording
+
+// `number` is the reservation that's being moved, or none for a new one.
+pub view StayFields(number: Int?, initial: Stay) {
+  var first: Date? = initial.first
+  var last: Date? = initial.last
+
+  <div class="pair">
+    <Field label="Pickup" name="first" type="date" value={edit @first} required/>
+    <Field label="Return" name="last" type="date" value={edit @last} required/>
+  </div>
+  <div class="verdict stack tight" role="status">
+    if @first is some(first) and @last is some(last) and first <= last {
+      <Verdict number={number} stay={Stay { first, last }} on.pick={(@first, @last) = (value.first, value.last)}/>
+    }
+  </div>
+}
+
+view Verdict(number: Int?, stay: Stay, on.pick: Stay) {
+  live found = Server.availability.check(number, stay)
+
+  if @found.failure is some(error) { <p class="warning">{error.message}</p> }
+  answer = @found else return
+  if answer.full_days.is_empty() {
+    <p class="success">"A loaner is free for {stay.day_count().with_noun("day", "days")}: {stay.label()}."</p>
+  } else {
+    <p class="danger">"No loaner is free on {wording.days(answer.full_days)}."</p>
+    <Offers offers={answer.offers} may_pick={true} on.pick={on.pick(value)}/>
+  }
+}
+
+pub view Offers(offers: [Offer], may_pick: Bool, on.pick: Stay) {
+  <div class="offers">
+    if offers.is_empty() {
+      <p class="muted">"No other dates would work until a car comes back, or is given a date when it will."</p>
+    }
+    for offer in offers {
+      if may_pick {
+        <button type="button" class="offer" aria-label="{heading(offer.kind)}: {offer.stay.label()}" on.click={await on.pick(offer.stay)}>
+          <OfferText offer={offer}/>
+        </button>
+      } else {
+        <div class="offer"><OfferText offer={offer}/></div>
+      }
+    }
+  </div>
+}
+
+view OfferText(offer: Offer) {
+  <small>{heading(offer.kind)}</small>
+  <span>{offer.stay.label()}</span>
+}
+
+table heading(kind: OfferKind) -> Str {
+  :earlier => "Earlier"
+  :later => "Later"
+  :shorter => "Part of the stay"
+}
