@@ -31,6 +31,10 @@ pub fn Stay.label(self) -> Text {
   if @first == @last { label(@first) } else { "{label(@first)} – {label(@last)}" }
 }
 
+// The same stay with another last day. After a change of time zone, today can be before the day on
+// which a car left.
+pub fn Stay.ending(self, last: Date) -> Stay { Stay { first: min(@first, last), last } }
+
 pub fn Stay.day_count(self) -> Int { time.days_between(@first, @last) + 1 }
 
 // Joins each run of consecutive days into a stay.

@@ -36,7 +36,7 @@ pub fn Entry.new(db: State, user: User, book: Forecast, number: Int, saved: Rese
     adviser: account.name_of(db, saved.adviser_id),
     is_own: access.is_own(user, saved),
     may_change: access.may_change(user, saved),
-    stay: actual_stay(saved),
+    stay: if saved.stage is :returned(back) { saved.stay.ending(back.date) } else { saved.stay },
     standing: standing_of(
       saved,
       Date.from_day_number(book.today),
@@ -72,13 +72,6 @@ fn standing_of(saved: Reservation, today: Date, is_short: Bool) -> Standing {
     :returned(_) => :returned
     :canceled => :canceled
   }
-}
-
-fn actual_stay(saved: Reservation) -> Stay {
-  :returned(back) = saved.stage else return saved.stay
-
-  // A change of time zone can put a return on the day before its departure.
-  Stay { first: min(saved.stay.first, back.date), last: back.date }
 }
 
 fn car_tag_of(db: State, saved: Reservation) -> Text? {

@@ -6,6 +6,7 @@ import ./account_mail
 import ./availability
 import ./department
 import ./fleet
+import ./lending
 import ./lookup
 import ./people
 import ./reserving
@@ -25,6 +26,7 @@ pub fn add(edit router: backend.Router) {
   availability.add_routes(edit router)
   department.add_routes(edit router)
   fleet.add_routes(edit router)
+  lending.add_routes(edit router)
   lookup.add_routes(edit router)
   people.add_routes(edit router)
   reserving.add_routes(edit router)

@@ -1,11 +1,13 @@
 // What the scenes share. Each begins on Monday, March 1, 2027.
 import calls { Seen }
+import time { Date }
 import server/scenarios { TestClient }
 import ../share/dates { Stay }
 import ./account { signed_in }
 import ./car { Details, Status }
 import ./entry { Version }
 import ./fleet { Loaner }
+import ./lending
 import ./lookup { Record }
 import ./reservation { Customer, Phone }
 import ./reserving { Contact }
@@ -50,3 +52,22 @@ pub fn move(user: TestClient, number: Int, stay: Stay) {
 pub fn cancel(user: TestClient, number: Int) {
   user.send(Server.reserving.cancel(seen(user, number)))
 }
+
+pub fn hand_over(user: TestClient, number: Int, tag: Str, last: Date) {
+  user.send(Server.lending.hand_over(seen(user, number), loaner(user, tag).id, last))
+}
+
+// Reserves a car from today, and hands it over.
+pub fn lend(user: TestClient, name: Str, tag: Str, stay: Stay) -> Int {
+  number = reserve(user, name, stay)
+  hand_over(user, number, tag, stay.last)
+  number
+}
+
+pub fn delay(user: TestClient, number: Int, last: Date) -> List<Text> {
+  user.send(Server.lending.delay(seen(user, number), last, "Waiting on parts"))
+}
+
+pub fn record_return(user: TestClient, number: Int) -> List<Text> { user.send(Server.lending.record_return(seen(user, number))) }
+
+pub fn undo_return(user: TestClient, number: Int) -> List<Text> { user.send(Server.lending.undo_return(seen(user, number))) }

@@ -1,0 +1,134 @@
+// A car's departure, any delay, and its return.
+import calls { Seen }
+import time { Date }
+import server/backend { Now, Tx, User }
+import ../share/dates { Stay }
+import ./access
+import ./availability
+import ./calendar
+import ./entry { Entry, Version }
+import ./fleet
+import ./history
+import ./recount
+import ./reservation { Note, Reservation, Return }
+import ./reserving
+import ./state { State }
+
+// The car leaves today, whichever day was reserved, and is due back on `last`. So this is checked
+// as a move is. A car that's standing on the lot may be promised to someone else.
+export mutation hand_over(
+  user: User,
+  edit db: State,
+  edit tx: Tx,
+  seen: Seen<Version>,
+  car_id: Text,
+  last: Date,
+) {
+  (number, today) = (seen.value.number, db.calendar.date_at(tx.now))
+  saved = reserving.waiting_reservation(db, user, seen)
+  calendar.check_upcoming(last, today, "last")
+  tag = fleet.find(db, car_id).details.tag
+  if not fleet.is_on_lot(db, car_id) {
+    fail calls.invalid("{tag} isn't on the lot any more. Choose another car.")
+  }
+
+  stay = Stay { first: today, last }
+  availability.check_fits(db, today, number, stay)
+  lent = Reservation { ..saved, stay, stage: :out(car_id) }
+  history.save(edit db, tx, number, lent, "Left in {tag}, due back {dates.label(last)}")
+}
+
+// A repair takes as long as it takes, so this is never refused for the shortage that it causes. It
+// returns the names of the customers whom it leaves short. The new date may also be an earlier one.
+export mutation delay(
+  user: User,
+  edit db: State,
+  edit tx: Tx,
+  seen: Seen<Version>,
+  last: Date,
+  note: Note,
+) -> List<Text> {
+  (number, today) = (seen.value.number, db.calendar.date_at(tx.now))
+  saved = access.reservation_to_change(db, user, number)
+  if saved.stage is not :out(_) { fail calls.invalid(saved.stage.explanation()) }
+  entry.check_unchanged(db, seen)
+  calendar.check_upcoming(last, today, "last")
+  if last == saved.stay.last {
+    fail calls.invalid("The car is already due back that day.", field: "last")
+  }
+
+  earlier = recount.of(db, today)
+  delayed = Reservation { ..saved, stay: saved.stay.ending(last) }
+  summary = "Now due back {dates.label(last)}, instead of {dates.label(saved.stay.last)}"
+  history.save(edit db, tx, number, delayed, summary, note)
+  recount.customer_names(db, recount.of(db, today).worse_off_than(earlier))
+}
+
+// The reservations that would lose a day if this one's car came back on `last`, as they'd be then.
+export query cost_of_delay(
+  user: User,
+  db: State,
+  now: Now,
+  number: Int,
+  last: Date,
+) -> List<Entry> {
+  (saved, today) = (access.any_reservation(db, user, number), db.calendar.date_at(now))
+  if saved.stage is not :out(_) { fail calls.invalid(saved.stage.explanation()) }
+  calendar.check_upcoming(last, today, "last")
+
+  // To a forecast, cars that are due on the same day are all alike.
+  book = recount.of(db, today)
+  place = book.cars.find(:away(saved.stay.last.day_number())) else panic("its car is away")
+  var delayed = copy book
+  delayed.cars[place] = :away(last.day_number())
+  delayed.worse_off_than(book)
+    .map(it => Entry(db, user, delayed, it.number, access.any_reservation(db, user, it.number)))
+}
+
+// Whoever is handed the keys may record this. It returns the names of the customers who gain a day.
+export mutation record_return(
+  user: User,
+  edit db: State,
+  edit tx: Tx,
+  seen: Seen<Version>,
+) -> List<Text> {
+  (number, today) = (seen.value.number, db.calendar.date_at(tx.now))
+  saved = access.any_reservation(db, user, number)
+  :out(car_id) = saved.stage else fail calls.invalid(saved.stage.explanation())
+  entry.check_unchanged(db, seen)
+
+  earlier = recount.of(db, today)
+  returned = Reservation { ..saved, stage: :returned(Return { car_id, date: today }) }
+  history.save(edit db, tx, number, returned, "Returned {fleet.find(db, car_id).details.tag}")
+  recount.customer_names(db, earlier.worse_off_than(recount.of(db, today)))
+}
+
+// For a return that was recorded by mistake. It returns the names of those who are left short.
+export mutation undo_return(
+  user: User,
+  edit db: State,
+  edit tx: Tx,
+  seen: Seen<Version>,
+) -> List<Text> {
+  (number, today) = (seen.value.number, db.calendar.date_at(tx.now))
+  saved = access.any_reservation(db, user, number)
+  :returned(back) = saved.stage else fail calls.invalid(saved.stage.explanation())
+  entry.check_unchanged(db, seen)
+  if back.date != today {
+    fail calls.invalid("A return can only be undone on the same day.")
+  }
+
+  if not fleet.is_on_lot(db, back.car_id) {
+    fail calls.invalid("That car has left the lot since, so its return can't be undone.")
+  }
+
+  earlier = recount.of(db, today)
+  history.save(
+    edit db,
+    tx,
+    number,
+    Reservation { ..saved, stage: :out(back.car_id) },
+    "Undid the return",
+  )
+  recount.customer_names(db, recount.of(db, today).worse_off_than(earlier))
+}
