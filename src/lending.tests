@@ -1,3 +1,4 @@
+import test_tabs { css }
 import server/scenarios { wait }
 import ../share/dates { march, stay }
 import ./main { play }
@@ -97,5 +98,41 @@ test "a return can be undone that day, unless the car has gone out again" {
     _ = scenes.record_return(meg, lee)
     wait(24h)
     expect scenes.undo_return(meg, lee) fails e and e.message.contains("on the same day")
+  })
+}
+
+test "an adviser lends a car, sees whom a delay would hurt, and takes the car back" with test_tabs {
+  play(() => {
+    (meg, (ann, _)) = (manager_of(2), invited("ann"))
+    kim = reserve(ann, "Kim", stay(1, 2))
+    _ = (scenes.lend(meg, "Joe", "L1", stay(1, 9)), reserve(meg, "Lee", stay(4, 6)))
+    tab = ann.open_tab("/reservations/{kim}")
+    tab.click("Hand over to Kim")
+    expect tab.texts(css(".keys label")) == ["L2 Camry"]
+    tab.click("L2 Camry")
+    tab.click("Record departure")
+    expect tab.texts(css(".badge")) == ["Out"]
+
+    tab.click("Delay for Kim")
+    expect tab.value("Now due back") == "2027-03-03" and tab.is_visible("Nobody loses a car.")
+    tab.type("Now due back", "2027-03-05")
+    tab.type("Reason", "Gearbox on back order")
+    expect tab.has_text(css(".verdict li"), "Lee")
+    expect tab.texts(css(".verdict small")) == ["Thu, Mar 4 – Fri, Mar 5 · Service manager"]
+    tab.click("Record delay")
+    expect tab.is_visible("The new date is recorded. That leaves Lee without a car.")
+    expect tab.is_visible("Gearbox on back order")
+
+    tab.click("Return from Kim")
+    tab.click("Record return")
+    expect tab.is_visible("L2 is back. That frees it for Lee.")
+    tab.click("Undo return from Kim")
+    expect tab.texts(css(".history p")) == [
+      "Undid the return",
+      "Returned L2",
+      "Now due back Fri, Mar 5, instead of Tue, Mar 2",
+      "Left in L2, due back Tue, Mar 2",
+      "Reserved for Mon, Mar 1 – Tue, Mar 2",
+    ]
   })
 }

@@ -20,7 +20,7 @@ view ReservationScreen(number: Int) at "/reservations/{number}" in Shell {
     </hgroup>
     <div class="row">
       if @entry.standing.is_waiting() and @entry.may_change { <CancelButton entry={@entry}/> }
-      <EntryActions entry={@entry}/>
+      <EntryActions entry={@entry} today={@record.today}/>
     </div>
   </header>
   if wording.trouble(@entry, @record.today) is some(trouble) {
