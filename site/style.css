@@ -37,3 +37,8 @@ div.offer { border-radius: var(--radius); background: var(--secondary) }
 .facts dt { color: var(--muted-foreground); font-weight: 400 }
 .facts dd, .history, h1 { overflow-wrap: anywhere }
 .history q { display: block; font-style: italic }
+
+.cases { display: grid; grid-template-columns: repeat(auto-fill, minmax(min(100%, 21rem), 1fr)); gap: .75rem; padding: 0; list-style: none }
+.cases > li { margin: 0; align-content: start }
+a.customer { color: inherit; font-weight: 600; text-decoration: none }
+a.customer:hover { text-decoration: underline }

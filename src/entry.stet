@@ -47,6 +47,13 @@ pub fn Entry.new(db: State, user: User, book: Forecast, number: Int, saved: Rese
   }
 }
 
+// The reservations that are waiting or out, by their pickup day.
+pub fn all_open(db: State, user: User, book: Forecast) -> List<Entry> {
+  entries =
+    db.reservations.all_by(it => it.open).map(row => Entry(db, user, book, row.key(), row.value()))
+  entries.sorted_by(it => (it.stay.first, it.number))
+}
+
 pub fn check_unchanged(db: State, seen: Seen<Version>) {
   seen.check_unchanged(
     version_of(db, seen.value.number),

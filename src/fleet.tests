@@ -9,7 +9,7 @@ with scenarios
 
 test "a manager adds a loaner and edits it, but can't reuse a tag" with test_tabs {
   play(() => {
-    tab = manager_of(1).open_tab("/")
+    tab = manager_of(1).open_tab("/fleet")
     tab.click("Add a loaner")
     tab.type("Key tag", " l1")
     tab.type("Model and color", "RAV4, red")
@@ -29,7 +29,7 @@ test "a manager adds a loaner and edits it, but can't reuse a tag" with test_tab
 
 test "a manager takes a car off the road, puts it back, and retires it" with test_tabs {
   play(() => {
-    tab = manager_of(2).open_tab("/")
+    tab = manager_of(2).open_tab("/fleet")
     tab.click("Change L1")
     tab.click("Take off the road")
     tab.type("Last day off the road", "2027-02-28")
@@ -52,7 +52,7 @@ test "a manager takes a car off the road, puts it back, and retires it" with tes
 test "an adviser sees the fleet, and can't change it" with test_tabs {
   play(() => {
     (_, (ann, _)) = (manager_of(1), invited("ann"))
-    tab = ann.open_tab("/")
+    tab = ann.open_tab("/fleet")
     expect tab.is_visible("Camry") and not tab.is_visible(each("Add a loaner", "Change L1"))
 
     (first, details) = (loaner(ann, "L1"), Details { tag: "L9", model: "Supra" })

@@ -4,6 +4,7 @@ import server/http
 import ./account
 import ./account_mail
 import ./availability
+import ./board
 import ./department
 import ./fleet
 import ./lending
@@ -24,6 +25,7 @@ pub fn config() -> http.Config {
 pub fn add(edit router: backend.Router) {
   account.add_routes(edit router)
   availability.add_routes(edit router)
+  board.add_routes(edit router)
   department.add_routes(edit router)
   fleet.add_routes(edit router)
   lending.add_routes(edit router)

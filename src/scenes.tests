@@ -68,6 +68,10 @@ pub fn delay(user: TestClient, number: Int, last: Date) -> List<Text> {
   user.send(Server.lending.delay(seen(user, number), last, "Waiting on parts"))
 }
 
-pub fn record_return(user: TestClient, number: Int) -> List<Text> { user.send(Server.lending.record_return(seen(user, number))) }
+pub fn record_return(user: TestClient, number: Int) -> List<Text> {
+  user.send(Server.lending.record_return(seen(user, number)))
+}
 
-pub fn undo_return(user: TestClient, number: Int) -> List<Text> { user.send(Server.lending.undo_return(seen(user, number))) }
+pub fn undo_return(user: TestClient, number: Int) -> List<Text> {
+  user.send(Server.lending.undo_return(seen(user, number)))
+}

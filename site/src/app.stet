@@ -3,6 +3,7 @@ import calls { CallError }
 import site
 import ./layout { Lobby }
 import ./account_screen
+import ./board_screen
 import ./fleet_screen
 import ./people_screen
 import ./reservation_screen

@@ -21,13 +21,22 @@ pub view EntryActions(entry: Entry, today: Date) {
 
   fn record_return() {
     tag = copy (entry.car_tag else "the car")
-    if not await dialog.confirm("Has {@name} brought back {tag}?", accept: "Record return", decline: "Not yet") { return }
+    if not await dialog.confirm(
+      "Has {@name} brought back {tag}?",
+      accept: "Record return",
+      decline: "Not yet",
+    ) {
+      return
+    }
+
     helped = await Server.lending.record_return(@decision.seen)
     relief: Text = if helped.is_empty() { "" } else { " That frees it for {locale.list(helped)}." }
     toasts.show("{tag} is back.{relief}", kind: :success)
   }
 
-  fn undo_return() { wording.announce("The car is out again.", await Server.lending.undo_return(@decision.seen)) }
+  fn undo_return() {
+    wording.announce("The car is out again.", await Server.lending.undo_return(@decision.seen))
+  }
 
   <div class="row actions">
     if entry.standing.is_waiting() and entry.may_change {
@@ -35,18 +44,33 @@ pub view EntryActions(entry: Entry, today: Date) {
       <button aria-label="Hand over to {@name}" on.click={@open = :hand_over}>"Hand over"</button>
     }
     if entry.standing.is_out() {
-      if entry.may_change { <button aria-label="Delay for {@name}" on.click={@open = :delay}>"Delay"</button> }
+      if entry.may_change {
+        <button aria-label="Delay for {@name}" on.click={@open = :delay}>"Delay"</button>
+      }
       <button aria-label="Return from {@name}" on.click={await record_return()}>"Return"</button>
     }
     if entry.standing is :returned and entry.stay.last == today {
-      <button aria-label="Undo return from {@name}" on.click={await undo_return()}>"Undo return"</button>
+      <button aria-label="Undo return from {@name}" on.click={await undo_return()}>
+        "Undo return"
+      </button>
     }
   </div>
   match @open {
     :closed => {}
     :move => <MoveDialog entry={entry} seen={@decision.seen} on.close={@open = :closed}/>
-    :hand_over => <HandOverDialog entry={entry} today={today} seen={@decision.seen} on.close={@open = :closed}/>
-    :delay => <DelayDialog key={entry.number} entry={entry} today={today} seen={@decision.seen} on.close={@open = :closed}/>
+    :hand_over => <HandOverDialog
+      entry={entry}
+      today={today}
+      seen={@decision.seen}
+      on.close={@open = :closed}
+    />
+    :delay => <DelayDialog
+      key={entry.number}
+      entry={entry}
+      today={today}
+      seen={@decision.seen}
+      on.close={@open = :closed}
+    />
   }
 }
 

@@ -9,7 +9,20 @@ import ../../src/entry { Entry }
 import ../../src/reserving
 import ./stay_fields { Offers }
 
-pub view StandingBadge(standing: Standing) { <span class="badge {standing.tone}">{standing.label}</span> }
+pub view StandingBadge(standing: Standing) {
+  <span class="badge {standing.tone}">{standing.label}</span>
+}
+
+pub view CustomerLink(entry: Entry) {
+  <a class="customer" href="/reservations/{entry.number}">{entry.customer.name}</a>
+}
+
+pub view CaseHeading(entry: Entry) {
+  <div>
+    <h3><CustomerLink entry={entry}/></h3>
+    <small class="muted">"{entry.stay.label()} · {entry.adviser}"</small>
+  </div>
+}
 
 // The nearest dates that would work. They're buttons for someone who may move the reservation.
 pub view MoveOffers(entry: Entry, offers: [Offer]) {
@@ -18,7 +31,15 @@ pub view MoveOffers(entry: Entry, offers: [Offer]) {
   fn move_to(stay: Stay) {
     name = copy entry.customer.name
     detail = "This gives up {entry.stay.label()}, so agree it with them first."
-    if not await dialog.confirm("Move {name} to {stay.label()}?", detail: detail, accept: "Move it", decline: "Not yet") { return }
+    if not await dialog.confirm(
+      "Move {name} to {stay.label()}?",
+      detail: detail,
+      accept: "Move it",
+      decline: "Not yet",
+    ) {
+      return
+    }
+
     await Server.reserving.move(@decision.seen, stay)
     toasts.show("{name} is moved to {stay.label()}.", kind: :success)
   }

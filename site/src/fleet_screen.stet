@@ -13,7 +13,7 @@ data CarRow { id: Text, tag: Text, model: Text, plate: Text, place: Text, detail
 
 CarRow is fields.Fields
 
-view FleetScreen() at "/" in Shell {
+view FleetScreen() at "/fleet" in Shell {
   live me = await Server.account.me()
   live today = await Server.department.today()
   live loaners = await Server.fleet.list()

@@ -38,11 +38,20 @@ pub view Shell(children: view()) in Layout {
 
   task live { await Server.follow_changes() }
 
+  // A car becomes overdue at midnight, when nobody has changed anything.
+  task follow_the_date {
+    loop {
+      await sleep(1m)
+      Server.refresh()
+    }
+  }
+
   <div class="shell">
     <header>
       <a class="brand" href="/"><Icon name={icons.car_front}/>"Loaner Book"</a>
       <nav>
-        <NavLink section=""><Icon name={icons.car}/>"Fleet"</NavLink>
+        <NavLink section=""><Icon name={icons.calendar_range}/>"Board"</NavLink>
+        <NavLink section="fleet"><Icon name={icons.car}/>"Fleet"</NavLink>
       </nav>
       <div class="row">
         <a class="button primary" href="/reserve" aria-label="New reservation">

@@ -21,11 +21,15 @@ pub view HandOverDialog(entry: Entry, today: Date, seen: Seen<Version>, on.close
       }
     >
       if entry.stay.first != today {
-        <p class="alert warning">"They reserved from {dates.label(entry.stay.first)}. The car will count as out from today."</p>
+        <p class="alert warning">
+          "They reserved from {dates.label(entry.stay.first)}. The car will count as out from today."
+        </p>
       }
       <fieldset name="car_id" class="keys">
         <legend>"Cars on the lot"</legend>
-        if @on_lot?.size == 0 { <p class="danger">"There are none. Record a return first."</p> }
+        if @on_lot?.size == 0 {
+          <p class="danger">"There are none. Record a return first."</p>
+        }
         for loaner in @on_lot else [] {
           <label>
             <input type="radio" name="car_id" value={loaner.id} required/>
@@ -49,7 +53,9 @@ pub view DelayDialog(entry: Entry, today: Date, seen: Seen<Version>, on.close) {
         on.close()
       }
     >
-      <p class="muted">"The book has {entry.car_tag else "the car"} due back on {dates.label(entry.stay.last)}."</p>
+      <p class="muted">
+        "The book has {entry.car_tag else "the car"} due back on {dates.label(entry.stay.last)}."
+      </p>
       <div class="pair">
         <Field label="Now due back" name="last" type="date" value={edit @last} required/>
         <Field label="Reason" name="note" placeholder="Optional"/>
@@ -66,15 +72,24 @@ view CostOfDelay(number: Int, last: Date) {
   live found = Server.lending.cost_of_delay(number, last)
 
   if @found.failure is some(error) { <p class="warning">{error.message}</p> }
+
   losers = @found else return
+
   if losers.is_empty() {
     <p class="success">"Nobody loses a car."</p>
   } else {
     <div class="case" data-standing="no_car">
-      <p class="trouble">"This leaves {losers.size.with_noun("customer", "customers")} without a car"</p>
+      <p class="trouble">
+        "This leaves {losers.size.with_noun("customer", "customers")} without a car"
+      </p>
       <ul class="list">
         for loser in losers {
-          <li><div>{loser.customer.name}<small>"{wording.days(loser.short_days)} · {loser.adviser}"</small></div></li>
+          <li>
+            <div>
+              {loser.customer.name}
+              <small>"{wording.days(loser.short_days)} · {loser.adviser}"</small>
+            </div>
+          </li>
         }
       </ul>
     </div>

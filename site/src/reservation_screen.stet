@@ -46,12 +46,17 @@ view Facts(record: Record) {
 
   <dl class="facts">
     <Fact label="Pickup" text={dates.label(@entry.stay.first)}/>
-    <Fact label={if @entry.standing is :returned { "Returned" } else { "Due back" }} text={dates.label(@entry.stay.last)}/>
+    <Fact
+      label={if @entry.standing is :returned { "Returned" } else { "Due back" }}
+      text={dates.label(@entry.stay.last)}
+    />
     <Fact label="Loaner" text={@entry.car_tag else ""}/>
     <Fact label="Adviser" text={@entry.adviser}/>
     <Fact label="Their vehicle" text={@entry.customer.vehicle}/>
     <Fact label="Repair order" text={@entry.customer.repair_order}/>
-    if record.phone is some(phone) { <div><dt>"Phone"</dt><dd><PhoneLink phone={phone}/></dd></div> }
+    if record.phone is some(phone) {
+      <div><dt>"Phone"</dt><dd><PhoneLink phone={phone}/></dd></div>
+    }
   </dl>
 }
 

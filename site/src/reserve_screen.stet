@@ -11,7 +11,9 @@ view ReserveScreen() at "/reserve" in Shell {
   live today = await Server.department.today()
 
   <title>"Reserve a loaner"</title>
-  <hgroup><h1>"Reserve a loaner"</h1><p>"You'll choose the car when the customer picks it up."</p></hgroup>
+  <hgroup>
+    <h1>"Reserve a loaner"</h1><p>"You'll choose the car when the customer picks it up."</p>
+  </hgroup>
   <form
     class="card"
     on.submit={

@@ -16,7 +16,11 @@ pub view StayFields(number: Int?, initial: Stay) {
   </div>
   <div class="verdict stack tight" role="status">
     if @first is some(first) and @last is some(last) and first <= last {
-      <Verdict number={number} stay={Stay { first, last }} on.pick={(@first, @last) = (value.first, value.last)}/>
+      <Verdict
+        number={number}
+        stay={Stay { first, last }}
+        on.pick={(@first, @last) = (value.first, value.last)}
+      />
     }
   </div>
 }
@@ -25,9 +29,13 @@ view Verdict(number: Int?, stay: Stay, on.pick: Stay) {
   live found = Server.availability.check(number, stay)
 
   if @found.failure is some(error) { <p class="warning">{error.message}</p> }
+
   answer = @found else return
+
   if answer.full_days.is_empty() {
-    <p class="success">"A loaner is free for {stay.day_count().with_noun("day", "days")}: {stay.label()}."</p>
+    <p class="success">
+      "A loaner is free for {stay.day_count().with_noun("day", "days")}: {stay.label()}."
+    </p>
   } else {
     <p class="danger">"No loaner is free on {wording.days(answer.full_days)}."</p>
     <Offers offers={answer.offers} may_pick={true} on.pick={on.pick(value)}/>
@@ -37,11 +45,18 @@ view Verdict(number: Int?, stay: Stay, on.pick: Stay) {
 pub view Offers(offers: [Offer], may_pick: Bool, on.pick: Stay) {
   <div class="offers">
     if offers.is_empty() {
-      <p class="muted">"No other dates would work until a car comes back, or is given a date when it will."</p>
+      <p class="muted">
+        "No other dates would work until a car comes back, or is given a date when it will."
+      </p>
     }
     for offer in offers {
       if may_pick {
-        <button type="button" class="offer" aria-label="{heading(offer.kind)}: {offer.stay.label()}" on.click={await on.pick(offer.stay)}>
+        <button
+          type="button"
+          class="offer"
+          aria-label="{heading(offer.kind)}: {offer.stay.label()}"
+          on.click={await on.pick(offer.stay)}
+        >
           <OfferText offer={offer}/>
         </button>
       } else {
@@ -58,6 +73,6 @@ view OfferText(offer: Offer) {
 
 table heading(kind: OfferKind) -> Str {
   :earlier => "Earlier"
-  :later => "Later"
+  :later   => "Later"
   :shorter => "Part of the stay"
 }
