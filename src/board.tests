@@ -1,4 +1,4 @@
-import test_tabs { css }
+import test_tabs { BrowserTab, css }
 import server/scenarios { becomes_true, wait }
 import ../share/dates { march, stay, Stay }
 import ./main { play }
@@ -56,5 +56,48 @@ test "a board that's left open recounts at midnight, however far off the shortag
     expect tab.texts(css(".stats dd")) == ["0", "1", "1", "1"]
       and tab.is_visible("No car on Tue, Jun 1")
     expect tab.has_text(css("main"), "A return date from Kim may clear some of these.")
+  })
+}
+
+fn bar_label(tab: BrowserTab, lane: Int, mark: Str) -> Text? {
+  tab.attribute(css(".lane:nth-child({lane + 1}) .bar[data-mark={mark}]"), "aria-label")
+}
+
+test "the timeline counts each day, and draws each bar over its own days" {
+  play(() => {
+    (meg, (ann, _)) = (manager_of(4), invited("ann"))
+    _ = lend(meg, "Joe", "L1", stay(1, 1))
+    kim = lend(meg, "Kim", "L2", stay(1, 2))
+    _ = (reserve(meg, "Lee", stay(3, 10)), reserve(ann, "Max", stay(4, 6)))
+    scenes.cancel(meg, reserve(meg, "Noa", stay(7, 8)))
+    set_car_status(meg, "L4", :off_road(march(5)))
+    _ = scenes.delay(meg, kim, march(4))
+    wait(24h)
+
+    tab = ann.open_tab("/")
+    expect tab.texts(css(".day b"))[..2] == ["Mar 2", "Mar 3"]
+    expect tab.texts(css(".ratio"))[..6] == ["0 / 1", "1 / 1", "2 / 1", "2 / 2", "2 / 3", "1 / 3"]
+    expect tab.texts(css(".balance"))[..6]
+      == ["1 free", "Full", "1 short", "Full", "1 free", "2 free"]
+    expect tab.texts(css(".day.closed b")) == ["Mar 7", "Mar 14"]
+    expect tab.texts(css(".who a")) == ["Joe", "Kim", "Lee", "Max"]
+    expect bar_label(tab, 1, "overdue") == "Overdue: Tue, Mar 2 – Mon, Mar 15"
+    expect bar_label(tab, 2, "out") == "Out: Tue, Mar 2 – Thu, Mar 4"
+    expect bar_label(tab, 3, "off_road") == "Off the road: Tue, Mar 2 – Fri, Mar 5"
+    expect bar_label(tab, 4, "covered") == "Reserved: Wed, Mar 3 – Wed, Mar 10"
+    expect bar_label(tab, 5, "short") == "No car: Thu, Mar 4"
+    expect bar_label(tab, 5, "covered") == "Reserved: Fri, Mar 5 – Sat, Mar 6"
+    expect tab.attribute(css(".bar[data-mark=short]"), "style")?.contains("4 / span 1") == true
+
+    tab.click("Only my customers")
+    expect tab.texts(css(".who a")) == ["Max"] and tab.texts(css(".ratio"))[2] == "2 / 1"
+    tab.click("Only my customers")
+    tab.click("Next week")
+    expect tab.texts(css(".who a")) == ["Joe", "Lee"]
+    expect bar_label(tab, 2, "covered") == "Reserved: Tue, Mar 9 – Wed, Mar 10"
+
+    tab.click("Fleet")
+    expect tab.texts(css("td .status")) == ["Overdue", "Out", "On the lot", "Off the road"]
+    expect tab.is_visible("With Kim, due Thu, Mar 4")
   })
 }

@@ -1,16 +1,18 @@
 // The first screen: who will be left without a car, and the days ahead.
 import icons { Icon }
 import locale
+import ../../share/dates
 import ../../src/account
 import ../../src/board { Board }
 import ../../src/fleet { Loaner }
 import ./entry_parts { CaseHeading, MoveOffers }
 import ./layout { Shell }
+import ./timeline { Timeline }
 import ./wording
 
-view BoardScreen() at "/" in Shell {
+view BoardScreen(edit week: Int = 0, edit mine: Bool = false) at "/" in Shell {
   live me = await Server.account.me()
-  live book = await Server.board.overview(0)
+  live book = await Server.board.overview(@week)
   live loaners = await Server.fleet.list()
 
   <title>"Board"</title>
@@ -36,6 +38,16 @@ view BoardScreen() at "/" in Shell {
   } else {
     <Totals book={@book} loaners={@loaners}/>
     <Shortages book={@book}/>
+    <section>
+      <header>
+        <h2>"The days ahead"</h2>
+        <div class="row">
+          <label><input type="checkbox" role="switch" checked={edit @mine}/>"Only my customers"</label>
+          <WeekButtons week={edit @week}/>
+        </div>
+      </header>
+      <Timeline book={@book} loaners={@loaners} only_own={@mine}/>
+    </section>
   }
 }
 
@@ -82,4 +94,14 @@ view Shortages(book: Board) {
       </p>
     }
   </section>
+}
+
+view WeekButtons(edit week: Int) {
+  <button class="icon small" aria-label="Previous week" disabled={@week <= 0} on.click={@week -= 1}>
+    <Icon name={icons.chevron_left}/>
+  </button>
+  <button class="small" disabled={@week == 0} on.click={@week = 0}>"This week"</button>
+  <button class="icon small" aria-label="Next week" disabled={@week >= dates.max_days_ahead / 7} on.click={@week += 1}>
+    <Icon name={icons.chevron_right}/>
+  </button>
 }
