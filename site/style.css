@@ -11,6 +11,9 @@
 
 .lobby { max-width: 28rem; padding-top: 12vh }
 .wordmark { display: flex; gap: .6rem; align-items: center; justify-content: center; font-size: 1.4rem; font-weight: 650; color: var(--primary-text) }
+.wide-form { max-width: 58rem }
+.wide-form .columns { --gap: 2.5rem }
+.wide-form .columns > * { --gap: 1rem }
 .short-form { max-width: 32rem }
 /* A dialog may be drawn inside a table's cell, whose styles it would inherit. */
 .form-dialog { width: 34rem; white-space: normal; text-align: start; font-size: var(--font-size); color: var(--foreground) }
@@ -30,15 +33,20 @@
 .verdict { min-height: 1.5rem }
 .offers { display: flex; flex-wrap: wrap; gap: .5rem }
 .offer { display: grid; gap: 0; justify-items: start; height: auto; padding: .35rem .7rem; font-size: .875rem; line-height: 1.35 }
-div.offer { border-radius: var(--radius); background: var(--secondary) }
+div.offer { border: 1px dashed var(--input); border-radius: var(--radius) }
+button.offer { border: 1px solid var(--ring); background: var(--selected); color: var(--primary-text); font-weight: 600 }
+button.offer:hover { box-shadow: 0 0 0 1px var(--ring) }
+.offers > p { flex-basis: 100%; max-width: none; font-size: .8rem }
 .offer small { color: var(--muted-foreground); font-weight: 400 }
 
-.facts > div { display: grid; grid-template-columns: 8rem 1fr; padding-block: .4rem }
+.facts > div { display: grid; grid-template-columns: 8rem 1fr; align-items: baseline; margin: 0; padding-block: .4rem }
 .facts dt { color: var(--muted-foreground); font-weight: 400 }
 .facts dd, .history, h1 { overflow-wrap: anywhere }
 .history q { display: block; font-style: italic }
 
-.cases { display: grid; grid-template-columns: repeat(auto-fill, minmax(min(100%, 21rem), 1fr)); gap: .75rem; padding: 0; list-style: none }
+.cases { display: grid; grid-template-columns: repeat(auto-fill, minmax(min(100%, 26rem), 1fr)); gap: .75rem; padding: 0; list-style: none }
 .cases > li { margin: 0; align-content: start }
 a.customer { color: inherit; font-weight: 600; text-decoration: none }
 a.customer:hover { text-decoration: underline }
+.case-heading { display: flex; flex-wrap: wrap; gap: 0 1rem; align-items: baseline; justify-content: space-between }
+.case-heading h3 { margin: 0; font-size: 1.05rem }

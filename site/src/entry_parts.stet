@@ -18,7 +18,7 @@ pub view CustomerLink(entry: Entry) {
 }
 
 pub view CaseHeading(entry: Entry) {
-  <div>
+  <div class="case-heading">
     <h3><CustomerLink entry={entry}/></h3>
     <small class="muted">"{entry.stay.label()} · {entry.adviser}"</small>
   </div>

@@ -104,7 +104,7 @@ pub view FormDialog(title: Str, on.close, children: view()) {
 
 pub view FormButtons(submit: Str, on.close) {
   <footer>
-    <button class="primary">{submit}</button>
     <button type="button" on.click={on.close()}>"Close"</button>
+    <button class="primary">{submit}</button>
   </footer>
 }

@@ -15,7 +15,7 @@ view ReserveScreen() at "/reserve" in Shell {
     <h1>"Reserve a loaner"</h1><p>"You'll choose the car when the customer picks it up."</p>
   </hgroup>
   <form
-    class="card"
+    class="card wide-form"
     on.submit={
       number = await Server.reserving.reserve(form)
       toasts.show("The loaner is reserved.", kind: :success)

@@ -48,6 +48,8 @@ pub view Offers(offers: [Offer], may_pick: Bool, on.pick: Stay) {
       <p class="muted">
         "No other dates would work until a car comes back, or is given a date when it will."
       </p>
+    } else {
+      <p class="muted">"Nearest dates that would work"</p>
     }
     for offer in offers {
       if may_pick {
