@@ -20,8 +20,14 @@ pub data Return { car_id: Text, date: Date }
 
 pub type Stage = reserved | out(car_id: Text) | returned(Return) | canceled
 
+// What a customer has to be called about.
+pub type News = no_car(days: List<Date>) | has_car_again | overdue | missed_pickup
+
+// The last news that reached the customer.
+pub data Told { news: News, date: Date }
+
 // Once the car has left, `stay` runs from that day to the day when it's due back.
-pub data Reservation { adviser_id: Text, customer: Customer, stay: Stay, stage: Stage = :reserved }
+pub data Reservation { adviser_id: Text, customer: Customer, stay: Stay, stage: Stage = :reserved, told: Told? = none }
 
 // `open` has the reservations that haven't ended, by adviser, and `car` those that have a car out.
 pub data ReservationIndexes { open: store.Index<Text>, car: store.Index<Text> }

@@ -42,7 +42,8 @@ export mutation move(user: User, edit db: State, edit tx: Tx, seen: Seen<Version
 
   calendar.check_stay(stay, today)
   availability.check_fits(db, today, number, stay)
-  history.save(edit db, tx, number, Reservation { ..saved, stay }, "Moved to {stay.label()}")
+  moved = Reservation { ..saved, stay, told: none }
+  history.save(edit db, tx, number, moved, "Moved to {stay.label()}")
 }
 
 export mutation cancel(user: User, edit db: State, edit tx: Tx, seen: Seen<Version>) {

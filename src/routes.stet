@@ -5,6 +5,7 @@ import ./account
 import ./account_mail
 import ./availability
 import ./board
+import ./call_list
 import ./department
 import ./fleet
 import ./lending
@@ -26,6 +27,7 @@ pub fn add(edit router: backend.Router) {
   account.add_routes(edit router)
   availability.add_routes(edit router)
   board.add_routes(edit router)
+  call_list.add_routes(edit router)
   department.add_routes(edit router)
   fleet.add_routes(edit router)
   lending.add_routes(edit router)

@@ -4,6 +4,7 @@ import site
 import ./layout { Lobby }
 import ./account_screen
 import ./board_screen
+import ./calls_screen
 import ./fleet_screen
 import ./people_screen
 import ./reservation_screen

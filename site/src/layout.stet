@@ -7,6 +7,7 @@ import widgets/menus
 import widgets/toasts
 import widgets/tooltips
 import ../../src/account
+import ../../src/call_list
 import ./sign_in { SignInAgain }
 
 // Goes around every screen, including the sign-in form.
@@ -37,6 +38,8 @@ pub view Lobby(children: view()) in Layout {
 // Goes around the screens that need an account.
 pub view Shell(children: view()) in Layout {
   live me = await Server.account.me()
+  live my_calls = await Server.call_list.mine()
+  live to_call = @my_calls.count(call => not call.is_told)
 
   task live { await Server.follow_changes() }
 
@@ -53,6 +56,11 @@ pub view Shell(children: view()) in Layout {
       <a class="brand" href="/"><Icon name={icons.car_front}/>"Loaner Book"</a>
       <nav>
         <NavLink section=""><Icon name={icons.calendar_range}/>"Board"</NavLink>
+        <NavLink section="calls">
+          <Icon name={icons.phone}/>
+          "Calls"
+          if @to_call > 0 { <span class="count">"{@to_call}"</span> }
+        </NavLink>
         <NavLink section="fleet"><Icon name={icons.car}/>"Fleet"</NavLink>
       </nav>
       <div class="row">

@@ -1,0 +1,110 @@
+import test_tabs { css }
+import server/scenarios { becomes_true, TestClient, wait }
+import ../share/dates { march, stay }
+import ./call_list
+import ./main { play }
+import ./people { invited }
+import ./scenes { lend, manager_of, reserve, set_car_status }
+
+with scenarios
+
+fn still_to_call(user: TestClient) -> List<(Text, News)> {
+  user.send(Server.call_list.mine())
+    .filter(it => not it.is_told)
+    .map(it => (Text(it.entry.customer.name), it.topic.news))
+}
+
+fn tell_everyone(user: TestClient) {
+  for call in user.send(Server.call_list.mine()) {
+    user.send(Server.call_list.record(Seen.of(call.topic), true, ""))
+  }
+}
+
+test "each adviser has only their own calls, and a manager may see everyone's" with test_tabs {
+  play(() => {
+    (meg, (ann, _), (bo, _)) = (manager_of(1), invited("ann"), invited("bo"))
+    _ = (
+      reserve(ann, "Kim", stay(4, 4)),
+      reserve(bo, "Lee", stay(3, 3)),
+      reserve(ann, "Max", stay(9, 9)),
+    )
+    set_car_status(meg, "L1", :off_road(march(5)))
+    expect ann.open_tab("/calls").texts(css(".case h3")) == ["Kim"]
+    expect bo.open_tab("/calls").texts(css(".case h3")) == ["Lee"]
+
+    office = meg.open_tab("/calls")
+    expect office.is_visible("There's nobody to call.")
+    office.click("Everyone's calls")
+    expect office.texts(css(".case h3")) == ["Lee", "Kim"]
+
+    kims = Seen.of(ann.send(Server.call_list.mine())[0].topic)
+    expect bo.send(Server.call_list.record(kims, true, "")) fails e and e.kind is :forbidden
+    expect bo.send(Server.call_list.everyones()) fails e and e.kind is :forbidden
+  })
+}
+
+test "a customer is called until they're reached, and again if a car turns up" with test_tabs {
+  play(() => {
+    (meg, (ann, _)) = (manager_of(1), invited("ann"))
+    _ = reserve(ann, "Kim", stay(3, 4))
+    set_car_status(meg, "L1", :off_road(march(3)))
+    tab = ann.open_tab("/calls")
+    expect tab.is_visible("555-0100") and tab.is_visible("No car on Wed, Mar 3")
+    for outcome in ["I didn't reach them", "I told them"] {
+      expect tab.texts(css("#to-call h3")) == ["Kim"] and tab.texts(css("nav .count")) == ["1"]
+      tab.click("Log call to Kim")
+      tab.click(outcome)
+      tab.click("Save")
+    }
+
+    expect tab.texts(css("#told h3")) == ["Kim"] and tab.count(css("nav .count")) == 0
+    set_car_status(meg, "L1", :in_service)
+    expect becomes_true(5s, () => tab.is_visible("Good news: there's a car for them after all"))
+    tell_everyone(ann)
+    expect ann.send(Server.call_list.mine()).is_empty()
+  })
+}
+
+test "a shortage that grows needs another call, which the old news doesn't settle" {
+  play(() => {
+    meg = manager_of(1)
+    _ = reserve(meg, "Kim", stay(3, 4))
+    set_car_status(meg, "L1", :off_road(march(3)))
+    old_news = Seen.of(meg.send(Server.call_list.mine())[0].topic)
+    tell_everyone(meg)
+    set_car_status(meg, "L1", :off_road(march(4)))
+    expect meg.send(Server.call_list.record(old_news, true, "")) fails e
+      and e.code == "changed_elsewhere"
+    expect still_to_call(meg) == [("Kim", :no_car([march(3), march(4)]))]
+  })
+}
+
+test "an overdue car and a missed pickup need a call each day until they're settled" {
+  play(() => {
+    meg = manager_of(2)
+    (kim, lee) = (lend(meg, "Kim", "L1", stay(1, 1)), reserve(meg, "Lee", stay(1, 2)))
+    expect still_to_call(meg).is_empty()
+    for _ in 0..2 {
+      wait(24h)
+      expect still_to_call(meg) == [("Kim", :overdue), ("Lee", :missed_pickup)]
+      tell_everyone(meg)
+      expect still_to_call(meg).is_empty()
+    }
+
+    expect scenes.record(meg, lee).offers.map(it => it.stay) == [stay(3, 4)]
+    scenes.move(meg, lee, stay(3, 4))
+    _ = scenes.record_return(meg, kim)
+    expect meg.send(Server.call_list.mine()).is_empty()
+  })
+}
+
+test "a customer who has agreed to new dates isn't called again" {
+  play(() => {
+    meg = manager_of(1)
+    kim = reserve(meg, "Kim", stay(3, 4))
+    set_car_status(meg, "L1", :off_road(march(3)))
+    tell_everyone(meg)
+    scenes.move(meg, kim, stay(4, 5))
+    expect meg.send(Server.call_list.mine()).is_empty()
+  })
+}
