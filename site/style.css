@@ -55,3 +55,6 @@ a.customer:hover { text-decoration: underline }
 .call > .latest { margin-top: auto; padding-top: .6rem; border-top: 1px solid var(--border) }
 
 nav .count { min-width: 1.15rem; padding-inline: .3rem; border-radius: 1rem; background: var(--destructive-fill); color: var(--destructive-foreground); font-size: .72rem; font-weight: 700; line-height: 1.15rem; text-align: center }
+.desk > li { flex-wrap: wrap }
+.desk > li > :first-child { flex: 1 1 14rem }
+.desk .actions { flex: none }

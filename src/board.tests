@@ -3,6 +3,7 @@ import server/scenarios { becomes_true, wait }
 import ../share/dates { march, stay, Stay }
 import ./main { play }
 import ./people { invited }
+import ./sample { busy_week }
 import ./scenes { lend, manager_of, reserve, set_car_status }
 
 with scenarios, test_tabs
@@ -99,5 +100,28 @@ test "the timeline counts each day, and draws each bar over its own days" {
     tab.click("Fleet")
     expect tab.texts(css("td .status")) == ["Overdue", "Out", "On the lot", "Off the road"]
     expect tab.is_visible("With Kim, due Thu, Mar 4")
+  })
+}
+
+test "the desk has today's pickups and returns, with the buttons that each person may press" {
+  play(() => {
+    (_, dana, _) = busy_week()
+    tab = dana.open_tab("/today")
+    expect tab.texts(css("#leaving a")) == ["Tom Okafor", "Grace Whitfield"]
+    expect tab.texts(css("#due a")) == ["Harold Finch", "Mei Tanaka"]
+    expect tab.texts(css("#due-later a")) == ["Priya Raman"]
+    expect tab.texts(css("#due-later button")) == ["Return"]
+    expect not tab.is_visible("Hand over to Tom Okafor")
+
+    tab.click("Hand over to Grace Whitfield")
+    tab.click("L4 2026 Prius, gray")
+    tab.click("Record departure")
+    expect tab.is_visible("The departure is recorded.")
+    expect tab.texts(css("#due-later a")) == ["Priya Raman", "Grace Whitfield"]
+
+    // The row leaves its list, and the warning still has to show.
+    tab.click("Delay for Mei Tanaka")
+    tab.click("Record delay")
+    expect tab.is_visible("The new date is recorded. That leaves Sam Delgado without a car.")
   })
 }

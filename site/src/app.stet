@@ -11,6 +11,7 @@ import ./reservation_screen
 import ./reserve_screen
 import ./reset_screens
 import ./settings_screen
+import ./today_screen
 import ./sign_in { SignInForm }
 
 const config = site.Config {}

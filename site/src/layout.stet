@@ -56,6 +56,7 @@ pub view Shell(children: view()) in Layout {
       <a class="brand" href="/"><Icon name={icons.car_front}/>"Loaner Book"</a>
       <nav>
         <NavLink section=""><Icon name={icons.calendar_range}/>"Board"</NavLink>
+        <NavLink section="today"><Icon name={icons.key_round}/>"Today"</NavLink>
         <NavLink section="calls">
           <Icon name={icons.phone}/>
           "Calls"
