@@ -27,7 +27,13 @@ pub type News = no_car(days: List<Date>) | has_car_again | overdue | missed_pick
 pub data Told { news: News, date: Date }
 
 // Once the car has left, `stay` runs from that day to the day when it's due back.
-pub data Reservation { adviser_id: Text, customer: Customer, stay: Stay, stage: Stage = :reserved, told: Told? = none }
+pub data Reservation {
+  adviser_id: Text,
+  customer: Customer,
+  stay: Stay,
+  stage: Stage = :reserved,
+  told: Told? = none,
+}
 
 // `open` has the reservations that haven't ended, by adviser, and `car` those that have a car out.
 pub data ReservationIndexes { open: store.Index<Text>, car: store.Index<Text> }

@@ -8,12 +8,21 @@ import ./reservation { Customer }
 import ./reserving { Contact }
 import ./scenes
 
-const models: [Str] = ["2026 Camry, silver", "2026 RAV4, blue", "2025 Corolla, white", "2026 Prius, gray", "2025 Highlander, black", "2026 Camry, red"]
+const models: [Str] = [
+  "2026 Camry, silver",
+  "2026 RAV4, blue",
+  "2025 Corolla, white",
+  "2026 Prius, gray",
+  "2025 Highlander, black",
+  "2026 Camry, red",
+]
 
 // Returns the manager and two advisers. By then it's Wednesday.
 pub fn busy_week() -> (TestClient, TestClient, TestClient) {
   (meg, (dana, _), (luis, _)) = (scenes.manager_of(0), invited("Dana"), invited("Luis"))
-  for i, model in models { meg.send(Server.fleet.add(Details { tag: "L{i + 1}", model, plate: "8KLM20{i}" })) }
+  for i, model in models {
+    meg.send(Server.fleet.add(Details { tag: "L{i + 1}", model, plate: "8KLM20{i}" }))
+  }
 
   scenes.hand_over(dana, book(dana, "Harold Finch", stay(1, 2)), "L1", march(2))
   scenes.hand_over(dana, book(dana, "Mei Tanaka", stay(1, 3)), "L2", march(3))
@@ -34,5 +43,10 @@ pub fn busy_week() -> (TestClient, TestClient, TestClient) {
 
 fn book(adviser: TestClient, name: Str, days: Stay) -> Int {
   customer = Customer { name, vehicle: "2019 Sienna", repair_order: "RO 482{name.size}" }
-  adviser.send(Server.reserving.reserve(Contact { customer, phone: "(312) 555-01{name.size.zero_pad(2)}" }, days))
+  adviser.send(
+    Server.reserving.reserve(
+      Contact { customer, phone: "(312) 555-01{name.size.zero_pad(2)}" },
+      days,
+    )
+  )
 }

@@ -8,6 +8,7 @@ import ./calls_screen
 import ./fleet_screen
 import ./people_screen
 import ./reservation_screen
+import ./reservations_screen
 import ./reserve_screen
 import ./reset_screens
 import ./settings_screen

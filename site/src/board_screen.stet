@@ -42,7 +42,9 @@ view BoardScreen(edit week: Int = 0, edit mine: Bool = false) at "/" in Shell {
       <header>
         <h2>"The days ahead"</h2>
         <div class="row">
-          <label><input type="checkbox" role="switch" checked={edit @mine}/>"Only my customers"</label>
+          <label>
+            <input type="checkbox" role="switch" checked={edit @mine}/>"Only my customers"
+          </label>
           <WeekButtons week={edit @week}/>
         </div>
       </header>
@@ -101,7 +103,12 @@ view WeekButtons(edit week: Int) {
     <Icon name={icons.chevron_left}/>
   </button>
   <button class="small" disabled={@week == 0} on.click={@week = 0}>"This week"</button>
-  <button class="icon small" aria-label="Next week" disabled={@week >= dates.max_days_ahead / 7} on.click={@week += 1}>
+  <button
+    class="icon small"
+    aria-label="Next week"
+    disabled={@week >= dates.max_days_ahead / 7}
+    on.click={@week += 1}
+  >
     <Icon name={icons.chevron_right}/>
   </button>
 }

@@ -3,7 +3,6 @@ import calls
 import icons { Icon }
 import locale
 import time { Date }
-import ../../share/dates
 import ../../src/account
 import ../../src/call_list { Call }
 import ../../src/department
@@ -20,7 +19,9 @@ view MyCalls() at "/calls" in Shell {
   <title>"Your calls"</title>
   <header>
     <hgroup><h1>"Your calls"</h1><p>"Your own customers, by their pickup day."</p></hgroup>
-    if @me.is_manager { <a class="button" href="/calls/everyone">"Everyone's calls"</a> }
+    if @me.is_manager {
+      <a class="button" href="/calls/everyone">"Everyone's calls"</a>
+    }
   </header>
   <CallList list={@list} today={@today}/>
 }
@@ -31,7 +32,9 @@ view EveryonesCalls() at "/calls/everyone" in Shell {
 
   <title>"Everyone's calls"</title>
   <header>
-    <hgroup><h1>"Everyone's calls"</h1><p>"Every adviser's customers, by their pickup day."</p></hgroup>
+    <hgroup>
+      <h1>"Everyone's calls"</h1><p>"Every adviser's customers, by their pickup day."</p>
+    </hgroup>
     <a class="button" href="/calls">"Your calls"</a>
   </header>
   <CallList list={@list} today={@today}/>
@@ -44,7 +47,12 @@ view CallList(list: [Call], today: Date) {
     <Calls title="To call" list={list.filter(call => not call.is_told)} today={today} id="to-call"/>
   }
   if list.any(call => call.is_told) {
-    <Calls title="Told, but not settled" list={list.filter(call => call.is_told)} today={today} id="told"/>
+    <Calls
+      title="Told, but not settled"
+      list={list.filter(call => call.is_told)}
+      today={today}
+      id="told"
+    />
   }
 }
 
@@ -68,11 +76,19 @@ view CallCard(call: Call, today: Date) {
       <span class="muted">{@entry.customer.vehicle}</span>
     </p>
     <p class="trouble">
-      if call.topic.news is :has_car_again { "Good news: there's a car for them after all" } else { {wording.trouble(@entry, today) else ""} }
+      if call.topic.news is :has_car_again {
+        "Good news: there's a car for them after all"
+      } else {
+        {wording.trouble(@entry, today) else ""}
+      }
     </p>
-    if @entry.standing is :no_car | :not_picked_up { <MoveOffers entry={@entry} offers={call.offers}/> }
+    if @entry.standing is :no_car | :not_picked_up {
+      <MoveOffers entry={@entry} offers={call.offers}/>
+    }
     if @entry.standing is :overdue {
-      <p>"Ask when it will be back, and record that as a delay. Until then, nobody else can count on it."</p>
+      <p>
+        "Ask when it will be back, and record that as a delay. Until then, nobody else can count on it."
+      </p>
     }
     <small class="muted latest">
       "{locale.date_time(call.latest.at)}: {call.latest.summary} "
@@ -90,7 +106,9 @@ view RecordCall(call: Call) {
   live decision = calls.deciding_on(call.topic)
   var is_open = false
 
-  <button aria-label="Log call to {@name}" on.click={@is_open = true}><Icon name={icons.phone_call}/>"Log call"</button>
+  <button aria-label="Log call to {@name}" on.click={@is_open = true}>
+    <Icon name={icons.phone_call}/>"Log call"
+  </button>
   if @is_open {
     <FormDialog title="Your call to {@name}" on.close={@is_open = false}>
       <form

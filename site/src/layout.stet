@@ -62,6 +62,7 @@ pub view Shell(children: view()) in Layout {
           "Calls"
           if @to_call > 0 { <span class="count">"{@to_call}"</span> }
         </NavLink>
+        <NavLink section="reservations"><Icon name={icons.book_open}/>"Reservations"</NavLink>
         <NavLink section="fleet"><Icon name={icons.car}/>"Fleet"</NavLink>
       </nav>
       <div class="row">

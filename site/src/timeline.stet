@@ -7,11 +7,11 @@ import ../../src/fleet { Loaner }
 import ./entry_parts { CustomerLink }
 
 table Mark | label: Str {
-  out | "Out"
-  overdue | "Overdue"
+  out      | "Out"
+  overdue  | "Overdue"
   off_road | "Off the road"
-  covered | "Reserved"
-  short | "No car"
+  covered  | "Reserved"
+  short    | "No car"
 }
 
 // `column` counts from the first day that's shown.
@@ -30,7 +30,9 @@ pub view Timeline(book: Board, loaners: [Loaner], only_own: Bool) {
         <small>{loaner.details.model}</small>
       </Lane>
     }
-    for entry in @shown if entry.standing.is_waiting() { <EntryLane entry={entry} days={book.days}/> }
+    for entry in @shown if entry.standing.is_waiting() {
+      <EntryLane entry={entry} days={book.days}/>
+    }
   </div>
 }
 
@@ -38,10 +40,19 @@ view DayHeads(days: [DayCount], today: Date) {
   <div class="lane heads">
     <div class="who"><small>"Reserved / cars to lend"</small></div>
     for day in days {
-      <div class="day" class.today={day.date == today} class.closed={not day.is_open} class.lacking={day.reserved > day.cars}>
-        <small>if day.date == today { "Today" } else { {dates.weekday(day.date).label} }</small>
+      <div
+        class="day"
+        class.today={day.date == today}
+        class.closed={not day.is_open}
+        class.lacking={day.reserved > day.cars}
+      >
+        <small>
+          if day.date == today { "Today" } else { {dates.weekday(day.date).label} }
+        </small>
         <b>{dates.month_and_day(day.date)}</b>
-        <span class="balance" class.spare={day.reserved < day.cars}>{balance(day.cars - day.reserved)}</span>
+        <span class="balance" class.spare={day.reserved < day.cars}>
+          {balance(day.cars - day.reserved)}
+        </span>
         <small class="ratio">"{day.reserved} / {day.cars}"</small>
       </div>
     }
@@ -61,7 +72,10 @@ view Lane(days: [DayCount], bars: [Bar], children: view()) {
   <div class="lane">
     <div class="who">children()</div>
     for bar in bars {
-      stay = dates.Stay { first: days[bar.column].date, last: days[bar.column + bar.length - 1].date }
+      stay = dates.Stay {
+        first: days[bar.column].date,
+        last: days[bar.column + bar.length - 1].date,
+      }
       <div
         class="bar"
         role="img"

@@ -10,7 +10,9 @@ import ./layout { Shell }
 view TodayScreen() at "/today" in Shell {
   live book = await Server.board.overview(0)
   live today = @book.today
-  live leaving = @book.entries.filter(it => it.standing.is_waiting() and it.stay.first <= @today and @today <= it.stay.last)
+  live leaving = @book.entries.filter(
+    it => it.standing.is_waiting() and it.stay.first <= @today and @today <= it.stay.last
+  )
   live out = @book.entries.filter(it => it.standing.is_out()).sorted_by(it => it.stay.last)
 
   <title>"Today"</title>
@@ -21,11 +23,19 @@ view TodayScreen() at "/today" in Shell {
   </section>
   <section id="due">
     <h2>"Due back"</h2>
-    <Entries entries={@out.filter(it => it.stay.last <= @today)} today={@today} empty="No car is due back today."/>
+    <Entries
+      entries={@out.filter(it => it.stay.last <= @today)}
+      today={@today}
+      empty="No car is due back today."
+    />
   </section>
   <section id="due-later">
     <h2>"Out until later"</h2>
-    <Entries entries={@out.filter(it => it.stay.last > @today)} today={@today} empty="No other car is out."/>
+    <Entries
+      entries={@out.filter(it => it.stay.last > @today)}
+      today={@today}
+      empty="No other car is out."
+    />
   </section>
 }
 
