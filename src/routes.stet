@@ -6,6 +6,7 @@ import ./account_mail
 import ./availability
 import ./board
 import ./call_list
+import ./customers
 import ./department
 import ./fleet
 import ./lending
@@ -28,6 +29,7 @@ pub fn add(edit router: backend.Router) {
   availability.add_routes(edit router)
   board.add_routes(edit router)
   call_list.add_routes(edit router)
+  customers.add_routes(edit router)
   department.add_routes(edit router)
   fleet.add_routes(edit router)
   lending.add_routes(edit router)

@@ -1,14 +1,18 @@
 // One reservation, with its history.
 import locale
 import ../../share/dates
+import ../../src/account
 import ../../src/history { HistoryLine }
 import ../../src/lookup { Record }
+import ../../src/reserving { Contact }
+import ./customer_forms { CorrectButton, ReassignButton }
 import ./entry_actions { CancelButton, EntryActions }
 import ./entry_parts { MoveOffers, PhoneLink, StandingBadge }
 import ./layout { Shell }
 import ./wording
 
 view ReservationScreen(number: Int) at "/reservations/{number}" in Shell {
+  live me = await Server.account.me()
   live record = await Server.lookup.one(number)
   live entry = @record.entry
 
@@ -31,7 +35,15 @@ view ReservationScreen(number: Int) at "/reservations/{number}" in Shell {
   }
   <div class="columns">
     <section>
-      <header><h2>"Details"</h2></header>
+      <header>
+        <h2>"Details"</h2>
+        <div class="row">
+          if @me.is_manager { <ReassignButton entry={@entry}/> }
+          if @record.phone is some(phone) {
+            <CorrectButton number={number} contact={Contact { customer: @entry.customer, phone }}/>
+          }
+        </div>
+      </header>
       <Facts record={@record}/>
     </section>
     <section>
