@@ -1,0 +1,111 @@
+// What happens between people: two who act at once, a screen that's behind, and a server that dies.
+import tasks
+import test_tabs { css }
+import server/scenarios { kill, start, wait }
+import ../share/dates { march, stay }
+import ./board
+import ./lending
+import ./main { play }
+import ./people { invited }
+import ./reserving
+import ./scenes { contact, lend, loaner, manager_of, record, reserve, seen }
+
+with scenarios
+
+test "four advisers race for two cars, and exactly two get one" {
+  play(() => {
+    simulate(only: [], () => {
+      (meg, advisers) = (manager_of(2), ["ann", "bo", "cy", "di"].map(name => invited(name).0))
+      call = Server.reserving.reserve(contact("Kim"), stay(3, 4))
+      replies = tasks.map_index(advisers.size, i => advisers[i].post_call(call))
+      expect replies.count(reply => reply.status() == 200) == 2
+      expect replies.count(reply => reply.contains("No loaner is free on Wed, Mar 3.")) == 2
+      expect meg.send(Server.board.overview(0)).entries.map(it => it.number) == [1001, 1002]
+    })
+  })
+}
+
+test "two advisers reach for the same keys, and only one car leaves" {
+  play(() => {
+    simulate(only: [], () => {
+      (meg, advisers) = (manager_of(2), ["ann", "bo"].map(name => invited(name).0))
+      departures = advisers.map(adviser => {
+        number = reserve(adviser, "Kim", stay(1, 2))
+        Server.lending.hand_over(seen(adviser, number), loaner(meg, "L1").id, march(2))
+      })
+
+      replies = tasks.map_index(advisers.size, i => advisers[i].post_call(departures[i]))
+      expect replies.count(reply => reply.contains("L1 isn't on the lot any more.")) == 1
+      expect meg.send(Server.board.overview(0)).entries.count(it => it.standing is :out) == 1
+    })
+  })
+}
+
+test "a move that's overtaken by the manager's doesn't undo it" with test_tabs {
+  play(() => {
+    (meg, (ann, _)) = (manager_of(1), invited("ann"))
+    kim = reserve(ann, "Kim", stay(3, 4))
+    tab = ann.open_tab("/reservations/{kim}")
+    tab.click("Change dates for Kim")
+    tab.type("Return", "2027-03-05")
+    tab.set_network(:late_request(2s))
+    tab.click("Move it")
+    scenes.move(meg, kim, stay(8, 9))
+    wait(10s)
+    expect tab.has_text(css("body"), "Someone has just changed this reservation.")
+    expect record(meg, kim).entry.stay == stay(8, 9)
+  })
+}
+
+test "a stale delay or return is refused, even if the car is out again" {
+  play(() => {
+    meg = manager_of(1)
+    kim = lend(meg, "Kim", "L1", stay(1, 2))
+    stale = seen(meg, kim)
+    _ = scenes.record_return(meg, kim)
+    expect meg.send(Server.lending.record_return(stale)) fails e
+      and e.message == "This customer's car has already been returned."
+    _ = scenes.undo_return(meg, kim)
+    expect meg.send(Server.lending.record_return(stale)) fails e and e.code == "changed_elsewhere"
+    expect meg.send(Server.lending.delay(stale, march(5), "")) fails e
+      and e.code == "changed_elsewhere"
+  })
+}
+
+test "a reservation is made once, whatever the network does" with test_tabs {
+  play(() => {
+    meg = manager_of(2)
+    tab = meg.open_tab("/reserve")
+    tab.type("Name", "Kim")
+    tab.type("Phone", "555-0100")
+    tab.set_network(each(:lost_request(1), :lost_reply(1), :repeat(5s)))
+    tab.click("Reserve")
+    wait(45s)
+    expect meg.send(Server.board.overview(0)).entries.size == 1
+      and tab.address() == "/reservations/1001"
+  })
+}
+
+test "a delay is saved once, even if the server crashes or its disk fails" {
+  play(() => {
+    meg = manager_of(1)
+    (kim, _) = (lend(meg, "Kim", "L1", stay(1, 2)), reserve(meg, "Lee", stay(3, 4)))
+    same_call = meg.with_header("idempotency-key", "one-delay")
+    delaying = Server.lending.delay(seen(meg, kim), march(3), "")
+    _ = simulate(() => same_call.post_call(delaying))
+    expect same_call.send(delaying) == ["Lee"] and record(meg, kim).history.size == 3
+  })
+}
+
+test "a restart keeps the book, and everyone's place in line" {
+  play(() => {
+    meg = manager_of(2)
+    (kim, _) = (lend(meg, "Kim", "L1", stay(1, 2)), reserve(meg, "Lee", stay(3, 4)))
+    before = meg.send(Server.board.overview(0))
+    kill()
+    start([])
+    expect meg.send(Server.board.overview(0)) == before
+    _ = reserve(meg, "Max", stay(3, 4))
+    expect scenes.delay(meg, kim, march(3)) == ["Max"]
+  })
+}
