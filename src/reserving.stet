@@ -25,6 +25,7 @@ export mutation reserve(
   calendar.check_stay(stay, today)
   availability.check_fits(db, today, number, stay)
 
+  if db.reservations.has(number) { panic("a number is only given out once") }
   db.last_number = number
   db.phones.insert(number, Private(user.id, contact.phone))
   made = Reservation { adviser_id: user.id, customer: contact.customer, stay }

@@ -17,6 +17,7 @@ view ReserveScreen() at "/reserve" in Shell {
   <form
     class="card wide-form"
     on.submit={
+      // allow(unchecked-edit): this adds a reservation, and only suggests today's date.
       number = await Server.reserving.reserve(form)
       toasts.show("The loaner is reserved.", kind: :success)
       router.push("/reservations/{number}")
