@@ -1,15 +1,25 @@
+import calls { Edit }
 import server/access_test { Customer }
 import server/scenarios { anonymous }
 import server/two_worlds
+import ../share/dates { march, stay }
 import ./account { signed_in }
 import ./main { play }
 import ./people { invited }
+import ./scenes { contact, manager_of, seen }
+import ./reserving
+import ./customers
+import ./fleet
+import ./car
 
 // The whole team works in one book, so this is about roles, and those who have signed out or left.
 // It finds each export by itself.
 test "each route refuses those who may not use it" with scenarios {
   set_time_limit(5m)
-  access_test.run(play, set_up_users, [:shared("/*")])
+
+  // A call needs a shortage, which cars to spare rule out. call_list.tests tries who may record
+  // one.
+  access_test.run(play, set_up_users, [:shared("/*"), :untested("/_calls/call_list/record")])
 }
 
 // This plays a scene twice, changing only a secret, and fails if any route then sends an outsider
@@ -27,6 +37,25 @@ test "only a manager can tell what a colleague's email address is" with scenario
   })
 }
 
+test "a colleague can't tell what a customer's phone number is" with scenarios {
+  set_time_limit(5m)
+  two_worlds.run(play, worlds => {
+    (_, (ann, _), (bo, bo_id)) = (manager_of(1), invited("ann"), invited("bo"))
+    _ = worlds.secretly_either(
+      owner: ann,
+      outsiders: [bo, anonymous()],
+      () => ann.post_call(Server.reserving.reserve(contact("Kim", "555-0111"), stay(3, 4))),
+      () => ann.post_call(Server.reserving.reserve(contact("Kim", "555-0222"), stay(3, 4))),
+    )
+
+    // Nor does it help to guess the number, or to try to take the customer over.
+    _ = bo.post_call(
+      Server.customers.correct(1001, Edit.of(contact("Kim", "555-0111"), contact("Kim")))
+    )
+    _ = bo.post_call(Server.customers.reassign(seen(bo, 1001), bo_id))
+  })
+}
+
 const needs_an_account =
   "/_calls/* except /_calls/account/sign_in /_calls/reset/* /_calls/session /_calls/sign_out"
 
@@ -36,11 +65,22 @@ fn set_up_users(name: Str) -> Customer {
   (manager, (leaver, leaver_id)) = (signed_in("admin"), invited("left-{name}", :manager))
   expect signed_out.post("/_calls/sign_out", "").status() == 204
   manager.send(Server.people.set_disabled(leaver_id, true))
+
+  // The test repeats its requests, so it needs cars to spare, and a reservation at each stage.
+  for n in 1..=12 {
+    manager.send(Server.fleet.add(car.Details { tag: "{name}{n}", model: "Camry" }))
+  }
+
+  _ = scenes.reserve(adviser, name, stay(3, 4))
+  _ = scenes.delay(adviser, scenes.lend(adviser, name, "{name}1", stay(1, 2)), march(3))
+  _ = scenes.record_return(adviser, scenes.lend(adviser, name, "{name}2", stay(1, 2)))
   Customer {
     people: [adviser],
     staff: [manager],
     staff_only: [
       "/_calls/people/*",
+      "/_calls/customers/reassign",
+      "/_calls/call_list/everyones",
       "/_calls/fleet/* except /_calls/fleet/list /_calls/fleet/on_lot",
       "/_calls/department/* except /_calls/department/today",
     ],

@@ -39,6 +39,8 @@ test "each adviser has only their own calls, and a manager may see everyone's" w
 
     kims = Seen.of(ann.send(Server.call_list.mine())[0].topic)
     expect bo.send(Server.call_list.record(kims, true, "")) fails e and e.kind is :forbidden
+    expect scenarios.anonymous().send(Server.call_list.record(kims, true, "")) fails e
+      and e.kind is :signed_out
     expect bo.send(Server.call_list.everyones()) fails e and e.kind is :forbidden
   })
 }
