@@ -27,6 +27,8 @@ pub fn month_and_day(date: Date) -> Text {
 // As in "Mon, Mar 1".
 pub fn label(date: Date) -> Text { "{weekday(date).label}, {month_and_day(date)}" }
 
+pub fn label_with_year(date: Date) -> Text { "{label(date)}, {date.year}" }
+
 pub fn Stay.label(self) -> Text {
   if @first == @last { label(@first) } else { "{label(@first)} – {label(@last)}" }
 }

@@ -9,7 +9,7 @@
 .sign-in-again > .row { order: -1 }
 .sign-in-again::backdrop { background: var(--background) }
 
-.lobby { max-width: 28rem; padding-top: 12vh }
+.doorway { max-width: 28rem; padding-top: 12vh }
 .wordmark { display: flex; gap: .6rem; align-items: center; justify-content: center; font-size: 1.4rem; font-weight: 650; color: var(--primary-text) }
 .wide-form { max-width: 58rem }
 .wide-form .columns { --gap: 2.5rem }
@@ -36,7 +36,7 @@
 div.offer { border: 1px dashed var(--input); border-radius: var(--radius) }
 button.offer { border: 1px solid var(--ring); background: var(--selected); color: var(--primary-text); font-weight: 600 }
 button.offer:hover { box-shadow: 0 0 0 1px var(--ring) }
-.offers > p { flex-basis: 100%; max-width: none; font-size: .8rem }
+.offers > p { flex-basis: 100%; margin: 0; max-width: none; font-size: .8rem }
 .offer small { color: var(--muted-foreground); font-weight: 400 }
 
 .facts > div { display: grid; grid-template-columns: 8rem 1fr; align-items: baseline; margin: 0; padding-block: .4rem }
@@ -58,3 +58,7 @@ nav .count { min-width: 1.15rem; padding-inline: .3rem; border-radius: 1rem; bac
 .desk > li { flex-wrap: wrap }
 .desk > li > :first-child { flex: 1 1 14rem }
 .desk .actions { flex: none }
+@media (max-width: 48rem) {
+  nav a:has(.count) { position: relative }
+  nav .count { position: absolute; top: .1rem; left: calc(50% + .4rem) }
+}

@@ -125,3 +125,16 @@ test "the desk has today's pickups and returns, with the buttons that each perso
     expect tab.is_visible("The new date is recorded. That leaves Sam Delgado without a car.")
   })
 }
+
+test "a car that's off the road past its date isn't counted, and the board says why" {
+  play(() => {
+    meg = manager_of(1)
+    set_car_status(meg, "L1", :off_road(march(1)))
+    _ = reserve(meg, "Kim", stay(9, 9))
+    wait(24h)
+    tab = meg.open_tab("/")
+    expect tab.has_text(css("main"), "L1 should be back on the road by now.")
+    expect tab.texts(css(".case h3")) == ["Kim"]
+    expect bar_label(tab, 1, "off_road") == "Off the road: Tue, Mar 2 – Mon, Mar 15"
+  })
+}

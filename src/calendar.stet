@@ -20,7 +20,7 @@ pub fn Calendar.date_at(self, now: Moment) -> Date {
 // Refuses a date that someone has entered in `field`, unless it's within the coming year.
 pub fn check_upcoming(date: Date, today: Date, field: Str) {
   if date < today {
-    fail calls.invalid("{dates.label(date)}, {date.year} has already passed.", field: field)
+    fail calls.invalid("{dates.label_with_year(date)} has already passed.", field: field)
   }
 
   if time.days_between(today, date) > max_days_ahead {

@@ -93,7 +93,7 @@ test "the form says that a day is full, and an offer fills in other dates" with 
     tab.click("Reserve")
     expect tab.address() == "/reservations/1002"
     expect tab.texts(css(".facts dd"))
-      == ["Fri, Mar 5", "Sat, Mar 6", "ann", "2019 Sienna", "555-0142"]
+      == ["Fri, Mar 5, 2027", "Sat, Mar 6, 2027", "ann", "2019 Sienna", "555-0142"]
   })
 }
 

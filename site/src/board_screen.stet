@@ -36,6 +36,11 @@ view BoardScreen(edit week: Int = 0, edit mine: Bool = false) at "/" in Shell {
       }
     </div>
   } else {
+    for loaner in @loaners if loaner.status is :off_road(some(last)) and last < @book.today {
+      <p class="alert warning">
+        "{loaner.details.tag} should be back on the road by now. It isn't counted until a manager puts it back in service."
+      </p>
+    }
     <Totals book={@book} loaners={@loaners}/>
     <Shortages book={@book}/>
     <section>

@@ -88,9 +88,8 @@ fn whereabouts(loaner: Loaner, today: Date) -> (Text, Text) {
 }
 
 table tone(place: Str) -> Literal {
-  "On the lot"   => "success"
-  "Out"          => "primary"
-  "Overdue"      => "danger"
-  "Off the road" => "warning"
-  else           => "muted"
+  "On the lot" => "success"
+  "Out"        => "primary"
+  "Overdue"    => "warning"
+  else         => "muted"
 }

@@ -28,8 +28,10 @@ pub view Layout(children: view()) {
 }
 
 // Goes around the screens that a visitor may see.
-pub view Lobby(children: view()) in Layout {
-  <main class="flow narrow lobby">
+pub view Lobby(children: view()) in Layout { <Doorway>children()</Doorway> }
+
+pub view Doorway(children: view()) {
+  <main class="flow narrow doorway">
     <p class="wordmark"><Icon name={icons.car_front}/>"Loaner Book"</p>
     children()
   </main>

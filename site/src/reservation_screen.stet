@@ -57,10 +57,10 @@ view Facts(record: Record) {
   live entry = record.entry
 
   <dl class="facts">
-    <Fact label="Pickup" text={dates.label(@entry.stay.first)}/>
+    <Fact label="Pickup" text={dates.label_with_year(@entry.stay.first)}/>
     <Fact
       label={if @entry.standing is :returned { "Returned" } else { "Due back" }}
-      text={dates.label(@entry.stay.last)}
+      text={dates.label_with_year(@entry.stay.last)}
     />
     <Fact label="Loaner" text={@entry.car_tag else ""}/>
     <Fact label="Adviser" text={@entry.adviser}/>

@@ -21,6 +21,10 @@ pub view StayFields(number: Int?, initial: Stay) {
         stay={Stay { first, last }}
         on.pick={(@first, @last) = (value.first, value.last)}
       />
+    } else {
+      <p class="muted">
+        "Choose a return on or after the pickup, to see whether a loaner is free."
+      </p>
     }
   </div>
 }
