@@ -62,3 +62,9 @@ nav .count { min-width: 1.15rem; padding-inline: .3rem; border-radius: 1rem; bac
   nav a:has(.count) { position: relative }
   nav .count { position: absolute; top: .1rem; left: calc(50% + .4rem) }
 }
+
+/* A tablet has the top bar, but not the room for all of its words. */
+@media (48rem < width < 68rem) {
+  .shell > header .wide-only { display: none }
+  .stats { grid-template-columns: repeat(4, 1fr) }
+}

@@ -138,3 +138,17 @@ test "a car that's off the road past its date isn't counted, and the board says 
     expect bar_label(tab, 1, "off_road") == "Off the road: Tue, Mar 2 – Mon, Mar 15"
   })
 }
+
+test "each link in the top bar opens its screen, even while the book is empty" {
+  play(() => {
+    tab = invited("ann").0.open_tab("/account")
+    for (link, heading) in [
+      ("Board", "Board"), ("Today", "Today"), ("Calls", "Your calls"),
+      ("Reservations", "Reservations"), ("Fleet", "Fleet"),
+    ] {
+      tab.click(link)
+      expect tab.texts(css("h1")) == [heading]
+        and tab.texts(css("header nav [aria-current]")) == [link]
+    }
+  })
+}

@@ -47,4 +47,17 @@ pub view MoveOffers(entry: Entry, offers: [Offer]) {
   <Offers offers={offers} may_pick={entry.may_change} on.pick={await move_to(value)}/>
 }
 
-pub view PhoneLink(phone: Str) { <a class="phone" href="tel:{phone}">{phone}</a> }
+pub view PhoneLink(phone: Str) { <a class="phone" href="tel:{dialable(phone)}">{phone}</a> }
+
+// Leaves out the punctuation, and anything that follows the number, such as "ext. 12".
+fn dialable(phone: Str) -> Text {
+  var number = ""
+  for char in phone.chars {
+    if char.is_digit() or char == '+' { number.push_char(char) }
+    if char is 'a'..='z' | 'A'..='Z' and not number.is_empty() { break }
+  }
+
+  number
+}
+
+expect dialable("cell (312) 555-0100 ext. 12") == "3125550100"

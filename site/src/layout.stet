@@ -57,15 +57,15 @@ pub view Shell(children: view()) in Layout {
     <header>
       <a class="brand" href="/"><Icon name={icons.car_front}/>"Loaner Book"</a>
       <nav>
-        <NavLink section=""><Icon name={icons.calendar_range}/>"Board"</NavLink>
-        <NavLink section="today"><Icon name={icons.key_round}/>"Today"</NavLink>
-        <NavLink section="calls">
+        <NavLink href="/"><Icon name={icons.calendar_range}/>"Board"</NavLink>
+        <NavLink href="/today"><Icon name={icons.key_round}/>"Today"</NavLink>
+        <NavLink href="/calls">
           <Icon name={icons.phone}/>
           "Calls"
           if @to_call > 0 { <span class="count">"{@to_call}"</span> }
         </NavLink>
-        <NavLink section="reservations"><Icon name={icons.book_open}/>"Reservations"</NavLink>
-        <NavLink section="fleet"><Icon name={icons.car}/>"Fleet"</NavLink>
+        <NavLink href="/reservations"><Icon name={icons.book_open}/>"Reservations"</NavLink>
+        <NavLink href="/fleet"><Icon name={icons.car}/>"Fleet"</NavLink>
       </nav>
       <div class="row">
         <a class="button primary" href="/reserve" aria-label="New reservation">
@@ -79,10 +79,11 @@ pub view Shell(children: view()) in Layout {
   </div>
 }
 
-view NavLink(section: Str, children: view()) {
-  live is_current = (router.segments().first() else "") == section
+// A link is current on its own screen, and on those below it.
+view NavLink(href: Href, children: view()) {
+  live section: Text = "/{router.segments().first() else ""}"
 
-  <a href="/{section}" aria-current={if @is_current { "page" }}>
+  <a href={href} aria-current={if @section == Text("{href}") { "page" }}>
     children()
   </a>
 }
