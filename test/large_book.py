@@ -1,0 +1,91 @@
+#!/usr/bin/env python3
+"""Runs the built server with a large dealership's book, and times its heaviest queries.
+
+Forty cars are fully reserved for two months. Half of them are then delayed for most of a year, so
+that half of the reservations go short, and each needs a long search for other dates.
+"""
+import datetime
+import json
+import os
+import subprocess
+import tempfile
+import time
+import urllib.error
+import urllib.request
+
+CARS, ROUNDS, STAY_DAYS = 40, 20, 3
+URL = os.environ["URL"].rstrip("/")
+browser = urllib.request.build_opener(
+    urllib.request.ProxyHandler({}), urllib.request.HTTPCookieProcessor()
+)
+
+
+def call(export, **arguments):
+    headers = {"content-type": "application/json", "origin": URL}
+    request = urllib.request.Request(f"{URL}/_calls/{export}", json.dumps(arguments).encode(), headers)
+    try:
+        return json.loads(browser.open(request, timeout=60).read() or "null")
+    except urllib.error.HTTPError as refusal:
+        raise SystemExit(f"{export}: {refusal.code} {refusal.read().decode()}")
+
+
+def timed(export, **arguments):
+    start = time.monotonic()
+    result = call(export, **arguments)
+    print(f"{export}: {(time.monotonic() - start) * 1000:.0f} ms")
+    return result
+
+
+def wait_for_server():
+    for _ in range(300):
+        try:
+            return browser.open(f"{URL}/healthz", timeout=5)
+        except OSError:
+            time.sleep(0.1)
+    raise SystemExit("The server didn't start.")
+
+
+def check_large_book():
+    call("account/sign_in", email="meg@example.com", password="a-long-password")
+    today = datetime.date.fromisoformat(call("department/today"))
+
+    def day(offset):
+        return str(today + datetime.timedelta(offset))
+
+    def reserve(first, last):
+        contact = {"customer": {"name": "Kim"}, "phone": "555-0100"}
+        return call("reserving/reserve", contact=contact, stay={"first": day(first), "last": day(last)})
+
+    def seen(number):
+        return call("lookup/one", number=number)["entry"]["version"]
+
+    for n in range(CARS):
+        call("fleet/add", details={"tag": f"L{n}", "model": "Camry"})
+
+    loans = [reserve(1, STAY_DAYS - 1) for _ in range(CARS)]
+    for number, car in zip(loans, call("fleet/list")):
+        call("lending/hand_over", seen=seen(number), car_id=car["id"], last=day(STAY_DAYS - 1))
+
+    newer_half = []
+    for first in range(STAY_DAYS, STAY_DAYS * (ROUNDS + 1), STAY_DAYS):
+        numbers = [reserve(first, first + STAY_DAYS - 1) for _ in range(CARS)]
+        newer_half += numbers[CARS // 2 :]
+
+    for number in loans[: CARS // 2]:
+        call("lending/delay", seen=seen(number), last=day(360), note="")
+
+    board = timed("board/overview", week=0)
+    assert sorted(it["entry"]["number"] for it in board["shortages"]) == newer_half
+    assert all(it["offers"] for it in board["shortages"])
+    assert len(timed("call_list/mine")) == len(newer_half)
+
+
+with tempfile.TemporaryDirectory() as folder:
+    settings = {"DATA": f"{folder}/data", "ADMIN_EMAIL": "meg@example.com", "ADMIN_PASSWORD": "a-long-password"}
+    server = subprocess.Popen(os.environ["PROGRAM"], env=os.environ | settings, stderr=subprocess.DEVNULL)
+    try:
+        wait_for_server()
+        check_large_book()
+    finally:
+        server.terminate()
+        server.wait()
