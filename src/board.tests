@@ -152,3 +152,13 @@ test "each link in the top bar opens its screen, even while the book is empty" {
     }
   })
 }
+
+test "a customer who misses their pickup stays on the desk until their days have passed" {
+  play(() => {
+    meg = manager_of(2)
+    _ = (reserve(meg, "Kim", stay(1, 1)), reserve(meg, "Lee", stay(1, 2)))
+    wait(24h)
+    tab = meg.open_tab("/today")
+    expect tab.texts(css("#leaving a")) == ["Lee"] and tab.is_visible("Not picked up")
+  })
+}

@@ -110,3 +110,16 @@ test "a customer who has agreed to new dates isn't called again" {
     expect meg.send(Server.call_list.mine()).is_empty()
   })
 }
+
+test "a shortage that shrinks needs no new call, and one that has passed isn't good news" {
+  play(() => {
+    meg = manager_of(1)
+    _ = reserve(meg, "Kim", stay(1, 2))
+    set_car_status(meg, "L1", :off_road(none))
+    tell_everyone(meg)
+    wait(24h)
+    expect still_to_call(meg).is_empty()
+    wait(24h)
+    expect still_to_call(meg) == [("Kim", :missed_pickup)]
+  })
+}
