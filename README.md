@@ -23,10 +23,10 @@ NOTES.md has the rules, and the questions that the brief leaves open.
 - A new reservation gets a higher number than any that was given out before, and none is erased.
 - Every change to a reservation adds to its history, which is never rewritten.
 
-It shows these of the recount, for any list of cars and reservations (src/forecast.stet, fairness.stet and offers.stet):
+It shows these of the recount, for any list of cars, and any list of reservations in the order that they were made (src/forecast.stet, fairness.stet and offers.stet):
 
 - A car that's out isn't counted until the day after it's due, and an overdue one isn't counted on any day.
-- If a reservation has a car on some day, so does every earlier one that wants that day. The coming days on which it has none are exactly those that are reported.
+- If a reservation has a car on some day, so does every earlier one that wants that day. The coming days on which it has none are exactly those that the recount lists.
 - No day promises more cars than it has, and nobody goes without while one is spare.
 - Taking a day that's found to be free costs no other customer their car.
 - The earlier and the later offer have a car on every day, and no nearer stay of that length would work.
