@@ -25,6 +25,7 @@ The book:
 - No day promises more cars than there are, and nobody goes without while a car is spare.
 - Shortages fall on the most recently made reservations first.
 - A new reservation joins the back of the line, and none is ever erased.
+- A departure and a cancellation can't be undone, and nor can a return once its day is over.
 - Reserving, moving or handing over a car never takes a car from another customer.
 - The dates that are offered have a car on every day, and no nearer ones would.
 - Every change to a reservation is in its history, which is never rewritten.
@@ -38,7 +39,6 @@ The book:
 - The offers are the nearest earlier and the nearest later stay of the same length, and the longest part of the customer's own days. Each begins and ends on a day when the department is open, which at first is Monday to Saturday. An adviser may still type in a closed day.
 - An offer holds no car. Two customers may be offered the same dates, and the first to be moved gets them.
 - A car may be handed over early, if one is spare on the extra days. It isn't handed over for a day that's promised to someone else, even while it's on the lot.
-- A departure and a cancellation can't be undone.
 - A manager who makes a reservation is its adviser, until they give it to someone who can sign in.
 - A customer who misses their pickup keeps the rest of their days. Once those have passed they hold no car, but stay on the call list until they're moved or canceled.
 - A car that's off the road past its expected date counts as away until a manager puts it back.

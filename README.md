@@ -21,6 +21,7 @@ NOTES.md has the rules, and the questions that the brief leaves open.
 - Only a manager changes the fleet or the settings, or gives a customer to someone else.
 - A reservation that has a car out keeps that car until its return is recorded, and the car can't be retired or taken off the road meanwhile.
 - A new reservation gets a higher number than any that was given out before, and none is erased.
+- A reservation that has left, ended or been canceled never waits in line again. A return is only undone on its own day, and for the same car.
 - Every change to a reservation adds to its history, which is never rewritten.
 
 It shows these of the recount, for any list of cars, and any list of reservations in the order that they were made (src/forecast.stet, fairness.stet and offers.stet):

@@ -1,5 +1,6 @@
 // What the rules in state.stet ask of a reservation that has changed from `was` to `now`. The
 // mutations don't call these, so a slip in one can't hide a slip in the other.
+import time { Date }
 import ./reservation { Reservation }
 
 pub fn is_return_or_its_undoing(was: Reservation, now: Reservation) -> Bool {
@@ -20,8 +21,23 @@ pub fn stays_out_until_returned(was: Reservation?, now: Reservation?) -> Bool {
   }
 }
 
-// Whether this is a new reservation, a move or a departure.
+// A departure and a cancellation are final, and so is a return once its day is over.
+pub fn follows_its_stages(was: Reservation?, now: Reservation?, today: Date) -> Bool {
+  (some(earlier), some(later)) = (was?.stage, now?.stage) else return true
+  match (earlier, later) {
+    (:reserved, :out(_) | :canceled) | (:out(_), :returned(_)) => true
+    (:returned(back), :out(car_id)) => back.car_id == car_id and back.date == today
+    else => earlier == later
+  }
+}
+
+// Whether the reservation may now hold days that it didn't. That's assumed of any step that isn't
+// listed here. A delay and an undone return only say where a car is, so they're never refused.
 pub fn takes_days(was: Reservation?, now: Reservation?) -> Bool {
-  earlier = was else return true
-  earlier.stage is :reserved and (now?.stay != earlier.stay or now?.stage is some(:out(_)))
+  (some(earlier), some(later)) = (was, now) else return true
+  match (earlier.stage, later.stage) {
+    (_, :returned(_) | :canceled) | (:out(_), :out(_)) => false
+    (:reserved, :reserved) => later.stay != earlier.stay
+    else => not is_return_or_its_undoing(earlier, later)
+  }
 }

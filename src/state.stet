@@ -110,6 +110,13 @@ pub State is saved_state.Stored {
       takes_nothing or leaves_nobody_short(before, after, tx.now),
     )
 
+    in_order = reservations.all_changes(
+      before.reservations,
+      (_, was, now) => rules.follows_its_stages(was, now, before.calendar.date_at(tx.now)),
+    )
+    kept_stages = tx.keeps_rule("a reservation takes its stages in order", in_order)
+    proved require kept_stages
+
     is_recorded = reservations.all_changes(before.reservations, (number, _, _) => {
       history.count_under(number) > before.history.count_under(number)
     })

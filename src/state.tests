@@ -42,7 +42,11 @@ fn add_event(edit db: State, number: Int) {
 
 // Returns the name of the rule that this edit breaks, if any. Meg is the manager.
 fn broken_by(user_id: Str, make_edit: fn(edit State)) -> Text? {
-  (before, role) = (sample_state(), if user_id == "meg" { Role.manager } else { Role.adviser })
+  broken_from(sample_state(), user_id, make_edit)
+}
+
+fn broken_from(before: State, user_id: Str, make_edit: fn(edit State)) -> Text? {
+  role = if user_id == "meg" { Role.manager } else { Role.adviser }
   var after = copy before, tx = saved_state.fake_tx(user_id, march(1).start_of_day(), role.rank())
   make_edit(edit after)
   saved_state.run_rules(before, after, edit tx)
@@ -124,6 +128,72 @@ test "nobody takes another customer's car" {
   expect broken_by("meg", db => {
     for number in [1002, 1003] { force_reservation(edit db, number, "ann", stay(2, 4)) }
   }) == rule
+}
+
+test "a reservation that has ended can't come back for a newer customer's car" {
+  ended = each(Stage.canceled, Stage.returned(Return { car_id: "A", date: march(1) }))
+  revived = each(Stage.reserved, Stage.out("B"))
+  var before = sample_state()
+  force_reservation(edit before, 1002, "ann", stay(3, 4), ended)
+  force_reservation(edit before, 1004, "bo", stay(3, 4))
+  expect broken_from(
+    before,
+    "meg",
+    db => force_reservation(edit db, 1002, "ann", stay(3, 4), revived),
+  ) == "nobody takes another customer's car"
+}
+
+test "undoing a return may leave someone short, but can't take more days with it" {
+  var before = sample_state()
+  back = Stage.returned(Return { car_id: "A", date: march(1) })
+  force_reservation(edit before, 1001, "ann", stay(1, 3), back)
+  expect broken_from(
+    before,
+    "meg",
+    db => force_reservation(edit db, 1001, "ann", stay(1, 3), :out("A")),
+  ) is none
+  expect broken_from(
+    before,
+    "meg",
+    db => force_reservation(edit db, 1001, "ann", stay(1, 4), :out("A")),
+  ) == "nobody takes another customer's car"
+}
+
+// Car B is spare on these days, so no step here costs anyone a car.
+test "a reservation takes its stages in order, and only that day's return is undone" {
+  stages: [(Str, Stage)] = [
+    ("reserved", :reserved),
+    ("out", :out("B")),
+    ("returned", :returned(Return { car_id: "B", date: march(1) })),
+    (
+      "returned earlier",
+      :returned(Return { car_id: "B", date: march(1).plus_days(-1) else never }),
+    ),
+    ("canceled", :canceled),
+  ]
+
+  var allowed = List<Text>()
+  for (old_name, was) in stages {
+    var before = sample_state()
+    force_reservation(edit before, 1002, "ann", stay(1, 2), was)
+    for (new_name, now) in stages {
+      broken =
+        broken_from(before, "meg", db => force_reservation(edit db, 1002, "ann", stay(1, 2), now))
+      if was == now {
+        expect broken is none
+      } else if broken is none {
+        allowed.push("{old_name} to {new_name}")
+      }
+    }
+  }
+
+  expect allowed == [
+    "reserved to out",
+    "reserved to canceled",
+    "out to returned",
+    "out to returned earlier",
+    "returned to out",
+  ]
 }
 
 test "every change is in the history, which is never rewritten" {
