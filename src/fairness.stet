@@ -1,5 +1,5 @@
 // What the recount promises to customers. `stet prove` shows these for every fleet and every book.
-import ./forecast { ahead_of, Forecast, Request, rivals_of }
+import ./forecast { ahead_of, Forecast, is_in_order, Request, rivals_of }
 
 // If a reservation has a car on some day, so does every earlier one that wants that day.
 pub proof fn shortages_fall_on_the_newest(
@@ -29,12 +29,6 @@ pub proof fn a_free_day_costs_nobody(book: Forecast, taker: Int, other: Request,
     book.requests.count(it => it.number != taker and it.number < other.number and it.span.has(day))
         + 1
       < book.cars_on(day)
-  }
-}
-
-spec fn is_in_order(requests: [Request]) -> Bool {
-  every i in 0..requests.size {
-    every j in 0..i { requests[j].number < requests[i].number }
   }
 }
 

@@ -4,6 +4,8 @@
 // again, so a reservation that has a car on each of its days can keep the same one throughout.
 import time { DayNumber }
 
+part proofs/forecast
+
 // Both the first day and the last count.
 pub data Span { first: DayNumber, last: DayNumber }
 
@@ -15,11 +17,36 @@ pub data Request { number: Int, span: Span }
 // A car is away if it's with a customer or off the road. It may have no day when it's due.
 pub type Presence = on_lot | away(due: DayNumber?)
 
-pub data Forecast { today: DayNumber, cars: List<Presence>, requests: List<Request> }
+pub type Forecast {
+  pub readonly today: DayNumber,
+  pub cars: List<Presence>,
+  pub readonly requests: List<Request>,
+}
+  // No two reservations share a place in line.
+  claim @requests.all_distinct(it => it.number)
+
+pub fn Forecast.new(
+  today: DayNumber,
+  take cars: List<Presence>,
+  take requests: List<Request>,
+) -> Forecast {
+  proved require requests.all_distinct(it => it.number)
+
+  Forecast { today, cars, requests }
+}
+
+pub spec fn is_in_order(requests: [Request]) -> Bool {
+  every i in 0..requests.size {
+    every j in 0..i { requests[j].number < requests[i].number }
+  }
+}
 
 pub fn Presence.is_expected(self, day: Int, today: Int) -> Bool {
-  // A car that's overdue isn't counted on for any day.
+  claim if self is :on_lot { result }
+
+  // A car that's overdue, or has no date, isn't counted on for any day.
   claim if self is :away(some(due)) and due < today { not result }
+  claim if self is :away(none) { not result }
 
   // Nor is one that's away counted on for today, whenever it's due.
   claim if self is :away(_) and day == today { not result }
@@ -67,6 +94,26 @@ pub fn Forecast.short_days(self, request: Request) -> List<DayNumber> {
   days
 }
 
+// Whether `request` would have a car that day, once `taken` was put in the book. That replaces any
+// reservation with the same number.
+pub spec fn Forecast.would_have_car(self, taken: Request, request: Request, day: Int) -> Bool {
+  line = @requests.filter(it => it.number != taken.number) + [taken]
+  request.span.has(day)
+    and line.count(it => it.number < request.number and it.span.has(day)) < @cars_on(day)
+}
+
+// Whether `taken` would have a car on each of its days, and everyone else would keep theirs.
+pub spec fn Forecast.could_grant(self, taken: Request) -> Bool {
+  is_served = every day in taken.span.first..=taken.span.last { @would_have_car(taken, taken, day) }
+  is_served and every day: Int { @costs_nobody(taken, day) }
+}
+
+pub spec fn Forecast.costs_nobody(self, taken: Request, day: Int) -> Bool {
+  every other in @requests {
+    if other.number != taken.number and @has_car(other, day) { @would_have_car(taken, other, day) }
+  }
+}
+
 // Whether reservation `number`, which may be a new one, could have a car that day at nobody's cost.
 // Either one is spare, or the reservation already has one.
 pub fn Forecast.is_free_for(self, number: Int, day: Int) -> Bool {
@@ -77,7 +124,9 @@ pub fn Forecast.is_free_for(self, number: Int, day: Int) -> Bool {
 pub fn Forecast.fits(self, request: Request) -> Bool {
   claim result
     == every day in request.span.first..=request.span.last { @is_free_for(request.number, day) }
+  claim result == @could_grant(request)
 
+  proof only_free_days_can_be_granted(self, request)
   for day in request.span.first..=request.span.last {
     if not @is_free_for(request.number, day) { return false }
   }

@@ -11,7 +11,7 @@ test "offers step over full days, and don't begin or end on a closed one" {
     Request { number: 2, span: in_march(11, 12) },
   ]
   search = Search {
-    book: Forecast { today: march(1).day_number(), cars: [:on_lot], requests },
+    book: Forecast(today: march(1).day_number(), cars: [:on_lot], requests: requests),
     open_days: [:monday, :tuesday, :wednesday, :thursday, :friday],
     wanted: requests[1],
   }
@@ -22,13 +22,13 @@ test "offers step over full days, and don't begin or end on a closed one" {
 }
 
 test "nothing is offered while the only car is overdue" {
-  book = Forecast { today: 10, cars: [:away(9)], requests: [] }
+  book = Forecast(today: 10, cars: [:away(9)], requests: [])
   search = Search { book, open_days: Weekday.all, wanted: request(1, 20, 21) }
   expect search.earlier() is none and search.later() is none and search.longest_part() is none
 }
 
 test "nothing is offered that's too far ahead to reserve" {
-  book = Forecast { today: 0, cars: [:away(364)], requests: [] }
+  book = Forecast(today: 0, cars: [:away(364)], requests: [])
   expect Search { book, open_days: Weekday.all, wanted: request(1, 0, 0) }.later()
     == Span { first: 365, last: 365 }
   expect Search { book, open_days: Weekday.all, wanted: request(1, 0, 1) }.later() is none
@@ -36,8 +36,9 @@ test "nothing is offered that's too far ahead to reserve" {
 
 // Makes the move in a copy of the book, and recounts.
 fn is_harmless(book: Forecast, place: Size, span: Span) -> Bool {
-  var moved = copy book
-  moved.requests[place].span = span
+  var requests = book.requests
+  requests[place].span = span
+  moved = Forecast(book.today, book.cars, requests)
   moved.short_days(moved.requests[place]).is_empty()
     and moved.requests.all(
       other => moved.short_days(other).all(day => book.short_days(other).has(day))

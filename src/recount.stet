@@ -3,24 +3,57 @@
 import time { Date }
 import ../share/dates { Stay }
 import ./car { Status }
-import ./forecast { Forecast, Presence, Request, Span }
+import ./forecast { Forecast, is_in_order, Presence, Request, Span }
 import ./reservation { Reservation }
 import ./state { State }
 
 pub fn request(number: Int, stay: Stay) -> Request {
+  claim result.number == number
+  claim every date: Date {
+    result.span.has(date.day_number()) == (stay.first <= date <= stay.last)
+  }
+
   Request { number, span: Span { first: stay.first.day_number(), last: stay.last.day_number() } }
 }
 
 pub fn of(db: State, today: Date) -> Forecast {
+  claim result.today == today.day_number()
+
+  // It has each saved car once.
+  claim result.cars == db.cars.entries().map(((id, saved)) => presence(db, id, saved.status))
+
+  // It has each waiting reservation once, in the order that they were made, and nothing else.
+  claim is_in_order(result.requests)
+  claim every it in result.requests { waiting_request(db, it.number) == it }
+  claim every number: Int {
+    if waiting_request(db, number) is some(it) { result.requests.has(it) }
+  }
+
+  open = db.reservations.all_by(it => it.open).to_map()
+  prove every number: Int {
+    if db.reservations.row(number) is some(saved) and saved.stage is :reserved {
+      open.get(number) == saved
+    }
+  }
+
   var requests = List<Request>()
-  for row in db.reservations.all_by(it => it.open) {
-    saved = row.value()
-    if saved.stage is :reserved { requests.push(request(row.key(), saved.stay)) }
+  for number, saved in open {
+    invariant every done: Int {
+      if waiting_request(db, done) is some(it) and not _rest.has(done) { requests.has(it) }
+    }
+
+    if saved.stage is :reserved { requests.push(request(number, saved.stay)) }
   }
 
   requests.sort_by(it => it.number)
-  cars = db.cars.all().map(row => presence(db, row.key(), row.value().status))
-  Forecast { today: today.day_number(), cars, requests }
+  cars = db.cars.all().to_list().map(((id, saved)) => presence(db, id, saved.status))
+  Forecast(today.day_number(), cars, requests)
+}
+
+// What the saved reservation with this number asks for, if it's still waiting for its car.
+pub spec fn waiting_request(db: State, number: Int) -> Request? {
+  saved = try db.reservations.row(number)
+  if saved.stage is :reserved { request(number, saved.stay) } else { none }
 }
 
 pub fn customer_names(db: State, requests: [Request]) -> List<Text> {
@@ -37,6 +70,18 @@ fn presence(db: State, car_id: Str, status: Status) -> Presence {
   claim every number: Int {
     if db.reservations.row(number) is some(loan) and loan.stage is :out(id) and id == car_id {
       result == :away(loan.stay.last.day_number())
+    }
+  }
+
+  spec is_lent = any number: Int {
+    db.reservations.row(number) is some(loan) and loan.stage is :out(id) and id == car_id
+  }
+
+  claim if not is_lent {
+    match status {
+      :in_service => result is :on_lot
+      :off_road(some(date)) => result == :away(date.day_number())
+      else => result is :away(none)
     }
   }
 
