@@ -36,6 +36,8 @@ pub fn offers_if_needed(db: State, book: Forecast, shown: Entry) -> List<Offer> 
 }
 
 fn offers_for(db: State, book: Forecast, wanted: Request) -> List<Offer> {
+  claim every offer in result { book.could_grant(recount.request(wanted.number, offer.stay)) }
+
   search = Search { book, open_days: db.calendar.open_days, wanted }
   found: List<(OfferKind, Span?)> = [
     (:earlier, search.earlier()), (:later, search.later()), (:shorter, search.longest_part()),
@@ -48,11 +50,31 @@ fn offers_for(db: State, book: Forecast, wanted: Request) -> List<Offer> {
 
 // Refuses dates on which this reservation would have no car, or would take someone else's.
 pub fn check_fits(db: State, today: Date, number: Int, stay: Stay) {
+  claim succeeds == recount.of(db, today).could_grant(recount.request(number, stay))
+
   if full_days_for(recount.of(db, today), number, stay).first() is some(day) {
     fail calls.invalid("No loaner is free on {dates.label(day)}. Choose other dates.")
   }
 }
 
 fn full_days_for(book: Forecast, number: Int, stay: Stay) -> List<Date> {
-  stay.first.through(stay.last).filter(day => not book.is_free_for(number, day.day_number()))
+  claim result.is_empty() == book.could_grant(recount.request(number, stay))
+
+  // Each day that's named would be refused by itself, and no other would.
+  claim every day: Date {
+    result.has(day)
+      == (stay.first <= day <= stay.last
+        and not book.could_grant(recount.request(number, Stay { first: day, last: day })))
+  }
+
+  full_days =
+    stay.first.through(stay.last).filter(day => not book.is_free_for(number, day.day_number()))
+  prove every day in stay.first.day_number()..=stay.last.day_number() {
+    book.is_free_for(number, day) or not full_days.is_empty()
+  } by {
+    prove Date.from_day_number(day).day_number() == day
+    prove stay.first.through(stay.last).has(Date.from_day_number(day))
+  }
+
+  full_days
 }

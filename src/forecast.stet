@@ -104,6 +104,7 @@ pub spec fn Forecast.would_have_car(self, taken: Request, request: Request, day:
 
 // Whether `taken` would have a car on each of its days, and everyone else would keep theirs.
 pub spec fn Forecast.could_grant(self, taken: Request) -> Bool {
+  opaque
   is_served = every day in taken.span.first..=taken.span.last { @would_have_car(taken, taken, day) }
   is_served and every day: Int { @costs_nobody(taken, day) }
 }
@@ -126,7 +127,6 @@ pub fn Forecast.fits(self, request: Request) -> Bool {
     == every day in request.span.first..=request.span.last { @is_free_for(request.number, day) }
   claim result == @could_grant(request)
 
-  proof only_free_days_can_be_granted(self, request)
   for day in request.span.first..=request.span.last {
     if not @is_free_for(request.number, day) { return false }
   }

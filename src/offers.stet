@@ -20,7 +20,10 @@ spec fn Search.would_work(self, first: Int) -> Bool {
     and due <= @book.today + max_days_ahead
     and @is_open(pickup)
     and @is_open(due)
-    and every day in pickup..=due { @book.is_free_for(@wanted.number, day) }
+    and @book.could_grant(Request {
+      number: @wanted.number,
+      span: Span { first: pickup, last: due },
+    })
 }
 
 fn Search.starting(self, first: Int) -> Span? {
@@ -76,10 +79,48 @@ pub fn Search.later(self) -> Span? {
   none
 }
 
+// Whether these are some of the wanted days, and the customer could have a car for just those.
+spec fn Search.part_would_work(self, part: Span) -> Bool {
+  max(@book.today, @wanted.span.first) <= part.first <= part.last <= @wanted.span.last
+    and @is_open(part.first)
+    and @is_open(part.last)
+    and @book.could_grant(Request { number: @wanted.number, span: part })
+}
+
+spec fn is_as_good(best: Span, other: Span) -> Bool {
+  extra_days = (best.last - best.first) - (other.last - other.first)
+  extra_days > 0 or (extra_days == 0 and best.first <= other.first)
+}
+
 // The longest run of the wanted days that has a car. Of two that tie, it's the earlier.
 pub fn Search.longest_part(self) -> Span? {
+  claim if result is some(span) { @part_would_work(span) }
+  claim every other: Span {
+    if @part_would_work(other) { result is some(span) and is_as_good(span, other) }
+  }
+
+  start = max(@book.today, @wanted.span.first)
   var best: Span? = none, run_start: DayNumber? = none
-  for day in max(@book.today, @wanted.span.first)..=@wanted.span.last {
+  for day in start..=@wanted.span.last {
+    invariant if best is some(span) { @part_would_work(span) and span.last < day }
+    invariant every other: Span {
+      if @part_would_work(other) and other.last < day {
+        best is some(span) and is_as_good(span, other)
+      }
+    }
+
+    invariant if run_start is some(first) {
+      start <= first < day
+        and @is_open(first)
+        and every past in first..day { @book.is_free_for(@wanted.number, past) }
+    }
+
+    invariant every other: Span {
+      if @part_would_work(other) and other.first < day <= other.last {
+        run_start is some(first) and first <= other.first
+      }
+    }
+
     if not @book.is_free_for(@wanted.number, day) {
       run_start = none
     } else if @is_open(day) {

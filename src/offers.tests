@@ -34,6 +34,12 @@ test "nothing is offered that's too far ahead to reserve" {
   expect Search { book, open_days: Weekday.all, wanted: request(1, 0, 1) }.later() is none
 }
 
+// The offers' claims take `is_open` at its word.
+test "a day's number gives the calendar's weekday" (date: time.Date, open_days: List<Weekday>) {
+  search = Search { book: Forecast(0, [], []), open_days, wanted: request(1, 0, 0) }
+  expect search.is_open(date.day_number()) == open_days.has(dates.weekday(date))
+}
+
 // Makes the move in a copy of the book, and recounts.
 fn is_harmless(book: Forecast, place: Size, span: Span) -> Bool {
   var requests = book.requests

@@ -2,6 +2,7 @@
 part of forecast
 
 pub proof fn only_free_days_can_be_granted(book: Forecast, taken: Request) {
+  about book.could_grant(taken)
   claim book.could_grant(taken)
     == every day in taken.span.first..=taken.span.last { book.is_free_for(taken.number, day) }
 
