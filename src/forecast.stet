@@ -134,11 +134,53 @@ pub fn Forecast.fits(self, request: Request) -> Bool {
   true
 }
 
+pub spec fn Forecast.is_short(self, number: Int, day: Int) -> Bool {
+  any own in @requests {
+    own.number == number and own.span.has(day) and not @has_car(own, day)
+  }
+}
+
+pub spec fn Forecast.is_newly_short(self, number: Int, earlier: Forecast) -> Bool {
+  any day: DayNumber {
+    day >= @today and @is_short(number, day) and not earlier.is_short(number, day)
+  }
+}
+
 // The reservations that are short on some day when they weren't in `earlier`.
 pub fn Forecast.worse_off_than(self, earlier: Forecast) -> List<Request> {
-  @requests.filter(request => {
-    was = earlier.requests.first_where(it => it.number == request.number)
-    @short_days(request)
-      .any(day => not (was is some(own) and own.span.has(day) and not earlier.has_car(own, day)))
-  })
+  claim result == @requests.filter(request => @is_newly_short(request.number, earlier))
+
+  // Nobody loses a car without being named, and nobody is named who has a car on all their days.
+  claim every request in @requests {
+    every day in @today..=request.span.last {
+      if earlier.requests.has(request) and earlier.has_car(request, day) {
+        @has_car(request, day) or result.has(request)
+      }
+    }
+  }
+
+  claim every request in result {
+    any day in request.span.first..=request.span.last { not @has_car(request, day) }
+  }
+
+  @requests.filter(request => @loses_a_day(request, earlier))
+}
+
+fn Forecast.loses_a_day(self, request: Request, earlier: Forecast) -> Bool {
+  claim if @requests.has(request) { result == @is_newly_short(request.number, earlier) }
+
+  was = earlier.requests.first_where(it => it.number == request.number)
+  prove every day: Int {
+    earlier.is_short(request.number, day)
+      == (was is some(own) and own.span.has(day) and not earlier.has_car(own, day))
+  }
+
+  prove every day: Int {
+    if @requests.has(request) {
+      @is_short(request.number, day) == (request.span.has(day) and not @has_car(request, day))
+    }
+  }
+
+  @short_days(request)
+    .any(day => not (was is some(own) and own.span.has(day) and not earlier.has_car(own, day)))
 }

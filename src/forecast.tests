@@ -42,6 +42,18 @@ test "a reservation may keep its own days on a full day, but can't take a newer 
   expect book.fits(request(2, 12, 13)) and not book.fits(request(2, 11, 11))
 }
 
+test "only those who lose a coming day are worse off, even if fewer days are short" {
+  requests: List<Request> = [
+    request(1, 8, 9), request(2, 10, 10), request(3, 10, 11), request(4, 12, 12),
+  ]
+  (earlier, later) = (Forecast(10, [:away(10)], requests), Forecast(10, [:away(11)], requests))
+  expect later.worse_off_than(earlier) == [request(3, 10, 11)]
+  expect earlier.worse_off_than(later).is_empty()
+
+  moved = Forecast(10, [], [request(1, 11, 11)])
+  expect moved.worse_off_than(Forecast(10, [], [request(1, 12, 13)])) == moved.requests
+}
+
 test "the recount matches handing out each day's keys one by one" (
   today: NearDay,
   dues: List<NearDay?>,
