@@ -6,6 +6,7 @@ import server/backend { Now, Staff, Tx, User }
 import ./access
 import ./availability { Offer }
 import ./entry { Entry }
+import ./forecast { Forecast }
 import ./history { HistoryLine }
 import ./recount
 import ./reservation { News, Note, Reservation, Told }
@@ -22,11 +23,46 @@ pub data Call {
   latest: HistoryLine,
 }
 
+// They have no car, have missed their pickup, were last told that they had no car, or are overdue.
+spec fn needs_a_call(book: Forecast, number: Int, saved: Reservation) -> Bool {
+  today = Date.from_day_number(book.today)
+  has_no_car = any date: Date { entry.lacks_a_car(book, number, saved, date) }
+  match saved.stage {
+    :reserved => has_no_car or saved.stay.first < today or saved.told?.news is some(:no_car(_))
+    :out(_) => saved.stay.last < today
+    :returned(_) | :canceled => false
+  }
+}
+
+// Whether this has one call for each customer of the adviser who needs one, and no other call. With
+// no adviser, it's about everyone's customers.
+spec fn is_call_list(found: [Call], db: State, book: Forecast, adviser_id: Text?) -> Bool {
+  has_no_others = every call in found { is_to_call(db, book, adviser_id, call.entry.number) }
+  has_all = every number: Int {
+    if is_to_call(db, book, adviser_id, number) {
+      any call in found { call.entry.number == number }
+    }
+  }
+
+  has_all and has_no_others and found.all_distinct(call => call.entry.number)
+}
+
+spec fn is_to_call(db: State, book: Forecast, adviser_id: Text?, number: Int) -> Bool {
+  saved = db.reservations.row(number) else return false
+  (adviser_id is none or saved.adviser_id == adviser_id) and needs_a_call(book, number, saved)
+}
+
 export query mine(user: User, db: State, now: Now) -> List<Call> {
+  claim succeeds and is_call_list(result, db, recount.of(db, db.calendar.date_at(now)), user.id)
+
   list(db, user, now, only_own: true)
 }
 
 export query everyones(staff: Staff, db: State, now: Now) -> List<Call> {
+  claim if succeeds {
+    is_call_list(result, db, recount.of(db, db.calendar.date_at(now)), none)
+  }
+
   list(db, User.of_staff(staff), now, only_own: false)
 }
 
@@ -55,17 +91,38 @@ export mutation record(
 }
 
 fn list(db: State, user: User, now: Moment, only_own: Bool) -> List<Call> {
+  spec adviser_id = if only_own { some(user.id) } else { none }
+  claim if only_own { succeeds }
+  claim if succeeds {
+    is_call_list(result, db, recount.of(db, db.calendar.date_at(now)), adviser_id)
+  }
+
   today = db.calendar.date_at(now)
   book = recount.of(db, today)
+  prove Date.from_day_number(book.today) == today
   var found = List<Call>()
-  for shown in entry.all_open(db, user, book) {
+  entries = entry.all_open(db, user, book)
+  for at, shown in entries {
+    invariant found.all_distinct(call => call.entry.number)
+    invariant every call in found { is_to_call(db, book, adviser_id, call.entry.number) }
+    invariant every call in found {
+      every i in at..entries.size { entries[i].number != call.entry.number }
+    }
+
+    invariant every i in 0..at {
+      if is_to_call(db, book, adviser_id, entries[i].number) {
+        any call in found { call.entry.number == entries[i].number }
+      }
+    }
+
     if only_own and not shown.is_own { continue }
-    told = access.reservation_to_change(db, user, shown.number).told
-    news = news_for(shown, told, today) else continue
+    saved = access.reservation_to_change(db, user, shown.number)
+    proof has_news_when_needed(user, book, shown, saved)
+    news = news_for(shown, saved.told, today) else continue
     found.push(Call {
       entry: shown,
       topic: Topic { number: shown.number, news },
-      is_told: told is some(earlier) and covers(earlier, news, today),
+      is_told: saved.told is some(earlier) and covers(earlier, news, today),
       phone: access.phone(db, user, shown.number) else panic("they may change this reservation"),
       offers: availability.offers_if_needed(db, book, shown),
       latest: history.newest_first(db, shown.number)[0],
@@ -86,6 +143,20 @@ fn news_for(shown: Entry, told: Told?, today: Date) -> News? {
     :reserved | :not_picked_up if expects_no_car => :has_car_again
     :not_picked_up => :missed_pickup
     else => none
+  }
+}
+
+proof fn has_news_when_needed(user: User, book: Forecast, shown: Entry, saved: Reservation) {
+  require shown.shows(user, book, saved)
+  claim (news_for(shown, saved.told, Date.from_day_number(book.today)) is not none)
+    == needs_a_call(book, shown.number, saved)
+
+  if shown.short_days.first() is some(date) {
+    prove shown.short_days.has(date) and entry.lacks_a_car(book, shown.number, saved, date)
+  } else {
+    prove every date: Date {
+      not shown.short_days.has(date) and not entry.lacks_a_car(book, shown.number, saved, date)
+    }
   }
 }
 

@@ -28,6 +28,8 @@ pub data Entry {
 }
 
 pub fn Entry.new(db: State, user: User, book: Forecast, number: Int, saved: Reservation) -> Entry {
+  claim result.number == number and result.shows(user, book, saved)
+
   short_days = short_days_of(book, number, saved)
   Entry {
     number,
@@ -47,10 +49,50 @@ pub fn Entry.new(db: State, user: User, book: Forecast, number: Int, saved: Rese
   }
 }
 
+// Whether this entry tells the truth about a saved reservation, in all that a call depends on.
+pub spec fn Entry.shows(self, user: User, book: Forecast, saved: Reservation) -> Bool {
+  today = Date.from_day_number(book.today)
+  has_short_days = every date: Date {
+    @short_days.has(date) == lacks_a_car(book, @number, saved, date)
+  }
+
+  has_car = saved.stage is :reserved and @short_days.is_empty()
+  @customer == saved.customer
+    and @is_own == (saved.adviser_id == user.id)
+    and (saved.stage is :returned(_) or @stay == saved.stay)
+    and has_short_days
+    and (@standing is :no_car) == (not @short_days.is_empty())
+    and (@standing is :reserved) == (has_car and today <= saved.stay.first)
+    and (@standing is :not_picked_up) == (has_car and saved.stay.first < today)
+    and (@standing is :overdue) == (saved.stage is :out(_) and saved.stay.last < today)
+}
+
+// Whether this is a coming day on which a waiting reservation wants a car, and has none.
+pub spec fn lacks_a_car(book: Forecast, number: Int, saved: Reservation, date: Date) -> Bool {
+  (wanted, day) = (recount.request(number, saved.stay), date.day_number())
+  saved.stage is :reserved
+    and day >= book.today
+    and wanted.span.has(day)
+    and not book.has_car(wanted, day)
+}
+
 // The reservations that are waiting or out, by their pickup day.
 pub fn all_open(db: State, user: User, book: Forecast) -> List<Entry> {
+  claim result.all_distinct(it => it.number)
+  claim every it in result {
+    db.reservations.row(it.number) is some(saved)
+      and saved.stage is :reserved | :out(_)
+      and it.shows(user, book, saved)
+  }
+
+  claim every number: Int {
+    if db.reservations.row(number)?.stage is some(:reserved | :out(_)) {
+      any it in result { it.number == number }
+    }
+  }
+
   entries =
-    db.reservations.all_by(it => it.open).map(row => Entry(db, user, book, row.key(), row.value()))
+    recount.open_reservations(db).map((number, saved) => Entry(db, user, book, number, saved))
   entries.sorted_by(it => (it.stay.first, it.number))
 }
 
@@ -67,6 +109,8 @@ fn version_of(db: State, number: Int) -> Version {
 }
 
 fn short_days_of(book: Forecast, number: Int, saved: Reservation) -> List<Date> {
+  claim every date: Date { result.has(date) == lacks_a_car(book, number, saved, date) }
+
   if saved.stage is not :reserved { return [] }
   book.short_days(recount.request(number, saved.stay)).map(day => Date.from_day_number(day))
 }

@@ -29,13 +29,7 @@ pub fn of(db: State, today: Date) -> Forecast {
     if waiting_request(db, number) is some(it) { result.requests.has(it) }
   }
 
-  open = db.reservations.all_by(it => it.open).to_map()
-  prove every number: Int {
-    if db.reservations.row(number) is some(saved) and saved.stage is :reserved {
-      open.get(number) == saved
-    }
-  }
-
+  open = open_reservations(db)
   var requests = List<Request>()
   for number, saved in open {
     invariant every done: Int {
@@ -48,6 +42,16 @@ pub fn of(db: State, today: Date) -> Forecast {
   requests.sort_by(it => it.number)
   cars = db.cars.all().to_list().map(((id, saved)) => presence(db, id, saved.status))
   Forecast(today.day_number(), cars, requests)
+}
+
+// The reservations that are waiting or out, by number.
+pub fn open_reservations(db: State) -> Map<Int, Reservation> {
+  claim every number: Int {
+    saved = db.reservations.row(number)
+    result.get(number) == if saved?.stage is some(:reserved | :out(_)) { saved } else { none }
+  }
+
+  db.reservations.all_by(it => it.open).to_map()
 }
 
 // What the saved reservation with this number asks for, if it's still waiting for its car.
