@@ -1,0 +1,167 @@
+// Takes long runs of random steps on both the server and a paper book. They have to accept the same
+// steps, name the same customers, and show the same board and call lists after each.
+import calls { Seen }
+import random
+import sim
+import time { Date }
+import server/scenarios { move_clock, TestClient }
+import ../share/dates { Stay }
+import ./board
+import ./call_list { Topic }
+import ./customers
+import ./fleet
+import ./lending
+import ./main { play }
+import ./paper_book { Change, PaperBook, Person, Step }
+import ./people { id_of, invited }
+import ./scenes { loaner, manager_of, seen }
+
+with scenarios
+
+const car_count = 2
+
+test "the server agrees with a paper book" (seed: sim.Seed) {
+  set_time_limit(2m)
+  play(() => {
+    meg = manager_of(car_count)
+    team = [invited("ann"), invited("bo"), (meg, id_of(meg, "admin"))]
+    var book = PaperBook { cars: List.filled(car_count, :in_service) }, dice = random.new(seed)
+    for _ in 0..60 {
+      (who, step) = (Person.all[dice.below(3)], draw_step(edit dice, book))
+      (user, expected) = (team[Int(who)].0, book.after(who, step))
+      named = take_step(user, team, book, step) catch refusal {
+        expect expected is none and refusal.kind is :invalid | :forbidden
+        continue
+      }
+
+      expect expected is not none
+      next = expected else never
+      is_return = step is :change(_, :record_return)
+      places = if is_return { book.losers_since(next) } else { next.losers_since(book) }
+      if step is not :next_day { expect named == places.map(name_at) }
+      book = next
+      check_board(meg, book)
+      for person in Person.all {
+        check_calls(team[Int(person)].0.send(Server.call_list.mine()), book, [person])
+      }
+
+      check_calls(meg.send(Server.call_list.everyones()), book, Person.all)
+    }
+  })
+}
+
+fn number_at(place: Int) -> Int { 1001 + place }
+
+fn name_at(place: Int) -> Text { "Customer {place}" }
+
+// Dates stay within a few days, so that customers often compete.
+fn draw_step(edit dice: random.Rng, book: PaperBook) -> Step {
+  first = book.today.plus_days(dice.below(5)) else never
+  (last, car) = (first.plus_days(dice.below(3)) else never, dice.below(car_count))
+  match dice.below(20) {
+    0 | 1 => :next_day
+    2 => :set_status(car, :off_road(first))
+    3 => :set_status(car, match dice.below(6) {
+      0 => :retired
+      1 => :off_road(none)
+      else => :in_service
+    })
+    roll if roll < 8 or book.lines.is_empty() => :reserve(first, last)
+    else => {
+      place = book.lines.size - 1 - dice.below(min(book.lines.size, 6))
+      changes: List<Change> = [
+        :move(first, last),
+        :cancel,
+        :hand_over(car, first),
+        :delay(last),
+        :record_return,
+        :undo_return,
+        :call(dice.below(4) > 0),
+        :reassign(Person.all[dice.below(3)]),
+      ]
+
+      // Most changes are refused at any one stage, so this leans toward those that aren't.
+      allowed = changes.filter(change => book.after(:meg, :change(place, change)) is not none)
+      choices = if dice.below(3) == 0 { changes } else { allowed }
+      :change(place, choices[dice.below(choices.size)])
+    }
+  }
+}
+
+// Returns the customers whom the server names as losing a day, or after a return as gaining one.
+fn take_step(
+  user: TestClient,
+  team: [(TestClient, Text)],
+  book: PaperBook,
+  step: Step,
+) -> List<Text> {
+  match step {
+    :reserve(first, last) =>
+      _ = scenes.reserve(user, name_at(book.lines.size), Stay { first, last })
+    :set_status(car, status) =>
+      return user.send(Server.fleet.set_status(Seen.of(loaner(user, "L{car + 1}")), status))
+    :next_day => move_clock(24h)
+    :change(place, change) => {
+      number = number_at(place)
+      match change {
+        :move(first, last) => scenes.move(user, number, Stay { first, last })
+        :cancel => scenes.cancel(user, number)
+        :hand_over(car, last) => scenes.hand_over(user, number, "L{car + 1}", last)
+        :delay(last) => return delay_as_previewed(user, number, last)
+        :record_return => return scenes.record_return(user, number)
+        :undo_return => return scenes.undo_return(user, number)
+        :call(was_reached) => {
+          topic = Topic { number, news: book.news(place) else :overdue }
+          user.send(Server.call_list.record(Seen.of(topic), was_reached, ""))
+        }
+        :reassign(adviser) =>
+          user.send(Server.customers.reassign(seen(user, number), team[Int(adviser)].1))
+      }
+    }
+  }
+
+  []
+}
+
+fn delay_as_previewed(user: TestClient, number: Int, last: Date) -> List<Text> {
+  preview = some(user.send(Server.lending.cost_of_delay(number, last))) catch _ { none }
+  named = scenes.delay(user, number, last)
+  expect preview.map(entries => entries.map(it => Text(it.customer.name))) == named
+  named
+}
+
+fn check_board(user: TestClient, book: PaperBook) {
+  (shown, short_days) = (user.send(Server.board.overview(0)), book.short_days())
+  var open = List<(Int, Date, Date, List<Date>)>()
+  for place, line in book.lines {
+    if line.progress is :waiting | :out(_) {
+      open.push((number_at(place), line.first, line.last, short_days[place]))
+    }
+  }
+
+  expect shown.entries
+      .map(it => (it.number, it.stay.first, it.stay.last, it.short_days))
+      .sorted_by(it => it.0)
+    == open
+  expect shown.shortages.map(it => it.entry.number).sorted()
+    == open.filter(it => not it.3.is_empty()).map(it => it.0)
+  expect shown.days.all(day => day.cars == book.keys_on(day.date))
+  for shortage in shown.shortages {
+    for offer in shortage.offers {
+      moving =
+        Step.change(shortage.entry.number - number_at(0), :move(offer.stay.first, offer.stay.last))
+      expect book.after(:meg, moving) is not none
+    }
+  }
+}
+
+fn check_calls(shown: [call_list.Call], book: PaperBook, advisers: [Person]) {
+  var expected = List<(Topic, Bool)>()
+  for place, line in book.lines {
+    if advisers.has(line.adviser) and book.news(place) is some(news) {
+      expected.push((Topic { number: number_at(place), news }, book.has_heard(place, news)))
+    }
+  }
+
+  expect shown.map(it => (it.topic, it.is_told)).sorted_by(it => it.0.number) == expected
+}
