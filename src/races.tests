@@ -1,4 +1,5 @@
 // What happens between people: two who act at once, a screen that's behind, and a server that dies.
+import sim
 import tasks
 import test_tabs { css }
 import server/scenarios { kill, start, wait }
@@ -12,32 +13,55 @@ import ./scenes { contact, lend, loaner, manager_of, record, reserve, seen }
 
 with scenarios
 
-test "four advisers race for two cars, and exactly two get one" {
+// A scene is too long for one simulation to try many orders. So each race takes a seed, and each of
+// the 128 seeds runs in an order of its own.
+test "four advisers race for two cars, and exactly two get one" (_seed: sim.Seed) {
   play(() => {
-    simulate(only: [], () => {
-      (meg, advisers) = (manager_of(2), ["ann", "bo", "cy", "di"].map(name => invited(name).0))
-      call = Server.reserving.reserve(contact("Kim"), stay(3, 4))
-      replies = tasks.map_index(advisers.size, i => advisers[i].post_call(call))
-      expect replies.count(reply => reply.status() == 200) == 2
-      expect replies.count(reply => reply.contains("No loaner is free on Wed, Mar 3.")) == 2
-      expect meg.send(Server.board.overview(0)).entries.map(it => it.number) == [1001, 1002]
-    })
+    (meg, advisers) = (manager_of(2), ["ann", "bo", "cy", "di"].map(name => invited(name).0))
+    call = Server.reserving.reserve(contact("Kim"), stay(3, 4))
+    replies =
+      simulate(only: [], () => tasks.map_index(advisers.size, i => advisers[i].post_call(call)))
+    expect replies.count(reply => reply.status() == 200) == 2
+    expect replies.count(reply => reply.contains("No loaner is free on Wed, Mar 3.")) == 2
+    expect meg.send(Server.board.overview(0)).entries.map(it => it.number) == [1001, 1002]
   })
 }
 
-test "two advisers reach for the same keys, and only one car leaves" {
+test "two advisers reach for the same keys, and only one car leaves" (_seed: sim.Seed) {
   play(() => {
-    simulate(only: [], () => {
-      (meg, advisers) = (manager_of(2), ["ann", "bo"].map(name => invited(name).0))
-      departures = advisers.map(adviser => {
-        number = reserve(adviser, "Kim", stay(1, 2))
-        Server.lending.hand_over(seen(adviser, number), loaner(meg, "L1").id, march(2))
-      })
-
-      replies = tasks.map_index(advisers.size, i => advisers[i].post_call(departures[i]))
-      expect replies.count(reply => reply.contains("L1 isn't on the lot any more.")) == 1
-      expect meg.send(Server.board.overview(0)).entries.count(it => it.standing is :out) == 1
+    (meg, advisers) = (manager_of(2), ["ann", "bo"].map(name => invited(name).0))
+    departures = advisers.map(adviser => {
+      number = reserve(adviser, "Kim", stay(1, 2))
+      Server.lending.hand_over(seen(adviser, number), loaner(meg, "L1").id, march(2))
     })
+
+    replies = simulate(
+      only: [],
+      () => tasks.map_index(advisers.size, i => advisers[i].post_call(departures[i])),
+    )
+    expect replies.count(reply => reply.contains("L1 isn't on the lot any more.")) == 1
+    expect meg.send(Server.board.overview(0)).entries.count(it => it.standing is :out) == 1
+  })
+}
+
+test "a reservation, a move and a longer loan race for one day, and one gets it" (_seed: sim.Seed) {
+  play(() => {
+    meg = manager_of(1)
+    (kim, lee) = (reserve(meg, "Kim", stay(1, 2)), reserve(meg, "Lee", stay(8, 9)))
+    requests = [
+      meg.new_call(Server.lending.hand_over(seen(meg, kim), loaner(meg, "L1").id, march(3))),
+      meg.new_call(Server.reserving.move(seen(meg, lee), stay(3, 4))),
+      meg.new_call(Server.reserving.reserve(contact("Max"), stay(3, 3))),
+    ]
+
+    replies = simulate(only: [], () => tasks.map_index(requests.size, i => requests[i].send()))
+    expect replies.count(reply => reply.contains("No loaner is free on Wed, Mar 3.")) == 2
+    winner = ["Kim", "Lee", "Max"][
+      replies.find_where(reply => reply.status() == 200) else panic("one is accepted")
+    ]
+    shown = meg.send(Server.board.overview(0))
+    holders = shown.entries.filter(it => it.stay.first <= march(3) <= it.stay.last)
+    expect holders.map(it => it.customer.name) == [winner] and shown.shortages.is_empty()
   })
 }
 
