@@ -1,8 +1,8 @@
-import calls { Edit }
+import calls { Edit, Seen }
 import server/access_test { Customer }
-import server/scenarios { anonymous }
+import server/scenarios { anonymous, move_clock }
 import server/two_worlds
-import ../share/dates { march, stay }
+import ../share/dates { march, stay, Stay }
 import ./account { signed_in }
 import ./main { play }
 import ./people { invited }
@@ -11,15 +11,16 @@ import ./reserving
 import ./customers
 import ./fleet
 import ./car
+import ./call_list { Topic }
+import ./department
+import ./availability
+import ./lending
 
 // The whole team works in one book, so this is about roles, and those who have signed out or left.
 // It finds each export by itself.
 test "each route refuses those who may not use it" with scenarios {
   set_time_limit(5m)
-
-  // A call needs a shortage, which cars to spare rule out. call_list.tests tries who may record
-  // one.
-  access_test.run(play, set_up_users, [:shared("/*"), :untested("/_calls/call_list/record")])
+  access_test.run(play, set_up_users, [:shared("/*")])
 }
 
 // This plays a scene twice, changing only a secret, and fails if any route then sends an outsider
@@ -27,13 +28,30 @@ test "each route refuses those who may not use it" with scenarios {
 test "only a manager can tell what a colleague's email address is" with scenarios {
   set_time_limit(5m)
   two_worlds.run(play, worlds => {
-    (manager, (bo, _)) = (signed_in("admin"), invited("bo"))
+    (manager, (bo, _)) = (manager_of(1), invited("bo"))
     _ = worlds.secretly_either(
       owner: manager,
       outsiders: [bo, anonymous()],
       () => manager.post_call(Server.people.invite("Ann", "ann@example.com", :adviser)),
       () => manager.post_call(Server.people.invite("Ann", "amy@example.com", :adviser)),
     )
+
+    // The test can't make up these requests by itself.
+    kim = scenes.reserve(bo, "Kim", stay(3, 4))
+    lee = scenes.lend(bo, "Lee", "L1", stay(1, 2))
+    _ = scenes.delay(bo, lee, march(3))
+    topic = copy bo.send(Server.call_list.mine())[0].topic
+    settings = manager.send(Server.department.settings())
+    for outsider in [bo, anonymous()] {
+      _ = outsider.post_call(Server.customers.correct(kim, Edit.of(contact("Kim"), contact("Kay"))))
+      _ = outsider.post_call(Server.department.change_settings(Edit.of(settings, settings)))
+      _ = outsider.post_call(Server.call_list.record(Seen.of(topic), true, "ann@example.com"))
+      _ = outsider.post_call(Server.lending.delay(seen(bo, lee), march(4), "ann@example.com"))
+      _ = outsider.post_call(Server.availability.check(kim, stay(3, 5)))
+      _ = outsider.post_call(Server.reserving.move(seen(bo, kim), stay(8, 9)))
+      _ = outsider.post_call(Server.lending.record_return(seen(bo, lee)))
+      _ = outsider.post_call(Server.lending.undo_return(seen(bo, lee)))
+    }
   })
 }
 
@@ -71,9 +89,19 @@ fn set_up_users(name: Str) -> Customer {
     manager.send(Server.fleet.add(car.Details { tag: "{name}{n}", model: "Camry" }))
   }
 
+  scenes.set_car_status(manager, "{name}1", :in_service)
   _ = scenes.reserve(adviser, name, stay(3, 4))
-  _ = scenes.delay(adviser, scenes.lend(adviser, name, "{name}1", stay(1, 2)), march(3))
+  _ = scenes.delay(adviser, scenes.lend(adviser, name, "{name}3", stay(1, 2)), march(3))
   _ = scenes.record_return(adviser, scenes.lend(adviser, name, "{name}2", stay(1, 2)))
+
+  // With cars to spare nobody is short, so the call is to someone who missed yesterday's pickup.
+  move_clock(-24h)
+  missed =
+    scenes.reserve(adviser, name, Stay { first: march(1).plus_days(-1) else never, last: march(2) })
+  move_clock(24h)
+  adviser.send(
+    Server.call_list.record(Seen.of(Topic { number: missed, news: :missed_pickup }), false, name)
+  )
   Customer {
     people: [adviser],
     staff: [manager],
