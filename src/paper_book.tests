@@ -118,12 +118,25 @@ fn PaperBook.changed_line(self, who: Person, place: Int, change: Change) -> Line
   is_for_anyone = change is :record_return | :undo_return
   if not (is_for_anyone or who == line.adviser or who == :meg) { return none }
   match (change, line.progress) {
-    (:move(first, last), :waiting) if (first, last) != (line.first, line.last) => Line { ..line, first, last, told: none }
+    (:move(first, last), :waiting) if (first, last) != (line.first, line.last) => Line {
+      ..line,
+      first,
+      last,
+      told: none,
+    }
     (:cancel, :waiting) => Line { ..line, progress: :canceled }
-    (:hand_over(car, last), :waiting) if @is_on_lot(car) => Line { ..line, first: @today, last, progress: :out(car) }
+    (:hand_over(car, last), :waiting) if @is_on_lot(car) => Line {
+      ..line,
+      first: @today,
+      last,
+      progress: :out(car),
+    }
     (:delay(last), :out(_)) if last != line.last => Line { ..line, last }
     (:record_return, :out(car)) => Line { ..line, progress: :back(car, @today) }
-    (:undo_return, :back(car, date)) if date == @today and @is_on_lot(car) => Line { ..line, progress: :out(car) }
+    (:undo_return, :back(car, date)) if date == @today and @is_on_lot(car) => Line {
+      ..line,
+      progress: :out(car),
+    }
     (:call(true), _) => Line { ..line, told: (try @news(place), @today) }
     (:call(false), _) if @news(place) is not none => line
     (:reassign(adviser), _) if who == :meg => Line { ..line, adviser }

@@ -153,12 +153,35 @@ pub State is saved_state.Stored {
       checks.keeps_rule("a car that's out is in service", lent_in_service and stays_in_service)
     proved require kept_in_service
 
+    lent_once = reservations.all_new_values(
+      before.reservations,
+      it => it.stage,
+      stage => {
+        :out(car_id) = stage else return true
+        reservations.count_by(it => it.car, car_id) <= 1
+      },
+    )
+    kept_lent_once = checks.keeps_rule("a car is out with one customer at a time", lent_once)
+    proved require kept_lent_once
+
     phones_follow = reservations.all_changes(
       before.reservations,
-      (number, _, _) => after.phone_is_with_adviser(number),
-    ) and phones.all_changes(before.phones, (number, _, _) => after.phone_is_with_adviser(number))
-    checks.guard_rule("a phone number belongs to the customer's adviser", phones_follow)
+      (number, _, _) => phone_follows_adviser(before, after, number),
+    )
+      and phones.all_changes(
+        before.phones,
+        (number, _, _) => phone_follows_adviser(before, after, number),
+      )
+    kept_phones =
+      checks.keeps_rule("a phone number belongs to the customer's adviser", phones_follow)
+    proved require kept_phones
   }
+}
+
+// A start tests every row against an empty State, so a row is never wrong beforehand. The proof
+// doesn't know that, and only has to show that no change makes one wrong.
+fn phone_follows_adviser(before: State, after: State, number: Int) -> Bool {
+  after.phone_is_with_adviser(number) or not before.phone_is_with_adviser(number)
 }
 
 fn State.phone_is_with_adviser(self, number: Int) -> Bool {

@@ -214,6 +214,18 @@ test "a car that's out is in service" {
 }
 
 test "a car can't be out with two customers" {
-  db = sample_state()
-  expect db.reservations.has_conflict(1002, db.reservations.get(1001) else never)
+  var before = sample_state()
+  expect before.reservations.has_conflict(1002, before.reservations.get(1001) else never)
+  force_reservation(
+    edit before,
+    1002,
+    "ann",
+    stay(1, 1),
+    :returned(Return { car_id: "A", date: march(1) }),
+  )
+  expect broken_from(
+    before,
+    "meg",
+    db => force_reservation(edit db, 1002, "ann", stay(1, 1), :out("A")),
+  ) == "a car is out with one customer at a time"
 }
