@@ -17,17 +17,7 @@ pub fn request(number: Int, stay: Stay) -> Request {
 }
 
 pub fn of(db: State, today: Date) -> Forecast {
-  claim result.today == today.day_number()
-
-  // It has each saved car once.
-  claim result.cars == db.cars.entries().map(((id, saved)) => presence(db, id, saved.status))
-
-  // It has each waiting reservation once, in the order that they were made, and nothing else.
-  claim is_in_order(result.requests)
-  claim every it in result.requests { waiting_request(db, it.number) == it }
-  claim every number: Int {
-    if waiting_request(db, number) is some(it) { result.requests.has(it) }
-  }
+  claim result.today == today.day_number() and has_the_rows(result, db)
 
   open = open_reservations(db)
   var requests = List<Request>()
@@ -54,6 +44,50 @@ pub fn open_reservations(db: State) -> Map<Int, Reservation> {
   db.reservations.all_by(it => it.open).to_map()
 }
 
+pub spec fn has_the_rows(book: Forecast, db: State) -> Bool {
+  has_the_cars(book, db) and has_the_requests(book, db)
+}
+
+// It has each saved car once, and no other.
+pub spec fn has_the_cars(book: Forecast, db: State) -> Bool {
+  fleet = db.cars.entries()
+  book.cars.size == fleet.size
+    and every i in 0..fleet.size { is_where(db, fleet[i].0, fleet[i].1.status, book.cars[i]) }
+}
+
+// It has each waiting reservation once, in the order that they were made, and no other.
+pub spec fn has_the_requests(book: Forecast, db: State) -> Bool {
+  has_no_others = every it in book.requests { waiting_request(db, it.number) == it }
+  has_all = every number: Int {
+    if waiting_request(db, number) is some(it) { book.requests.has(it) }
+  }
+
+  has_all and has_no_others and is_in_order(book.requests)
+}
+
+// A car is away for as long as any reservation has it out, whatever the dates are. Otherwise its
+// status says where it is.
+pub spec fn is_where(db: State, car_id: Str, status: Status, found: Presence) -> Bool {
+  is_lent = any number: Int { due_from(db, number, car_id) is not none }
+  if is_lent {
+    return every number: Int {
+      if due_from(db, number, car_id) is some(due) { found == :away(due.day_number()) }
+    }
+  }
+
+  match status {
+    :in_service => found is :on_lot
+    :off_road(some(date)) => found == :away(date.day_number())
+    :off_road(none) | :retired => found is :away(none)
+  }
+}
+
+// When this car is due back, if this reservation has it out.
+pub spec fn due_from(db: State, number: Int, car_id: Str) -> Date? {
+  saved = try db.reservations.row(number)
+  if saved.stage is :out(id) and id == car_id { saved.stay.last } else { none }
+}
+
 // What the saved reservation with this number asks for, if it's still waiting for its car.
 pub spec fn waiting_request(db: State, number: Int) -> Request? {
   saved = try db.reservations.row(number)
@@ -70,24 +104,7 @@ pub fn loan_of(db: State, car_id: Str) -> (Int, Reservation)? {
 }
 
 fn presence(db: State, car_id: Str, status: Status) -> Presence {
-  // A car is away for as long as any reservation has it out, whatever the dates are.
-  claim every number: Int {
-    if db.reservations.row(number) is some(loan) and loan.stage is :out(id) and id == car_id {
-      result == :away(loan.stay.last.day_number())
-    }
-  }
-
-  spec is_lent = any number: Int {
-    db.reservations.row(number) is some(loan) and loan.stage is :out(id) and id == car_id
-  }
-
-  claim if not is_lent {
-    match status {
-      :in_service => result is :on_lot
-      :off_road(some(date)) => result == :away(date.day_number())
-      else => result is :away(none)
-    }
-  }
+  claim is_where(db, car_id, status, result)
 
   if loan_of(db, car_id) is some((_, loan)) { return :away(loan.stay.last.day_number()) }
   match status {

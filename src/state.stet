@@ -1,11 +1,13 @@
 // What the server saves, and the rules that it follows. Rows are held in memory, and each change is
 // synced to a log on disk before the reply is sent.
+import time { Date }
 import server/members
 import server/private_rows { Private }
 import server/saved_state { Tx }
 import server/store
 import ./calendar { Calendar }
 import ./car { Car, CarIndexes }
+import ./granting
 import ./recount
 import ./reservation { Event, Phone, Reservation, ReservationIndexes }
 import ./roles { Role }
@@ -105,10 +107,11 @@ pub State is saved_state.Stored {
 
     takes_nothing =
       reservations.all_changes(before.reservations, (_, was, now) => not rules.takes_days(was, now))
-    tx.guard_rule(
+    kept_cars = tx.keeps_rule(
       "nobody takes another customer's car",
-      takes_nothing or leaves_nobody_short(before, after, tx.now),
+      takes_nothing or leaves_nobody_short(before, after, after.calendar.date_at(tx.now)),
     )
+    proved require kept_cars
 
     in_order = reservations.all_changes(
       before.reservations,
@@ -188,7 +191,18 @@ fn State.phone_is_with_adviser(self, number: Int) -> Bool {
   @phones.get(number)?.owner == @reservations.get(number)?.adviser_id
 }
 
-fn leaves_nobody_short(before: State, after: State, now: Moment) -> Bool {
-  today = after.calendar.date_at(now)
-  recount.of(after, today).worse_off_than(recount.of(before, today)).is_empty()
+fn leaves_nobody_short(before: State, after: State, today: Date) -> Bool {
+  claim every number: Int {
+    if granting.is_grant(before, after, recount.of(before, today), number) { result }
+  }
+
+  (earlier, later) = (recount.of(before, today), recount.of(after, today))
+  worse_off = later.worse_off_than(earlier)
+  prove every number: Int {
+    if granting.is_grant(before, after, earlier, number) { worse_off.is_empty() }
+  } by {
+    granting.a_grant_leaves_nobody_short(before, after, earlier, later, number)
+  }
+
+  worse_off.is_empty()
 }
