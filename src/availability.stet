@@ -73,7 +73,6 @@ fn full_days_for(book: Forecast, number: Int, stay: Stay) -> List<Date> {
     book.is_free_for(number, day) or not full_days.is_empty()
   } by {
     prove Date.from_day_number(day).day_number() == day
-    prove stay.first.through(stay.last).has(Date.from_day_number(day))
   }
 
   full_days

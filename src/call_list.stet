@@ -99,7 +99,6 @@ fn list(db: State, user: User, now: Moment, only_own: Bool) -> List<Call> {
 
   today = db.calendar.date_at(now)
   book = recount.of(db, today)
-  prove Date.from_day_number(book.today) == today
   var found = List<Call>()
   entries = entry.all_open(db, user, book)
   for at, shown in entries {

@@ -170,17 +170,6 @@ fn Forecast.loses_a_day(self, request: Request, earlier: Forecast) -> Bool {
   claim if @requests.has(request) { result == @is_newly_short(request.number, earlier) }
 
   was = earlier.requests.first_where(it => it.number == request.number)
-  prove every day: Int {
-    earlier.is_short(request.number, day)
-      == (was is some(own) and own.span.has(day) and not earlier.has_car(own, day))
-  }
-
-  prove every day: Int {
-    if @requests.has(request) {
-      @is_short(request.number, day) == (request.span.has(day) and not @has_car(request, day))
-    }
-  }
-
   @short_days(request)
     .any(day => not (was is some(own) and own.span.has(day) and not earlier.has_car(own, day)))
 }

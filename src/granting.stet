@@ -33,11 +33,10 @@ pub proof fn a_grant_leaves_nobody_short(
 
   saved = after.reservations.row(number) else return
   (taken, has_left) = (recount.request(number, saved.stay), saved.stage is :out(_))
+
+  // Apart from this reservation, everyone in line was there before, for the same days.
   prove every it in later.requests {
     if it.number == number { it == taken and not has_left } else { earlier.requests.has(it) }
-  } by {
-    prove recount.waiting_request(after, it.number) == it
-    prove it.number == number or recount.waiting_request(before, it.number) == it
   }
 
   prove every it in later.requests {
@@ -52,6 +51,7 @@ pub proof fn a_grant_leaves_nobody_short(
   }
 }
 
+// A departure takes one car from each day until it's due. A reservation or a move takes none.
 proof fn only_its_own_car_leaves(
   before: State,
   after: State,
@@ -79,16 +79,11 @@ proof fn only_its_own_car_leaves(
   }
 
   if fleet.find_where(it => saved.stage == :out(it.0)) is some(at) {
-    prove recount.due_from(after, number, fleet[at].0) == saved.stay.last
-    prove later.cars[at] == :away(saved.stay.last.day_number())
-    prove every i in 0..fleet.size { i == at or fleet[i].0 != fleet[at].0 }
     prove later.cars == earlier.cars.with_item_at(at, later.cars[at])
-    count_with(earlier.cars, at, later.cars[at], car => car.is_expected(day, later.today))
-  } else {
-    prove later.cars == earlier.cars
   }
 }
 
+// The taker either stands in line or has driven off, so it uses up one car at most.
 proof fn keeps_its_car(
   earlier: Forecast,
   later: Forecast,

@@ -34,7 +34,8 @@ pub fn of(db: State, today: Date) -> Forecast {
   Forecast(today.day_number(), cars, requests)
 }
 
-// The reservations that are waiting or out, by number.
+// The reservations that are waiting or out, by number. An index may list a row twice, as far as a
+// proof knows, but a Map can't.
 pub fn open_reservations(db: State) -> Map<Int, Reservation> {
   claim every number: Int {
     saved = db.reservations.row(number)

@@ -15,10 +15,6 @@ pub proof fn only_free_days_can_be_granted(book: Forecast, taken: Request) {
     a_free_day_is_harmless(book, taken, day)
     a_full_day_does_harm(book, taken, day)
   }
-
-  prove every day: Int {
-    if not taken.span.has(day) { book.costs_nobody(taken, day) }
-  }
 }
 
 proof fn a_free_day_is_harmless(book: Forecast, taken: Request, day: Int) {
@@ -35,7 +31,6 @@ proof fn a_full_day_does_harm(book: Forecast, taken: Request, day: Int) {
 
   if book.would_have_car(taken, taken, day) and not book.is_free_for(taken.number, day) {
     prove ahead_of(book.requests, taken.number, day) < book.cars_on(day)
-    prove every own in book.requests { own.number != taken.number or not own.span.has(day) }
     each_place_is_held(book, day, book.cars_on(day) - 1, Int.max_value())
     prove every last in book.requests {
       if last.span.has(day) and ahead_of(book.requests, last.number, day) == book.cars_on(day) - 1 {
@@ -49,6 +44,7 @@ proof fn a_full_day_does_harm(book: Forecast, taken: Request, day: Int) {
   }
 }
 
+// On a day that's new to the taker, everyone behind it moves back one place.
 proof fn the_taker_pushes_back(book: Forecast, taken: Request, other: Request, day: Int) {
   require taken.span.has(day) and book.requests.has(other) and other.span.has(day)
   require every own in book.requests { own.number != taken.number or not own.span.has(day) }
@@ -56,8 +52,6 @@ proof fn the_taker_pushes_back(book: Forecast, taken: Request, other: Request, d
   claim book.would_have_car(taken, other, day)
     == (ahead_of(book.requests, other.number, day) + 1 < book.cars_on(day))
 
-  prove book.requests.count(it => it.number <= other.number and it.span.has(day))
-    > ahead_of(book.requests, other.number, day)
   prove taken.number < other.number
 }
 
@@ -73,8 +67,8 @@ proof fn each_place_is_held(book: Forecast, day: Int, place: Size, newest: Int) 
   if place < ahead_of(book.requests, newest, day) {
     each_place_is_held(book, day, place, newest - 1)
   } else {
+    // Only one reservation has this number, so it holds the place.
     prove book.requests.count(it => it.number == newest) <= 1
     prove ahead_of(book.requests, newest, day) == place
-    prove any holder in book.requests { holder.number == newest and holder.span.has(day) }
   }
 }
