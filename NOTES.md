@@ -15,7 +15,7 @@ Who may see and do what:
 - An adviser sees the fleet and the whole book, and reserves cars for their own customers.
 - Only a customer's own adviser or a manager may move, cancel or correct a reservation, hand over its car, or record a delay or a call. Any adviser may record a return, or undo one.
 - Only a customer's own adviser and the managers see the customer's phone number.
-- An adviser's call list has only their own customers. A manager may see everyone's.
+- An adviser's call list has all of their own customers who need a call, and nobody else's. A manager may see everyone's.
 - Only a manager changes the fleet, the settings or the team, or gives a customer to another adviser.
 
 The book:

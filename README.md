@@ -15,32 +15,60 @@ NOTES.md has the rules, and the questions that the brief leaves open.
 
 ## What's proved, and what's only tested
 
+### Proved
+
 `stet prove --thorough` shows these of every change that the server can make (src/state.stet):
 
 - Only a customer's own adviser or a manager changes their reservation. Others can only record its return, or undo that.
 - Only a manager changes the fleet or the settings, or gives a customer to someone else.
-- A reservation that has a car out keeps that car until its return is recorded, and the car can't be retired or taken off the road meanwhile.
+- A reservation that has a car out keeps that car until its return is recorded. Meanwhile the car can't be lent to anyone else, retired or taken off the road.
 - A new reservation gets a higher number than any that was given out before, and none is erased.
+- Reserving, moving or handing over leaves nobody short on a coming day when they weren't before.
 - A reservation that has left, ended or been canceled never waits in line again. A return is only undone on its own day, and for the same car.
 - Every change to a reservation adds to its history, which is never rewritten.
+- A phone number stays filed under its customer's adviser.
 
-It shows these of the recount, for any list of cars, and any list of reservations in the order that they were made (src/forecast.stet, fairness.stet and offers.stet):
+It shows these of the recount (src/recount.stet, forecast.stet and fairness.stet):
 
-- A car that's out isn't counted until the day after it's due, and an overdue one isn't counted on any day.
+- It counts each saved car once, and each waiting reservation once, in the order that they were made.
+- A car on the lot is counted on every day. One that's out isn't counted until the day after it's due, and an overdue or retired one isn't counted on any day.
 - If a reservation has a car on some day, so does every earlier one that wants that day. The coming days on which it has none are exactly those that the recount lists.
 - No day promises more cars than it has, and nobody goes without while one is spare.
-- Taking a day that's found to be free costs no other customer their car.
-- The earlier and the later offer have a car on every day, and no nearer stay of that length would work.
+- Comparing two recounts, as a delay does, finds exactly the reservations that are short on a coming day when they weren't before.
 
-It also shows that a saved phone number is read only for the adviser whom it's filed under, or a manager.
+Dates *work* if the customer would have a car on each day, and nobody else would lose one (`could_grant` in src/forecast.stet). It shows these of them (src/availability.stet and offers.stet):
 
-These aren't proved, but are checked on every save: that reserving, moving or handing over leaves nobody newly short, that no car is out with two customers, and that a phone number is filed under its customer's adviser.
+- The check for a free car, which reserving, moving and handing over all use, passes exactly the dates that work.
+- Every offer works. No nearer stay of that length would, and no longer part of the customer's own days. That's among stays that begin and end on open days, from today to a year ahead.
 
-The rest is only tested, by `stet test --thorough --scripts`. That includes gathering the recount's lists from the saved rows, today's date, the offer of part of a stay, who is on which call list, the search, accounts, that allowed changes are accepted, and all that the page shows. The tests also cover races, stale screens, lost replies, crashes, and a book of 40 cars and 800 reservations. One of them needs Chromium.
+And it shows these of what an adviser is sent (src/call_list.stet and access.stet):
+
+- Their call list has, once each, all of their customers who have no car, are overdue, have missed their pickup, or were last told that they had no car. It has nobody else. A manager's list of everyone's calls, if it isn't refused, has the same for all customers.
+- A saved phone number is read only for the adviser whom it's filed under, or a manager.
+
+The proofs take the word of Stet's store and sign-in, and say nothing of a request that panics.
+
+### Checked on every save
+
+Each rule in the first list is also checked as a change is saved. Two more are only checked then: that an adviser changes nobody else's name, and no phone number that's filed under someone else.
+
+### Only tested
+
+The rest is tested by `stet test --thorough --scripts`. That includes:
+
+- today's date, and which weekday a date is;
+- that allowed changes are accepted, and save what was asked for;
+- which two recounts a delay, its preview or a return compares, and the names that it then shows;
+- that the board and the forms ask about the right reservation, and are sent every shortage and offer that's found;
+- what each call is about, and whether the customer has already been told;
+- that no reply gives away a phone number or an email address;
+- the search, accounts, and all that the page shows.
+
+src/long_runs.tests takes 128 runs of 60 random steps on both the server and a plain model, src/paper_book.tests. They have to accept the same steps, name the same customers, and agree on the board and on every call list. Three races are each tried in over a hundred orders. The tests also cover who may call each route, stale screens, lost replies, crashes, and a book of 40 cars and 800 reservations. One of them needs Chromium.
 
 ## Reading the code
 
-src/ is the server, site/ is the page, and share/ is what both use. Start with src/forecast.stet, which is the recount, and then src/state.stet and src/access.stet. To see the screens with data in them:
+src/ is the server, site/ is the page, and share/ is what both use. Start with src/forecast.stet, which is the recount, and then src/state.stet and src/access.stet. src/fairness.stet, src/granting.stet and src/proofs/ hold only proofs. To see the screens with data in them:
 
     echo 'busy_week().0.open_tab("/").screenshot("board")' | stet eval src/main.stet
 
