@@ -115,12 +115,17 @@ proof fn keeps_its_car(
     prove others < earlier.cars_on(day)
   } else {
     fairness.a_free_day_costs_nobody(earlier, taken.number, own, day)
+    stands_in_line_once(later, taken.number, day)
     prove later.requests.count(it => it.number == taken.number and it.span.has(day))
       <= Int(not has_left and taken.span.has(day))
     prove ahead_of(later.requests, own.number, day)
       <= others + Int(not has_left and taken.span.has(day))
     prove others <= ahead_of(earlier.requests, own.number, day)
   }
+}
+
+proof fn stands_in_line_once(book: Forecast, number: Int, day: Int) {
+  claim book.requests.count(it => it.number == number and it.span.has(day)) <= 1
 }
 
 proof fn fewer_count_less(fewer: [Request], all: [Request], is_counted: fn(Request) -> Bool) {
