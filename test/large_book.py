@@ -1,19 +1,23 @@
 #!/usr/bin/env python3
 """Runs the built server with a large dealership's book, and times its heaviest queries.
 
-Forty cars are fully reserved for two months. Half of them are then delayed for most of a year, so
-that half of the reservations go short, and each needs a long search for other dates.
+Forty cars are fully reserved for two months, or for as many three-day rounds as the argument says.
+Half of them are then delayed for most of a year, so that half of the reservations go short, and
+each needs a long search for other dates.
 """
 import datetime
 import json
 import os
 import subprocess
+import sys
 import tempfile
 import time
 import urllib.error
 import urllib.request
 
-CARS, ROUNDS, STAY_DAYS = 40, 20, 3
+CARS, STAY_DAYS = 40, 3
+ROUNDS = int(sys.argv[1]) if sys.argv[1:] else 20
+MAX_SECONDS = 5  # A request may use 10 s of CPU, and every screen waits for the call list.
 URL = os.environ["URL"].rstrip("/")
 browser = urllib.request.build_opener(
     urllib.request.ProxyHandler({}), urllib.request.HTTPCookieProcessor()
@@ -32,7 +36,9 @@ def call(export, **arguments):
 def timed(export, **arguments):
     start = time.monotonic()
     result = call(export, **arguments)
-    print(f"{export}: {(time.monotonic() - start) * 1000:.0f} ms")
+    seconds = time.monotonic() - start
+    print(f"{export}: {seconds * 1000:.0f} ms")
+    assert seconds < MAX_SECONDS, f"{export} is too slow"
     return result
 
 
