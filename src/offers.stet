@@ -1,10 +1,16 @@
 // Finds the nearest dates that would work for a customer whose own don't.
+import cost
 import time { DayNumber }
 import ../share/dates { max_days_ahead, Weekday }
+import ./calendar { OpenDays }
 import ./forecast { Forecast, Request, Span }
 
+// Enough to try each day of each stay in a year. It doesn't grow with the book, since the board
+// makes a search for every customer who is short.
+const max_steps = 20 * (max_days_ahead + 1) * (max_days_ahead + 1)
+
 // A search on behalf of one reservation, which needn't be in the book yet.
-pub data Search { book: Forecast, open_days: List<Weekday>, wanted: Request }
+pub data Search { book: Forecast, open_days: OpenDays, wanted: Request }
 
 // Day 0 was a Thursday.
 fn Search.is_open(self, day: DayNumber) -> Bool {
@@ -54,6 +60,8 @@ pub fn Search.earlier(self) -> Span? {
     if @would_work(first) { result is some(span) and span.first >= first }
   }
 
+  claim if @wanted.span.first <= @book.today + max_days_ahead { cost.steps() <= max_steps }
+
   for first in reverse @book.today..@wanted.span.first {
     if @starting(first) is some(span) { return span }
   }
@@ -71,6 +79,8 @@ pub fn Search.later(self) -> Span? {
   claim every first in @wanted.span.first + 1..=@book.today + max_days_ahead {
     if @would_work(first) { result is some(span) and span.first <= first }
   }
+
+  claim cost.steps() <= max_steps
 
   for first in max(@wanted.span.first + 1, @book.today)..=@book.today + max_days_ahead {
     if @starting(first) is some(span) { return span }

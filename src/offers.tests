@@ -35,7 +35,7 @@ test "nothing is offered that's too far ahead to reserve" {
 }
 
 // The offers' claims take `is_open` at its word.
-test "a day's number gives the calendar's weekday" (date: time.Date, open_days: List<Weekday>) {
+test "a day's number gives the calendar's weekday" (date: time.Date, open_days: OpenDays) {
   search = Search { book: Forecast(0, [], []), open_days, wanted: request(1, 0, 0) }
   expect search.is_open(date.day_number()) == open_days.has(dates.weekday(date))
 }
