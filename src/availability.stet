@@ -6,7 +6,7 @@ import ../share/dates { Stay }
 import ./calendar
 import ./entry { Entry }
 import ./forecast { Forecast, Request, Span }
-import ./offers { Search }
+import ./offers { Openings }
 import ./recount
 import ./state { State }
 
@@ -25,20 +25,25 @@ export query check(_user: User, db: State, now: Now, number: Int?, stay: Stay) -
   full_days = full_days_for(book, wanted.number, stay)
   Availability {
     full_days,
-    offers: if full_days.is_empty() { [] } else { offers_for(db, book, wanted) },
+    offers: if full_days.is_empty() { [] } else { offers_for(openings(db, book), wanted) },
   }
 }
 
+// This counts a year of the book, so a query calls it once, however many customers are short.
+pub fn openings(db: State, book: Forecast) -> Openings { Openings(book, db.calendar.open_days) }
+
 // The other dates for a customer who has no car, or has missed their pickup.
-pub fn offers_if_needed(db: State, book: Forecast, shown: Entry) -> List<Offer> {
+pub fn offers_if_needed(counted: Openings, shown: Entry) -> List<Offer> {
   if shown.standing is not :no_car | :not_picked_up { return [] }
-  offers_for(db, book, recount.request(shown.number, shown.stay))
+  offers_for(counted, recount.request(shown.number, shown.stay))
 }
 
-fn offers_for(db: State, book: Forecast, wanted: Request) -> List<Offer> {
-  claim every offer in result { book.could_grant(recount.request(wanted.number, offer.stay)) }
+fn offers_for(counted: Openings, wanted: Request) -> List<Offer> {
+  claim every offer in result {
+    counted.book.could_grant(recount.request(wanted.number, offer.stay))
+  }
 
-  search = Search { book, open_days: db.calendar.open_days, wanted }
+  search = counted.search(wanted)
   found: List<(OfferKind, Span?)> = [
     (:earlier, search.earlier()), (:later, search.later()), (:shorter, search.longest_part()),
   ]

@@ -32,6 +32,7 @@ export query overview(user: User, db: State, now: Now, week: Int) -> Board {
   entries = entry.all_open(db, user, book)
   short =
     entries.filter(it => it.standing is :no_car).sorted_by(it => (it.short_days[0], it.number))
+  openings = availability.openings(db, book)
   Board {
     today,
     has_zone: db.calendar.zone is not none,
@@ -39,7 +40,7 @@ export query overview(user: User, db: State, now: Now, week: Int) -> Board {
     entries,
     shortages: short.map(it => Shortage {
       entry: it,
-      offers: availability.offers_if_needed(db, book, it),
+      offers: availability.offers_if_needed(openings, it),
     }),
   }
 }

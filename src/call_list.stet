@@ -99,6 +99,7 @@ fn list(db: State, user: User, now: Moment, only_own: Bool) -> List<Call> {
 
   today = db.calendar.date_at(now)
   book = recount.of(db, today)
+  openings = availability.openings(db, book)
   var found = List<Call>()
   entries = entry.all_open(db, user, book)
   for at, shown in entries {
@@ -123,7 +124,7 @@ fn list(db: State, user: User, now: Moment, only_own: Bool) -> List<Call> {
       topic: Topic { number: shown.number, news },
       is_told: saved.told is some(earlier) and covers(earlier, news, today),
       phone: access.phone(db, user, shown.number) else panic("they may change this reservation"),
-      offers: availability.offers_if_needed(db, book, shown),
+      offers: availability.offers_if_needed(openings, shown),
       latest: history.newest_first(db, shown.number)[0],
     })
   }

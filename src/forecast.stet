@@ -65,6 +65,8 @@ pub fn Forecast.wanted_on(self, day: Int) -> Size {
   @requests.count(request => request.span.has(day))
 }
 
+pub fn Forecast.has_spare_on(self, day: Int) -> Bool { @wanted_on(day) < @cars_on(day) }
+
 // How many of the reservations that want this day were made before reservation `number`.
 pub fn ahead_of(requests: [Request], number: Int, day: Int) -> Size {
   requests.count(request => request.number < number and request.span.has(day))
@@ -120,18 +122,6 @@ pub spec fn Forecast.costs_nobody(self, taken: Request, day: Int) -> Bool {
 pub fn Forecast.is_free_for(self, number: Int, day: Int) -> Bool {
   rivals_of(@requests, number, day) < @cars_on(day)
     or @requests.any(own => own.number == number and @has_car(own, day))
-}
-
-pub fn Forecast.fits(self, request: Request) -> Bool {
-  claim result
-    == every day in request.span.first..=request.span.last { @is_free_for(request.number, day) }
-  claim result == @could_grant(request)
-
-  for day in request.span.first..=request.span.last {
-    if not @is_free_for(request.number, day) { return false }
-  }
-
-  true
 }
 
 pub spec fn Forecast.is_short(self, number: Int, day: Int) -> Bool {

@@ -38,8 +38,8 @@ test "days that have passed are never short" {
 
 test "a reservation may keep its own days on a full day, but can't take a newer one's" {
   book = Forecast { today: 10, cars: [:on_lot], requests: [request(1, 10, 11), request(2, 11, 12)] }
-  expect book.fits(request(1, 11, 11)) and not book.fits(request(1, 11, 12))
-  expect book.fits(request(2, 12, 13)) and not book.fits(request(2, 11, 11))
+  expect [11, 12].map(day => book.is_free_for(1, day)) == [true, false]
+  expect [11, 12, 13].map(day => book.is_free_for(2, day)) == [false, true, true]
 }
 
 test "only those who lose a coming day are worse off, even if fewer days are short" {

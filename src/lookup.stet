@@ -30,7 +30,7 @@ export query one(user: User, db: State, now: Now, number: Int) -> Record {
   Record {
     entry: shown,
     phone: access.phone(db, user, number),
-    offers: availability.offers_if_needed(db, book, shown),
+    offers: availability.offers_if_needed(availability.openings(db, book), shown),
     history: history.newest_first(db, number),
     today,
   }

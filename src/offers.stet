@@ -5,12 +5,40 @@ import ../share/dates { max_days_ahead, Weekday }
 import ./calendar { OpenDays }
 import ./forecast { Forecast, Request, Span }
 
+const days_searched = max_days_ahead + 1  // Today counts too.
+
 // Enough to try each day of each stay in a year. It doesn't grow with the book, since the board
 // makes a search for every customer who is short.
-const max_steps = 20 * (max_days_ahead + 1) * (max_days_ahead + 1)
+const max_steps = 20 * days_searched * days_searched
+
+// What a query's searches share, so that each day of the coming year is only counted once. Its
+// list begins with today, and so does a Search's.
+pub type Openings { pub readonly book: Forecast, open_days: OpenDays, has_spare: List<Bool> }
+  claim @has_spare.size == days_searched
+  claim every i in 0..days_searched { @has_spare[i] == @book.has_spare_on(@book.today + i) }
+
+pub fn Openings.new(book: Forecast, open_days: OpenDays) -> Openings {
+  has_spare = List.filled_by(days_searched, i => book.has_spare_on(book.today + i))
+  Openings { book, open_days, has_spare }
+}
 
 // A search on behalf of one reservation, which needn't be in the book yet.
-pub data Search { book: Forecast, open_days: OpenDays, wanted: Request }
+pub type Search { book: Forecast, open_days: OpenDays, wanted: Request, is_free: List<Bool> }
+  claim @is_free.size == days_searched
+  claim every day in @book.today..@book.today + days_searched {
+    @is_free[day - @book.today] == @book.is_free_for(@wanted.number, day)
+  }
+
+pub fn Openings.search(self, wanted: Request) -> Search {
+  // Apart from the days that it's already in line for, a reservation needs a car that's spare.
+  own = @book.requests.first_where(it => it.number == wanted.number)
+  is_free = List.filled_by(days_searched, i => {
+    day = @book.today + i
+    if own?.span.has(day) == true { @book.is_free_for(wanted.number, day) } else { @has_spare[i] }
+  })
+
+  Search { book: @book, open_days: @open_days, wanted, is_free }
+}
 
 // Day 0 was a Thursday.
 fn Search.is_open(self, day: DayNumber) -> Bool {
@@ -46,7 +74,11 @@ fn Search.starting(self, first: Int) -> Span? {
 
   if span.first < @book.today or span.last > @book.today + max_days_ahead { return none }
   if not (@is_open(span.first) and @is_open(span.last)) { return none }
-  if @book.fits(Request { number: @wanted.number, span }) { span } else { none }
+  for day in span.first..=span.last {
+    if not @is_free[day - @book.today] { return none }
+  }
+
+  span
 }
 
 pub fn Search.earlier(self) -> Span? {

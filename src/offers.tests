@@ -10,11 +10,8 @@ test "offers step over full days, and don't begin or end on a closed one" {
     Request { number: 1, span: in_march(9, 11) },
     Request { number: 2, span: in_march(11, 12) },
   ]
-  search = Search {
-    book: Forecast(today: march(1).day_number(), cars: [:on_lot], requests: requests),
-    open_days: [:monday, :tuesday, :wednesday, :thursday, :friday],
-    wanted: requests[1],
-  }
+  book = Forecast(today: march(1).day_number(), cars: [:on_lot], requests: requests)
+  search = Openings(book, [:monday, :tuesday, :wednesday, :thursday, :friday]).search(requests[1])
 
   expect search.earlier() == in_march(4, 5)
   expect search.later() == in_march(15, 16)
@@ -23,20 +20,20 @@ test "offers step over full days, and don't begin or end on a closed one" {
 
 test "nothing is offered while the only car is overdue" {
   book = Forecast(today: 10, cars: [:away(9)], requests: [])
-  search = Search { book, open_days: Weekday.all, wanted: request(1, 20, 21) }
+  search = Openings(book, Weekday.all).search(request(1, 20, 21))
   expect search.earlier() is none and search.later() is none and search.longest_part() is none
 }
 
 test "nothing is offered that's too far ahead to reserve" {
   book = Forecast(today: 0, cars: [:away(364)], requests: [])
-  expect Search { book, open_days: Weekday.all, wanted: request(1, 0, 0) }.later()
+  expect Openings(book, Weekday.all).search(request(1, 0, 0)).later()
     == Span { first: 365, last: 365 }
-  expect Search { book, open_days: Weekday.all, wanted: request(1, 0, 1) }.later() is none
+  expect Openings(book, Weekday.all).search(request(1, 0, 1)).later() is none
 }
 
 // The offers' claims take `is_open` at its word.
 test "a day's number gives the calendar's weekday" (date: time.Date, open_days: OpenDays) {
-  search = Search { book: Forecast(0, [], []), open_days, wanted: request(1, 0, 0) }
+  search = Openings(Forecast(0, [], []), open_days).search(request(1, 0, 0))
   expect search.is_open(date.day_number()) == open_days.has(dates.weekday(date))
 }
 
@@ -67,7 +64,7 @@ test "the offers are the best that trying every move can find" (
 
   whole = harmless.filter(span => span.last - span.first == own.last - own.first)
   parts = harmless.filter(span => own.first <= span.first and span.last <= own.last)
-  search = Search { book, open_days: Weekday.all, wanted: book.requests[place] }
+  search = Openings(book, Weekday.all).search(book.requests[place])
   expect search.earlier() == whole.last_where(span => span.first < own.first)
   expect search.later() == whole.first_where(span => span.first > own.first)
   expect search.longest_part() == parts.min_by(span => (span.first - span.last, span.first))
