@@ -59,3 +59,12 @@ test "a customer can't be given to someone who has left, or hasn't yet joined" {
     }
   })
 }
+
+test "a phone link doesn't dial an extension as part of the number" with test_tabs {
+  play(() => {
+    meg = manager_of(1)
+    kim = meg.send(Server.reserving.reserve(contact("Kim", "555-0100 #123"), stay(3, 4)))
+    tab = meg.open_tab("/reservations/{kim}")
+    expect tab.attribute(css("a.phone"), "href") == "tel:5550100"
+  })
+}
