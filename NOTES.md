@@ -45,5 +45,6 @@ The book:
 - A return can be undone on the same day, if the car is still on the lot.
 - A customer is on the call list if they have no car, are overdue, have missed their pickup, or were told that they had no car and now have one.
 - A call about a shortage counts until another of the customer's days goes short. A call about an overdue car or a missed pickup counts for that day.
+- A phone number's link dials its first number, without any extension. If it isn't clear which digits those are, it's plain text.
 - Every adviser can read a reservation's history, with the notes on its delays and calls.
 - No two cars have the same tag, whatever its capitals. A car is retired, and never deleted.

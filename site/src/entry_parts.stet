@@ -47,17 +47,25 @@ pub view MoveOffers(entry: Entry, offers: [Offer]) {
   <Offers offers={offers} may_pick={entry.may_change} on.pick={await move_to(value)}/>
 }
 
-pub view PhoneLink(phone: Str) { <a class="phone" href="tel:{dialable(phone)}">{phone}</a> }
-
-// Leaves out the punctuation, and anything that follows the number, such as "ext. 12".
-fn dialable(phone: Str) -> Text {
-  var number = ""
-  for char in phone.chars {
-    if char.is_digit() or char == '+' { number.push_char(char) }
-    if char is 'a'..='z' | 'A'..='Z' and not number.is_empty() { break }
-  }
-
-  number
+pub view PhoneLink(phone: Str) {
+  if link_for(phone) is some(link) { <a class="phone" href={link}>{phone}</a> } else { {phone} }
 }
 
-expect dialable("cell (312) 555-0100 ext. 12") == "3125550100"
+const min_digits = 7
+
+// Leaves out a label before the number, and anything that follows it, such as "ext. 12". A link
+// that might ring a stranger is worse than none.
+fn link_for(phone: Str) -> Href? {
+  var number = "", digits = 0
+  for char in phone.chars {
+    if number.is_empty() and not (char.is_digit() or char == '+') { continue }
+    if char == '/' and digits < min_digits { continue }  // It follows an area code.
+    if char is 'a'..='z' | 'A'..='Z' | '#' | '*' | ',' | ';' | '/' { break }
+    number.push_char(char)
+    if char.is_digit() { digits += 1 }
+  }
+
+  if digits < min_digits { none } else { Href.tel(number) }
+}
+
+expect link_for("cell (312) 555-0100 ext. 12") == Href.tel("3125550100")

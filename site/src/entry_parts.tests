@@ -1,7 +1,4 @@
-fn link_for(phone: Str) -> Text? {
-  link: Href = "tel:{dialable(phone)}"
-  Text("{link}")
-}
+fn address_for(phone: Str) -> Text? { link_for(phone).map(link => Text("{link}")) }
 
 // Each is as it's written, and as it's dialed.
 const numbers: [(Str, Str)] = [
@@ -16,16 +13,16 @@ test "a link dials just the number, whatever is written beside it" {
   (written, dialed) = numbers[each(0..numbers.size)]
   label = each("", "cell ", "Work: ")
   rest = each("", " ext. 12", "x12", " #123", "*9", ", 12", "; 12", " / 555-0199", " (after 5)")
-  expect link_for("{label}{written}{rest}") == "tel:{dialed}"
+  expect address_for("{label}{written}{rest}") == "tel:{dialed}"
 }
 
 test "a link never dials a digit that follows some other mark" (mark: Char) {
   if Href.tel("1{mark}1") is not none { return }
 
-  link = link_for("555-0100{mark}123")
+  link = address_for("555-0100{mark}123")
   expect link is none or link == "tel:5550100"
 }
 
 test "there's no link where it isn't clear which digits are the number" {
-  expect link_for(each("2nd line 312-555-0100", "Line 2: 555-0100")) is none
+  expect address_for(each("2nd line 312-555-0100", "Line 2: 555-0100")) is none
 }
