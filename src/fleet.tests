@@ -1,5 +1,6 @@
 import test_tabs { css }
 import server/scenarios
+import ../share/dates { march }
 import ./fleet
 import ./main { play }
 import ./people { invited }
@@ -46,6 +47,17 @@ test "a manager takes a car off the road, puts it back, and retires it" with tes
     tab.click("Retire")
     tab.click("Retire it")
     expect tab.texts(css("td .status")) == ["On the lot", "Retired"]
+  })
+}
+
+test "the form for a car that's off the road begins with its date" with test_tabs {
+  play(() => {
+    meg = manager_of(1)
+    set_car_status(meg, "L1", :off_road(march(9)))
+    tab = meg.open_tab("/fleet")
+    tab.click("Change L1")
+    tab.click("Change its date")
+    expect tab.value("Last day off the road") == "2027-03-09"
   })
 }
 
