@@ -62,6 +62,7 @@ view CarFields(edit details: Draft<Details>) {
 pub view CarMenu(loaner: Loaner) {
   live tag = loaner.details.tag
   live decision = calls.deciding_on(loaner)
+  live last_day = if loaner.status is :off_road(through) { through } else { none }
   var is_editing = false
   var is_taking_off = false
 
@@ -107,7 +108,7 @@ pub view CarMenu(loaner: Loaner) {
   if @is_taking_off {
     <FormDialog title="Take {@tag} off the road" on.close={@is_taking_off = false}>
       <form on.submit={await take_off_road(form)}>
-        <Field label="Last day off the road" name="through" type="date"/>
+        <Field label="Last day off the road" name="through" type="date" value={@last_day}/>
         <p class="muted">
           "Leave this blank if you don't know. The car can't go out until you put it back in service."
         </p>
