@@ -1,6 +1,8 @@
+import calls { Edit }
 import test_tabs { BrowserTab, css }
 import server/scenarios { becomes_true, wait }
 import ../share/dates { march, stay, Stay }
+import ./department { Settings }
 import ./main { play }
 import ./people { invited }
 import ./sample { busy_week }
@@ -100,6 +102,17 @@ test "the timeline counts each day, and draws each bar over its own days" {
     tab.click("Fleet")
     expect tab.texts(css("td .status")) == ["Overdue", "Out", "On the lot", "Off the road"]
     expect tab.is_visible("With Kim, due Thu, Mar 4")
+  })
+}
+
+test "a car that's out is drawn from today, even if a new time zone puts today before it left" {
+  play(() => {
+    meg = manager_of(1)
+    _ = lend(meg, "Kim", "L1", stay(1, 2))
+    saved = meg.send(Server.department.settings())
+    change = Edit.of(saved, Settings { ..saved, zone: "Pacific/Honolulu" })
+    _ = meg.send(Server.department.change_settings(change))
+    expect bar_label(meg.open_tab("/"), 1, "out") == "Out: Sun, Feb 28 – Tue, Mar 2"
   })
 }
 
