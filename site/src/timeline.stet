@@ -94,7 +94,16 @@ fn balance(spare: Int) -> Text {
   if spare < 0 { "{-spare} short" } else if spare == 0 { "Full" } else { "{spare} free" }
 }
 
+// `day` is today or later.
 fn entry_mark(entry: Entry, day: Date) -> Mark? {
+  // A car that's out is drawn on each day that the recount leaves it out of.
+  claim if entry.standing.is_out() {
+    (result is not none) == (entry.standing is :overdue or day <= entry.stay.last)
+  }
+
+  // A customer is never drawn with a car on a day when they have none.
+  claim if entry.standing.is_waiting() and entry.short_days.has(day) { result != :covered }
+
   if entry.standing is :overdue { return :overdue }
   if day < entry.stay.first or day > entry.stay.last { return none }
   if entry.standing is :out { :out } else if entry.short_days.has(day) { :short } else { :covered }
