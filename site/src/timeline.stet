@@ -105,8 +105,9 @@ fn entry_mark(entry: Entry, day: Date) -> Mark? {
   claim if entry.standing.is_waiting() and entry.short_days.has(day) { result != :covered }
 
   if entry.standing is :overdue { return :overdue }
-  if day < entry.stay.first or day > entry.stay.last { return none }
-  if entry.standing is :out { :out } else if entry.short_days.has(day) { :short } else { :covered }
+  if day > entry.stay.last { return none }
+  if entry.standing is :out { return :out }  // After a change of zone, it may have left "tomorrow".
+  if day < entry.stay.first { none } else if entry.short_days.has(day) { :short } else { :covered }
 }
 
 fn car_mark(loaner: Loaner, day: Date, today: Date) -> Mark? {
