@@ -1,5 +1,5 @@
 import test_tabs { css }
-import server/scenarios
+import server/scenarios { wait }
 import ../share/dates { march }
 import ./fleet
 import ./main { play }
@@ -58,6 +58,21 @@ test "the form for a car that's off the road begins with its date" with test_tab
     tab.click("Change L1")
     tab.click("Change its date")
     expect tab.value("Last day off the road") == "2027-03-09"
+  })
+}
+
+test "that form doesn't undo a date that another manager has just saved" with test_tabs {
+  play(() => {
+    meg = manager_of(1)
+    set_car_status(meg, "L1", :off_road(march(9)))
+    tab = meg.open_tab("/fleet")
+    tab.click("Change L1")
+    tab.click("Change its date")
+    tab.type("Last day off the road", "2027-03-10")
+    set_car_status(meg, "L1", :off_road(march(20)))
+    wait(each(0s, 5s))  // The page has heard of it, or hasn't yet.
+    tab.click("Take it off")
+    expect loaner(meg, "L1").status == :off_road(march(20))
   })
 }
 

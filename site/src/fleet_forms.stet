@@ -107,6 +107,7 @@ pub view CarMenu(loaner: Loaner) {
   }
   if @is_taking_off {
     <FormDialog title="Take {@tag} off the road" on.close={@is_taking_off = false}>
+      // allow(unchecked-edit): the decision has the saved date, so a newer one stops this save.
       <form on.submit={await take_off_road(form)}>
         <Field label="Last day off the road" name="through" type="date" value={@last_day}/>
         <p class="muted">
