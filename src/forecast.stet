@@ -59,7 +59,15 @@ pub fn Presence.is_expected(self, day: Int, today: Int) -> Bool {
   }
 }
 
-pub fn Forecast.cars_on(self, day: Int) -> Size { @cars.count(car => car.is_expected(day, @today)) }
+pub fn Forecast.cars_on(self, day: Int) -> Size {
+  // The other claims take this count at its word. It has the cars on the lot, and of those that are
+  // away, only the ones that aren't overdue and are due before that day.
+  claim result
+    == @cars.count(car => car is :on_lot)
+      + @cars.count(car => car is :away(some(due)) and due >= @today and due < day)
+
+  @cars.count(car => car.is_expected(day, @today))
+}
 
 pub fn Forecast.wanted_on(self, day: Int) -> Size {
   @requests.count(request => request.span.has(day))
