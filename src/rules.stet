@@ -21,11 +21,13 @@ pub fn stays_out_until_returned(was: Reservation?, now: Reservation?) -> Bool {
   }
 }
 
-// A departure and a cancellation are final, and so is a return once its day is over.
+// A departure and a cancellation are final, and so is a return once its day is over. A return
+// can't be dated ahead, or it could be undone on that later day.
 pub fn follows_its_stages(was: Reservation?, now: Reservation?, today: Date) -> Bool {
   (some(earlier), some(later)) = (was?.stage, now?.stage) else return true
   match (earlier, later) {
-    (:reserved, :out(_) | :canceled) | (:out(_), :returned(_)) => true
+    (:reserved, :out(_) | :canceled) => true
+    (:out(_), :returned(back)) => back.date <= today
     (:returned(back), :out(car_id)) => back.car_id == car_id and back.date == today
     else => earlier == later
   }

@@ -169,6 +169,7 @@ test "a reservation takes its stages in order, and only that day's return is und
       "returned earlier",
       :returned(Return { car_id: "B", date: march(1).plus_days(-1) else never }),
     ),
+    ("returned tomorrow", :returned(Return { car_id: "B", date: march(2) })),
     ("canceled", :canceled),
   ]
 
