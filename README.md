@@ -24,7 +24,7 @@ NOTES.md has the rules, and the questions that the brief leaves open.
 - A reservation that has a car out keeps that car until its return is recorded. Meanwhile the car can't be lent to anyone else, retired or taken off the road.
 - A new reservation gets a higher number than any that was given out before, and none is erased.
 - Reserving, moving or handing over leaves nobody short on a coming day when they weren't before.
-- A reservation that has left, ended or been canceled never waits in line again. A return is only undone on its own day, and for the same car.
+- A reservation that has had its car, or been canceled, never waits in line again. A return is never dated ahead, and is only undone on its own date, and for the same car.
 - Every change to a reservation adds to its history, which is never rewritten.
 - A phone number stays filed under its customer's adviser.
 
@@ -40,11 +40,14 @@ Dates *work* if the customer would have a car on each day, and nobody else would
 
 - The check for a free car, which reserving, moving and handing over all use, passes exactly the dates that work.
 - Every offer works. No nearer stay of that length would, and no longer part of the customer's own days. That's among stays that begin and end on open days, from today to a year ahead.
+- Once the days have been counted, finding the earlier and the later stay takes a bounded number of steps, however large the book is. That's for a pickup within the year.
 
 And it shows these of what an adviser is sent (src/call_list.stet and access.stet):
 
-- Their call list has, once each, all of their customers who have no car, are overdue, have missed their pickup, or were last told that they had no car. It has nobody else. A manager's list of everyone's calls, if it isn't refused, has the same for all customers.
+- Their call list has, once each, all of their customers who have no car, are overdue, have missed their pickup, or are still waiting and were last told that they had no car. It has nobody else. A manager's list of everyone's calls, if it isn't refused, has the same for all customers.
 - A saved phone number is read only for the adviser whom it's filed under, or a manager.
+
+Of the timeline (site/src/timeline.stet), it shows that a car that's out is marked on each day until it's due, or on all of them if it's overdue, and that a day with no car is never marked as reserved. Drawing the marks as bars is only tested.
 
 The proofs take the word of Stet's store and sign-in, and say nothing of a request that panics.
 
@@ -58,13 +61,14 @@ The rest is tested by `stet test --thorough --scripts`. That includes:
 
 - today's date, and which weekday a date is;
 - that allowed changes are accepted, and save what was asked for;
+- that a line of the history names the right person, and says what they did;
 - which two recounts a delay, its preview or a return compares, and the names that it then shows;
 - that the board and the forms ask about the right reservation, and are sent every shortage and offer that's found;
 - what each call is about, and whether the customer has already been told;
 - that no reply gives away a phone number or an email address;
-- the search, accounts, and all that the page shows.
+- the search, accounts, and the rest of what the page shows.
 
-src/long_runs.tests takes 128 runs of 60 random steps on both the server and a plain model, src/paper_book.tests. They have to accept the same steps, name the same customers, and agree on the board and on every call list. Three races are each tried in over a hundred orders. The tests also cover who may call each route, stale screens, lost replies, crashes, and a book of 40 cars and 800 reservations. One of them needs Chromium.
+src/long_runs.tests takes 128 runs of 60 random steps on both the server and a plain model, src/paper_book.tests. They have to accept the same steps, name the same customers, and agree on the board and on every call list. Three races are each tried in over a hundred orders. The tests also cover who may call each route, stale screens, lost replies, crashes, and a book of 40 cars and 800 reservations. One of them needs Chromium. slow/full_year.sh, which takes a few minutes, books those cars for a year, with 4,800 reservations. The board then takes about half a second.
 
 ## Reading the code
 
