@@ -40,7 +40,6 @@ Dates *work* if the customer would have a car on each day, and nobody else would
 
 - The check for a free car, which reserving, moving and handing over all use, passes exactly the dates that work.
 - Every offer works. No nearer stay of that length would, and no longer part of the customer's own days. That's among stays that begin and end on open days, from today to a year ahead.
-- Once the days have been counted, finding the earlier and the later stay takes a bounded number of steps, however large the book is. That's for a pickup within the year.
 
 And it shows these of what an adviser is sent (src/call_list.stet and access.stet):
 

@@ -1,15 +1,10 @@
 // Finds the nearest dates that would work for a customer whose own don't.
-import cost
 import time { DayNumber }
 import ../share/dates { max_days_ahead, Weekday }
 import ./calendar { OpenDays }
 import ./forecast { Forecast, Request, Span }
 
 const days_searched = max_days_ahead + 1  // Today counts too.
-
-// Enough to try each day of each stay in a year. It doesn't grow with the book, since the board
-// makes a search for every customer who is short.
-const max_steps = 20 * days_searched * days_searched
 
 // What a query's searches share, so that each day of the coming year is only counted once. Its
 // list begins with today, and so does a Search's.
@@ -22,22 +17,33 @@ pub fn Openings.new(book: Forecast, open_days: OpenDays) -> Openings {
   Openings { book, open_days, has_spare }
 }
 
-// A search on behalf of one reservation, which needn't be in the book yet.
-pub type Search { book: Forecast, open_days: OpenDays, wanted: Request, is_free: List<Bool> }
-  claim @is_free.size == days_searched
-  claim every day in @book.today..@book.today + days_searched {
-    @is_free[day - @book.today] == @book.is_free_for(@wanted.number, day)
+// A search on behalf of one reservation, which needn't be in the book yet. The board makes one for
+// every customer who is short, so only its proofs can read the book, and its code looks days up.
+pub type Search {
+  book: ProofOnly<Forecast>,
+  today: DayNumber,
+  open_days: OpenDays,
+  wanted: Request,
+  is_free: List<Bool>,
+}
+  claim @today == @book.today
+  claim @is_free.size >= days_searched and @today + @is_free.size > @wanted.span.last
+  claim every day in @today..@today + @is_free.size {
+    @is_free[day - @today] == @book.is_free_for(@wanted.number, day)
   }
 
 pub fn Openings.search(self, wanted: Request) -> Search {
+  // After a change of time zone, the wanted days may end more than a year away.
+  (today, size) = (@book.today, max(days_searched, wanted.span.last - @book.today + 1))
+
   // Apart from the days that it's already in line for, a reservation needs a car that's spare.
   own = @book.requests.first_where(it => it.number == wanted.number)
-  is_free = List.filled_by(days_searched, i => {
-    day = @book.today + i
-    if own?.span.has(day) == true { @book.is_free_for(wanted.number, day) } else { @has_spare[i] }
+  is_free = List.filled_by(size, i => {
+    needs_counting = i >= days_searched or own?.span.has(today + i) == true
+    if needs_counting { @book.is_free_for(wanted.number, today + i) } else { @has_spare[i] }
   })
 
-  Search { book: @book, open_days: @open_days, wanted, is_free }
+  Search { book: proof_only(@book), today, open_days: @open_days, wanted, is_free }
 }
 
 // Day 0 was a Thursday.
@@ -50,8 +56,8 @@ spec fn Search.would_work(self, first: Int) -> Bool {
   last = first + (@wanted.span.last - @wanted.span.first)
   DayNumber.of(first) is some(pickup)
     and DayNumber.of(last) is some(due)
-    and @book.today <= pickup
-    and due <= @book.today + max_days_ahead
+    and @today <= pickup
+    and due <= @today + max_days_ahead
     and @is_open(pickup)
     and @is_open(due)
     and @book.could_grant(Request {
@@ -72,10 +78,10 @@ fn Search.starting(self, first: Int) -> Span? {
     last: try DayNumber.of(start + (@wanted.span.last - @wanted.span.first)),
   }
 
-  if span.first < @book.today or span.last > @book.today + max_days_ahead { return none }
+  if span.first < @today or span.last > @today + max_days_ahead { return none }
   if not (@is_open(span.first) and @is_open(span.last)) { return none }
   for day in span.first..=span.last {
-    if not @is_free[day - @book.today] { return none }
+    if not @is_free[day - @today] { return none }
   }
 
   span
@@ -88,13 +94,11 @@ pub fn Search.earlier(self) -> Span? {
       and span.last - span.first == @wanted.span.last - @wanted.span.first
   }
 
-  claim every first in @book.today..@wanted.span.first {
+  claim every first in @today..@wanted.span.first {
     if @would_work(first) { result is some(span) and span.first >= first }
   }
 
-  claim if @wanted.span.first <= @book.today + max_days_ahead { cost.steps() <= max_steps }
-
-  for first in reverse @book.today..@wanted.span.first {
+  for first in reverse @today..@wanted.span.first {
     if @starting(first) is some(span) { return span }
   }
 
@@ -108,13 +112,11 @@ pub fn Search.later(self) -> Span? {
       and span.last - span.first == @wanted.span.last - @wanted.span.first
   }
 
-  claim every first in @wanted.span.first + 1..=@book.today + max_days_ahead {
+  claim every first in @wanted.span.first + 1..=@today + max_days_ahead {
     if @would_work(first) { result is some(span) and span.first <= first }
   }
 
-  claim cost.steps() <= max_steps
-
-  for first in max(@wanted.span.first + 1, @book.today)..=@book.today + max_days_ahead {
+  for first in max(@wanted.span.first + 1, @today)..=@today + max_days_ahead {
     if @starting(first) is some(span) { return span }
   }
 
@@ -123,7 +125,7 @@ pub fn Search.later(self) -> Span? {
 
 // Whether these are some of the wanted days, and the customer could have a car for just those.
 spec fn Search.part_would_work(self, part: Span) -> Bool {
-  max(@book.today, @wanted.span.first) <= part.first <= part.last <= @wanted.span.last
+  max(@today, @wanted.span.first) <= part.first <= part.last <= @wanted.span.last
     and @is_open(part.first)
     and @is_open(part.last)
     and @book.could_grant(Request { number: @wanted.number, span: part })
@@ -141,7 +143,7 @@ pub fn Search.longest_part(self) -> Span? {
     if @part_would_work(other) { result is some(span) and is_as_good(span, other) }
   }
 
-  start = max(@book.today, @wanted.span.first)
+  start = max(@today, @wanted.span.first)
   var best: Span? = none, run_start: DayNumber? = none
   for day in start..=@wanted.span.last {
     invariant if best is some(span) { @part_would_work(span) and span.last < day }
@@ -163,7 +165,7 @@ pub fn Search.longest_part(self) -> Span? {
       }
     }
 
-    if not @book.is_free_for(@wanted.number, day) {
+    if not @is_free[day - @today] {
       run_start = none
     } else if @is_open(day) {
       first = run_start else day

@@ -31,6 +31,12 @@ test "nothing is offered that's too far ahead to reserve" {
   expect Openings(book, Weekday.all).search(request(1, 0, 1)).later() is none
 }
 
+test "part of a stay is offered even if a change of zone has put it over a year away" {
+  book = Forecast(today: 0, cars: [:away(364)], requests: [request(1, 364, 366)])
+  expect Openings(book, Weekday.all).search(book.requests[0]).longest_part()
+    == Span { first: 365, last: 366 }
+}
+
 // The offers' claims take `is_open` at its word.
 test "a day's number gives the calendar's weekday" (date: time.Date, open_days: OpenDays) {
   search = Openings(Forecast(0, [], []), open_days).search(request(1, 0, 0))
