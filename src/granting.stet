@@ -118,6 +118,7 @@ proof fn keeps_its_car(
     stands_in_line_once(later, taken.number, day)
     prove later.requests.count(it => it.number == taken.number and it.span.has(day))
       <= Int(not has_left and taken.span.has(day))
+    the_taker_or_someone_else(later.requests, taken.number, own.number, day)
     prove ahead_of(later.requests, own.number, day)
       <= others + Int(not has_left and taken.span.has(day))
     prove others <= ahead_of(earlier.requests, own.number, day)
@@ -126,6 +127,12 @@ proof fn keeps_its_car(
 
 proof fn stands_in_line_once(book: Forecast, number: Int, day: Int) {
   claim book.requests.count(it => it.number == number and it.span.has(day)) <= 1
+}
+
+proof fn the_taker_or_someone_else(requests: [Request], taker: Int, number: Int, day: Int) {
+  claim ahead_of(requests, number, day)
+    <= requests.count(it => it.number != taker and it.number < number and it.span.has(day))
+      + requests.count(it => it.number == taker and it.span.has(day))
 }
 
 proof fn fewer_count_less(fewer: [Request], all: [Request], is_counted: fn(Request) -> Bool) {
