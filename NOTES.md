@@ -2,20 +2,11 @@
 
 ## Open questions about the spec
 
-In each of the first five, today's answer can harm a customer. Please decide those before a release.
-
 - **May an old reservation be reused?** One whose days have all been missed keeps its place in line, and its adviser may rename it and move it. A new customer then comes before everyone who has reserved since, and the history only says that the details were corrected. Instead it could go to the back once its days have passed, and the history could keep the old name.
 - **Who calls the customers of an adviser who has been disabled?** Nobody is prompted. They're in "Everyone's calls", but a manager's own list says that there's nobody to call. Instead they could join the managers' lists, or have to be given to someone else first.
 - **Is a customer called when some of their days come back?** We say no. Someone who was told that they had no car all week, and now lacks only the first day, stays under "Told". Instead any day that's regained could need a call.
 - **What if a car turns up during the call that says there's none?** The customer leaves the list, so the call can't be logged and nobody is prompted to ring back. Instead a call could be logged with the news that was given, which would bring up a good-news call.
-- **May a delay be recorded straight after a departure?** We say yes. So an adviser who is refused a long stay can hand the car over for a day and then extend it, at an earlier customer's cost. Instead a delay that leaves someone short could need a manager.
-- **How long is an overdue car expected to stay out?** We count it as out on every coming day, until its return or a new return date is recorded. A car that's out and not yet overdue is expected back on its date, or nobody could ever reserve it. So a car that's one day late can put a customer who is months away on the call list.
-- **Does a moved reservation count as newly made?** We say no, so it keeps its place in line. In exchange, it can only move to days that take a car from nobody.
-- **Does a reservation that's short on one day keep its other days?** We say yes, until it's moved or canceled, since the customer may want a car for part of the repair. Meanwhile a newer customer can be listed as having no car on those days.
-- **Can a car go out again on the day that it's due back?** We don't promise that. Both the pickup day and the return day count, but a car is free as soon as its return is recorded.
 - **What is a customer told once their days without a car have passed?** If they'd been told of those, and have days left, the list says that there's a car "after all", though nothing has changed. Otherwise it says that they didn't pick up. Instead it could say which days they still have.
-- **May a return be undone after the car has been out with someone else, and come back?** We say yes, since that's how two mistakes in a row are put right. But a slip then has a car out that's on the lot.
-- **May two of the team have the same name?** We say yes, and anyone may change their own. The history shows today's names, so an adviser can make their lines look like a manager's.
 
 ## Rules that must always hold
 
@@ -43,7 +34,11 @@ The book:
 ## Other rules that a user would notice
 
 - A reservation is refused if any of its days has no car. There's no waiting list.
-- A delay is never refused for the shortage that it causes, and nor is taking a car off the road.
+- The pickup day and the return day both count, but a car is free as soon as its return is recorded.
+- An overdue car is out on every coming day, until its return or a new date is recorded. One that isn't yet overdue is expected back on its date.
+- A moved or renamed reservation keeps its place in line, however old it is.
+- A reservation that's short on one day keeps its others, until it's moved or canceled.
+- A delay is never refused for the shortage that it causes, and nor is taking a car off the road. It may be recorded straight after a departure, with no manager.
 - Dates that are entered have to be from today to 365 days ahead, which catches a mistyped year.
 - "Today" is the date in the dealership's time zone, which is UTC until a manager chooses one.
 - The offers are the nearest earlier and the nearest later stay of the same length, and the longest part of the customer's own days. Each begins and ends on a day when the department is open, which at first is Monday to Saturday. An adviser may still type in a closed day.
@@ -52,9 +47,10 @@ The book:
 - A manager who makes a reservation is its adviser, until they give it to someone who can sign in.
 - A customer who misses their pickup keeps the rest of their days. Once those have passed they hold no car, but stay on the call list until they're moved or canceled.
 - A car that's off the road past its expected date counts as away until a manager puts it back.
-- A return can be undone on the same day, if the car is on the lot.
+- A return can be undone on the same day whenever the car is on the lot, even if it has been out again since.
 - A customer is on the call list if they have no car, are overdue, have missed their pickup, or were told that they had no car and now have one.
 - A call about a shortage counts until another of the customer's days goes short. A call about an overdue car or a missed pickup counts for that day.
 - A phone number's link dials its first number, without any extension. If it isn't clear which digits those are, it's plain text.
 - Every adviser can read a reservation's history, with the notes on its delays and calls.
 - No two cars have the same tag, whatever its capitals. A car is retired, and never deleted.
+- Two of the team may share a name. The history shows the names that they have today.
