@@ -1,0 +1,60 @@
+// One late repair, and the calls and history that follow from it.
+import test_tabs { BrowserTab, css }
+import server/scenarios { TestClient, wait }
+import ../share/dates { march, stay }
+import ./main { play }
+import ./people { invited }
+import ./scenes { delay, lend, manager_of, reserve }
+
+with scenarios, test_tabs
+
+const priya = 1001
+const grace = 1002
+
+data Team { meg: TestClient, ann: TestClient, bo: TestClient }
+
+// Bo's customer Priya keeps the only car until March 6, so Ann's customer Grace has none.
+fn late_repair() -> Team {
+  (meg, (ann, _), (bo, _)) = (manager_of(1), invited("Ann"), invited("Bo"))
+  expect lend(bo, "Priya", "L1", stay(1, 1)) == priya and reserve(ann, "Grace", stay(2, 6)) == grace
+  expect delay(bo, priya, march(6)) == ["Grace"]
+  Team { meg, ann, bo }
+}
+
+fn log_call(tab: BrowserTab, outcome: Str = "I told them") {
+  tab.click("Log call to Grace")
+  tab.click(outcome)
+  tab.click("Save")
+}
+
+// The names and the news under one heading, once the screen has caught up.
+fn cards(tab: BrowserTab, section: Str) -> List<Text> {
+  wait(5s)
+  tab.texts(css("#{section} :is(h3, .trouble, .days-back)"))
+}
+
+test "a customer is called when some of their days come back, but not if they go again" {
+  play(() => {
+    Team { ann, bo, .. } = late_repair()
+    tab = ann.open_tab("/calls")
+    log_call(tab)
+    _ = delay(bo, priya, march(2))
+    expect cards(tab, "to-call")
+      == ["Grace", "No car on Tue, Mar 2", "Wed, Mar 3 – Sat, Mar 6 have come back"]
+
+    _ = delay(bo, priya, march(6))
+    expect cards(tab, "told") == ["Grace", "No car on Tue, Mar 2 – Sat, Mar 6"]
+    expect tab.is_visible("There's nobody to call.")
+  })
+}
+
+test "a day that merely passes needs no new call" {
+  play(() => {
+    Team { ann, .. } = late_repair()
+    log_call(ann.open_tab("/calls"))
+    scenarios.move_clock(72h)
+    tab = ann.open_tab("/calls")
+    expect cards(tab, "told") == ["Grace", "No car on Thu, Mar 4 – Sat, Mar 6"]
+    expect tab.is_visible("There's nobody to call.")
+  })
+}
