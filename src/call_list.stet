@@ -34,6 +34,21 @@ spec fn needs_a_call(book: Forecast, number: Int, saved: Reservation) -> Bool {
   }
 }
 
+// They're waiting, and their coming days without a car aren't those that they were last told of.
+spec fn is_misinformed(book: Forecast, number: Int, saved: Reservation) -> Bool {
+  saved.stage is :reserved and any date: Date {
+    was_told = saved.told?.news is some(:no_car(days)) and days.has(date)
+    date.day_number() >= book.today and was_told != entry.lacks_a_car(book, number, saved, date)
+  }
+}
+
+// Someone who is misinformed never counts as told, and anyone else who has no car does.
+spec fn is_sorted_rightly(db: State, book: Forecast, call: Call) -> Bool {
+  saved = db.reservations.row(call.entry.number) else return false
+  if is_misinformed(book, call.entry.number, saved) { return not call.is_told }
+  call.is_told or call.entry.standing is not :no_car
+}
+
 // Whether this has one call for each customer of the adviser who needs one, and no other call. With
 // no adviser, it's about everyone's customers.
 spec fn is_call_list(found: [Call], db: State, book: Forecast, adviser_id: Text?) -> Bool {
@@ -44,12 +59,16 @@ spec fn is_call_list(found: [Call], db: State, book: Forecast, adviser_id: Text?
     }
   }
 
-  has_all and has_no_others and found.all_distinct(call => call.entry.number)
+  has_all
+    and has_no_others
+    and found.all_distinct(call => call.entry.number)
+    and every call in found { is_sorted_rightly(db, book, call) }
 }
 
 spec fn is_to_call(db: State, book: Forecast, adviser_id: Text?, number: Int) -> Bool {
   saved = db.reservations.row(number) else return false
-  (adviser_id is none or saved.adviser_id == adviser_id) and needs_a_call(book, number, saved)
+  (adviser_id is none or saved.adviser_id == adviser_id)
+    and (needs_a_call(book, number, saved) or is_misinformed(book, number, saved))
 }
 
 export query mine(user: User, db: State, now: Now) -> List<Call> {
@@ -105,6 +124,7 @@ fn list(db: State, user: User, now: Moment, only_own: Bool) -> List<Call> {
   for at, shown in entries {
     invariant found.all_distinct(call => call.entry.number)
     invariant every call in found { is_to_call(db, book, adviser_id, call.entry.number) }
+    invariant every call in found { is_sorted_rightly(db, book, call) }
     invariant every call in found {
       every i in at..entries.size { entries[i].number != call.entry.number }
     }
@@ -162,6 +182,10 @@ proof fn has_news_when_needed(user: User, book: Forecast, shown: Entry, saved: R
 
 // Whether an earlier call has already given the customer this news.
 fn covers(told: Told, news: News, today: Date) -> Bool {
+  claim if told.news is :no_car(known) and news is :no_car(days) {
+    result == every day: Date { days.has(day) == (known.has(day) and day >= today) }
+  }
+
   match (told.news, news) {
     (:no_car(known), :no_car(days)) => days.all(day => known.has(day))
     (:overdue, :overdue) | (:missed_pickup | :has_car_again, :missed_pickup) => told.date == today

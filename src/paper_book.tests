@@ -88,7 +88,7 @@ pub fn PaperBook.news(self, place: Int) -> News? {
 pub fn PaperBook.has_heard(self, place: Int, news: News) -> Bool {
   (heard, date) = @lines[place].told else return false
   match news {
-    :no_car(days) => heard is :no_car(known) and days.all(day => known.has(day))
+    :no_car(days) => heard is :no_car(known) and known.filter(day => day >= @today) == days
     :has_car_again => false
     :overdue => date == @today and heard is :overdue
     :missed_pickup => date == @today and heard is :missed_pickup | :has_car_again
