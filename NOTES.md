@@ -4,7 +4,6 @@
 
 - **May an old reservation be reused?** One whose days have all been missed keeps its place in line, and its adviser may rename it and move it. A new customer then comes before everyone who has reserved since, and the history only says that the details were corrected. Instead it could go to the back once its days have passed, and the history could keep the old name.
 - **Who calls the customers of an adviser who has been disabled?** Nobody is prompted. They're in "Everyone's calls", but a manager's own list says that there's nobody to call. Instead they could join the managers' lists, or have to be given to someone else first.
-- **Is a customer called when some of their days come back?** We say no. Someone who was told that they had no car all week, and now lacks only the first day, stays under "Told". Instead any day that's regained could need a call.
 - **What if a car turns up during the call that says there's none?** The customer leaves the list, so the call can't be logged and nobody is prompted to ring back. Instead a call could be logged with the news that was given, which would bring up a good-news call.
 - **What is a customer told once their days without a car have passed?** If they'd been told of those, and have days left, the list says that there's a car "after all", though nothing has changed. Otherwise it says that they didn't pick up. Instead it could say which days they still have.
 
@@ -31,6 +30,10 @@ The book:
 - The dates that are offered have a car on every day, and no nearer ones would.
 - Every change to a reservation is in its history, which is never rewritten.
 
+The calls:
+
+- A waiting customer is under "To call" whenever their coming days without a car differ from what they were last told of that stay.
+
 ## Other rules that a user would notice
 
 - A reservation is refused if any of its days has no car. There's no waiting list.
@@ -49,7 +52,8 @@ The book:
 - A car that's off the road past its expected date counts as away until a manager puts it back.
 - A return can be undone on the same day whenever the car is on the lot, even if it has been out again since.
 - A customer is on the call list if they have no car, are overdue, have missed their pickup, or were told that they had no car and now have one.
-- A call about a shortage counts until another of the customer's days goes short. A call about an overdue car or a missed pickup counts for that day.
+- A call about a shortage counts while the coming days without a car are exactly the coming days that the customer was told of, so a day that merely passes changes nothing. The card says which days have come back.
+- A call about an overdue car or a missed pickup counts for that day.
 - A phone number's link dials its first number, without any extension. If it isn't clear which digits those are, it's plain text.
 - Every adviser can read a reservation's history, with the notes on its delays and calls.
 - No two cars have the same tag, whatever its capitals. A car is retired, and never deleted.

@@ -52,6 +52,7 @@ a.customer:hover { text-decoration: underline }
 .case-heading h3 { margin: 0; font-size: 1.05rem }
 .call { display: flex; flex-direction: column; gap: .6rem }
 .call > * { margin: 0 }
+.days-back { color: var(--success); font-weight: 600 }
 .call > .latest { margin-top: auto; padding-top: .6rem; border-top: 1px solid var(--border) }
 
 nav .count { min-width: 1.15rem; padding-inline: .3rem; border-radius: 1rem; background: var(--destructive-fill); color: var(--destructive-foreground); font-size: .72rem; font-weight: 700; line-height: 1.15rem; text-align: center }

@@ -18,6 +18,7 @@ pub data Call {
   entry: Entry,
   topic: Topic,
   is_told: Bool,
+  days_back: List<Date>,  // The coming days that they were told they'd lack, and now have.
   phone: Text,
   offers: List<Offer>,
   latest: HistoryLine,
@@ -143,6 +144,7 @@ fn list(db: State, user: User, now: Moment, only_own: Bool) -> List<Call> {
       entry: shown,
       topic: Topic { number: shown.number, news },
       is_told: saved.told is some(earlier) and covers(earlier, news, today),
+      days_back: days_back(saved.told, news, today),
       phone: access.phone(db, user, shown.number) else panic("they may change this reservation"),
       offers: availability.offers_if_needed(openings, shown),
       latest: history.newest_first(db, shown.number)[0],
@@ -187,9 +189,18 @@ fn covers(told: Told, news: News, today: Date) -> Bool {
   }
 
   match (told.news, news) {
-    (:no_car(known), :no_car(days)) => days.all(day => known.has(day))
+    (:no_car(known), :no_car(days)) =>
+      days.all(day => day >= today and known.has(day)) and days_back(told, news, today).is_empty()
     (:overdue, :overdue) | (:missed_pickup | :has_car_again, :missed_pickup) => told.date == today
     else => false
+  }
+}
+
+fn days_back(told: Told?, news: News, today: Date) -> List<Date> {
+  some(:no_car(known)) = told?.news else return []
+  match news {
+    :no_car(days) => known.filter(day => day >= today and not days.has(day))
+    else => []
   }
 }
 

@@ -111,7 +111,7 @@ test "a customer who has agreed to new dates isn't called again" {
   })
 }
 
-test "a shortage that shrinks needs no new call, and one that has passed isn't good news" {
+test "a shortage that's passing needs no new call, and one that has passed isn't good news" {
   play(() => {
     meg = manager_of(1)
     _ = reserve(meg, "Kim", stay(1, 2))

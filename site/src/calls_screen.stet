@@ -82,6 +82,10 @@ view CallCard(call: Call, today: Date) {
         {wording.trouble(@entry, today) else ""}
       }
     </p>
+    if @entry.standing is :no_car and not call.days_back.is_empty() {
+      verb = if call.days_back.size == 1 { "has" } else { "have" }
+      <p class="days-back">"{wording.days(call.days_back)} {verb} come back"</p>
+    }
     if @entry.standing is :no_car | :not_picked_up {
       <MoveOffers entry={@entry} offers={call.offers}/>
     }
