@@ -4,7 +4,7 @@ import server/scenarios { TestClient, wait }
 import ../share/dates { march, stay }
 import ./main { play }
 import ./people { invited }
-import ./scenes { delay, lend, manager_of, reserve }
+import ./scenes { delay, lend, manager_of, record, record_return, reserve }
 
 with scenarios, test_tabs
 
@@ -56,5 +56,19 @@ test "a day that merely passes needs no new call" {
     tab = ann.open_tab("/calls")
     expect cards(tab, "told") == ["Grace", "No car on Thu, Mar 4 – Sat, Mar 6"]
     expect tab.is_visible("There's nobody to call.")
+  })
+}
+
+test "a customer whose days without a car have passed isn't told of one after all" {
+  play(() => {
+    Team { ann, bo, .. } = late_repair()
+    _ = delay(bo, priya, march(2))
+    log_call(ann.open_tab("/calls"))
+    scenarios.move_clock(48h)
+    _ = record_return(bo, priya)
+    tab = ann.open_tab("/calls")
+    expect cards(tab, "to-call") == ["Grace", "They have a car for Wed, Mar 3 – Sat, Mar 6"]
+    log_call(tab)
+    expect record(ann, grace).history[0].summary == "Told them that there's a car"
   })
 }
