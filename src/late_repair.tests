@@ -72,3 +72,21 @@ test "a customer whose days without a car have passed isn't told of one after al
     expect record(ann, grace).history[0].summary == "Told them that there's a car"
   })
 }
+
+test "good news names the days that are left, and says \"after all\" only of one that's back" {
+  (last_short, today) = (each(2..=6), each(1..=6))
+  play(() => {
+    Team { ann, bo, .. } = late_repair()
+    if last_short < 6 { _ = delay(bo, priya, march(last_short)) }
+    log_call(ann.open_tab("/calls"))
+    scenarios.move_clock(24h * (today - 1))
+    _ = record_return(bo, priya)
+
+    (tab, is_back) = (ann.open_tab("/calls"), today <= last_short)
+    news = copy cards(tab, "to-call")[1]
+    expect news.contains("after all") == is_back
+    expect news.contains("have a car for {stay(max(today, 2), 6).label()}")
+    log_call(tab)
+    expect record(ann, grace).history[0].summary.contains("after all") == is_back
+  })
+}
