@@ -106,7 +106,13 @@ export mutation record(
   )
 
   told = if was_reached { some(Told { news, date: today }) } else { saved.told }
-  summary = if was_reached { summary_of(news) } else { "Called, and didn't reach them" }
+  has_days_back = not days_back(saved.told, news, today).is_empty()
+  summary = if was_reached {
+    summary_of(news, has_days_back)
+  } else {
+    "Called, and didn't reach them"
+  }
+
   history.save(edit db, tx, number, Reservation { ..saved, told }, summary, note)
 }
 
@@ -200,13 +206,15 @@ fn days_back(told: Told?, news: News, today: Date) -> List<Date> {
   some(:no_car(known)) = told?.news else return []
   match news {
     :no_car(days) => known.filter(day => day >= today and not days.has(day))
-    else => []
+    :has_car_again => known.filter(day => day >= today)
+    :overdue | :missed_pickup => []
   }
 }
 
-table summary_of(news: News) -> Str {
-  :no_car(_)     => "Told them that there's no car"
-  :has_car_again => "Told them that there's a car after all"
-  :overdue       => "Spoke to them about the overdue car"
-  :missed_pickup => "Spoke to them about the missed pickup"
+table summary_of(news: News, has_days_back: Bool) -> Str {
+  :no_car(_)     | _     => "Told them that there's no car"
+  :has_car_again | true  => "Told them that there's a car after all"
+  :has_car_again | false => "Told them that there's a car"
+  :overdue       | _     => "Spoke to them about the overdue car"
+  :missed_pickup | _     => "Spoke to them about the missed pickup"
 }

@@ -61,7 +61,8 @@ test "a customer is called until they're reached, and again if a car turns up" w
 
     expect tab.texts(css("#told h3")) == ["Kim"] and tab.count(css("nav .count")) == 0
     set_car_status(meg, "L1", :in_service)
-    expect becomes_true(5s, () => tab.is_visible("Good news: there's a car for them after all"))
+    good_news = "Good news: they have a car for Wed, Mar 3 – Thu, Mar 4 after all"
+    expect becomes_true(5s, () => tab.is_visible(good_news))
     tell_everyone(ann)
     expect ann.send(Server.call_list.mine()).is_empty()
   })

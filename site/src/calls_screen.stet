@@ -75,13 +75,7 @@ view CallCard(call: Call, today: Date) {
       <PhoneLink phone={call.phone}/>
       <span class="muted">{@entry.customer.vehicle}</span>
     </p>
-    <p class="trouble">
-      if call.topic.news is :has_car_again {
-        "Good news: there's a car for them after all"
-      } else {
-        {wording.trouble(@entry, today) else ""}
-      }
-    </p>
+    <p class="trouble">{news_of(call, today)}</p>
     if @entry.standing is :no_car and not call.days_back.is_empty() {
       verb = if call.days_back.size == 1 { "has" } else { "have" }
       <p class="days-back">"{wording.days(call.days_back)} {verb} come back"</p>
@@ -103,6 +97,13 @@ view CallCard(call: Call, today: Date) {
       <EntryActions entry={@entry} today={today}/>
     </div>
   </li>
+}
+
+fn news_of(call: Call, today: Date) -> Text {
+  if call.topic.news is not :has_car_again { return wording.trouble(call.entry, today) else "" }
+  days = wording.days(max(today, call.entry.stay.first).through(call.entry.stay.last))
+  if call.days_back.is_empty() { return "They have a car for {days}" }
+  "Good news: they have a car for {days} after all"
 }
 
 view RecordCall(call: Call) {
