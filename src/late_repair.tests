@@ -10,6 +10,8 @@ with scenarios, test_tabs
 
 const priya = 1001
 const grace = 1002
+const turned_up = "A car has turned up for Tue, Mar 2 – Sat, Mar 6"
+const good_news = "Good news: they have a car for Tue, Mar 2 – Sat, Mar 6 after all"
 
 data Team { meg: TestClient, ann: TestClient, bo: TestClient }
 
@@ -25,6 +27,13 @@ fn log_call(tab: BrowserTab, outcome: Str = "I told them") {
   tab.click("Log call to Grace")
   tab.click(outcome)
   tab.click("Save")
+}
+
+// Fills in the form, but doesn't save it.
+fn begin_log(tab: BrowserTab) {
+  tab.click("Log call to Grace")
+  tab.click("I told them")
+  tab.type("Note for the team", "She'll rent one")
 }
 
 // The names and the news under one heading, once the screen has caught up.
@@ -88,5 +97,48 @@ test "good news names the days that are left, and says \"after all\" only of one
     expect news.contains("have a car for {stay(max(today, 2), 6).label()}")
     log_call(tab)
     expect record(ann, grace).history[0].summary.contains("after all") == is_back
+  })
+}
+
+test "a card stays when a car turns up, and logging the call brings up the good news" {
+  play(() => {
+    Team { ann, bo, .. } = late_repair()
+    tab = ann.open_tab("/calls")
+    _ = record_return(bo, priya)
+    expect cards(tab, "to-call") == ["Grace", turned_up]
+    log_call(tab)
+    expect record(ann, grace).history[0].summary == "Told them that there's no car"
+    expect cards(tab, "to-call") == ["Grace", good_news]
+  })
+}
+
+test "if the customer never heard of the shortage, there's nobody to call once the card is gone" {
+  play(() => {
+    Team { ann, bo, .. } = late_repair()
+    tab = ann.open_tab("/calls")
+    _ = record_return(bo, priya)
+    wait(5m)
+    expect cards(tab, "to-call") == ["Grace", turned_up]
+    match each("dismiss", "no answer", "leave") {
+      "dismiss" => tab.click("Dismiss Grace")
+      "no answer" => log_call(tab, "I didn't reach them")
+      else => for link in ["Fleet", "Calls"] { tab.click(link) }
+    }
+
+    expect cards(tab, "to-call").is_empty() and tab.is_visible("There's nobody to call.")
+  })
+}
+
+test "a call is saved with the days that its form opened with" {
+  play(() => {
+    Team { ann, bo, .. } = late_repair()
+    tab = ann.open_tab("/calls")
+    begin_log(tab)
+    _ = delay(bo, priya, march(3))
+    wait(5s)
+    tab.click("Save")
+    expect record(ann, grace).history[0].note == "She'll rent one"
+    expect cards(tab, "to-call")
+      == ["Grace", "No car on Tue, Mar 2 – Wed, Mar 3", "Thu, Mar 4 – Sat, Mar 6 have come back"]
   })
 }
