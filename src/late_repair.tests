@@ -2,8 +2,11 @@
 import test_tabs { BrowserTab, css }
 import server/scenarios { TestClient, wait }
 import ../share/dates { march, stay }
+import ./car { Details }
+import ./customers
+import ./fleet
 import ./main { play }
-import ./people { invited }
+import ./people { id_of, invited }
 import ./scenes { delay, lend, manager_of, record, record_return, reserve }
 
 with scenarios, test_tabs
@@ -140,5 +143,84 @@ test "a call is saved with the days that its form opened with" {
     expect record(ann, grace).history[0].note == "She'll rent one"
     expect cards(tab, "to-call")
       == ["Grace", "No car on Tue, Mar 2 – Wed, Mar 3", "Thu, Mar 4 – Sat, Mar 6 have come back"]
+  })
+}
+
+test "however a shortage ends, and whenever the form opens, the customer is rung back" {
+  (relief, is_form_open) = (each("return", "earlier date", "new car"), each(true, false))
+  (was_told, has_begun) = (each(true, false), each(true, false))
+  play(() => {
+    Team { meg, ann, bo } = late_repair()
+
+    // She may have heard of a shorter shortage, and her pickup day may have passed.
+    if was_told {
+      _ = delay(bo, priya, march(4))
+      log_call(ann.open_tab("/calls"))
+      _ = delay(bo, priya, march(6))
+    }
+
+    if has_begun { scenarios.move_clock(48h) }
+    tab = if each(true, false) { ann.open_tab("/calls") } else { meg.open_tab("/calls/everyone") }
+    if is_form_open { begin_log(tab) }
+    match relief {
+      "earlier date" if not has_begun => _ = delay(bo, priya, march(1))
+      "new car" => meg.send(Server.fleet.add(Details { tag: "L2", model: "Camry" }))
+      else => _ = record_return(bo, priya)
+    }
+
+    days = stay(if has_begun { 3 } else { 2 }, 6).label()
+    expect cards(tab, "to-call") == ["Grace", "A car has turned up for {days}"]
+    if not is_form_open { begin_log(tab) }
+    tab.click("Save")
+    expect record(ann, grace).history[0].note == "She'll rent one"
+    expect cards(tab, "to-call") == ["Grace", "Good news: they have a car for {days} after all"]
+  })
+}
+
+test "a form stays open when its card moves to another heading, and logs what was said" {
+  play(() => {
+    Team { ann, bo, .. } = late_repair()
+    tab = ann.open_tab("/calls")
+    log_call(tab)
+    _ = record_return(bo, priya)
+    expect cards(tab, "to-call") == ["Grace", good_news]
+    begin_log(tab)
+    _ = scenes.undo_return(bo, priya)
+    expect cards(tab, "told").size == 2
+    tab.click("Save")
+    expect record(ann, grace).history[0].note == "She'll rent one"
+    expect cards(tab, "to-call") == ["Grace", "No car on Tue, Mar 2 – Sat, Mar 6"]
+  })
+}
+
+test "no card stays and no call is logged once the reservation has changed hands or dates" {
+  change = each("cancel", "move", "move and move back", "hand over", "reassign")
+  is_noticed = each(true, false)
+  play(() => {
+    Team { meg, ann, bo } = late_repair()
+    tab = ann.open_tab("/calls")
+    begin_log(tab)
+    if change is "move and move back" | "hand over" or is_noticed { _ = record_return(bo, priya) }
+    if is_noticed { expect cards(tab, "to-call") == ["Grace", turned_up] }
+    match change {
+      "cancel" => scenes.cancel(meg, grace)
+      "move" => scenes.move(meg, grace, stay(8, 9))
+      "move and move back" => for days in [stay(8, 9), stay(2, 6)] { scenes.move(meg, grace, days) }
+      "hand over" => scenes.hand_over(meg, grace, "L1", march(6))
+      else => meg.send(Server.customers.reassign(scenes.seen(meg, grace), id_of(meg, "Bo")))
+    }
+
+    before = record(meg, grace).history
+    expect cards(tab, "to-call").is_empty()
+    tab.click("Save")
+    expect tab.has_text(css("dialog"), match change {
+      "cancel" => "This reservation has been canceled."
+      "hand over" => "This customer already has a car out."
+      "reassign" => "Only Bo or a manager can change this reservation."
+      else => "This reservation has been moved since the call began."
+    })
+
+    expect tab.value("Note for the team") == "She'll rent one"
+    expect record(meg, grace).history == before
   })
 }

@@ -22,32 +22,40 @@ const car_count = 2
 
 test "the server agrees with a paper book" (seed: sim.Seed) {
   set_time_limit(2m)
-  play(() => {
-    meg = manager_of(car_count)
-    team = [invited("ann"), invited("bo"), (meg, id_of(meg, "admin"))]
-    var book = PaperBook { cars: List.filled(car_count, :in_service) }, dice = random.new(seed)
-    for _ in 0..60 {
-      (who, step) = (Person.all[dice.below(3)], draw_step(edit dice, book))
-      (user, expected) = (team[Int(who)].0, book.after(who, step))
-      named = take_step(user, team, book, step) catch refusal {
-        expect expected is none and refusal.kind is :invalid | :forbidden
-        continue
-      }
+  play(() => compare(seed, (dice, book) => draw_step(edit dice, book)))
+}
 
-      expect expected is not none
-      next = expected else never
-      is_return = step is :change(_, :record_return)
-      places = if is_return { book.losers_since(next) } else { next.losers_since(book) }
-      if step is not :next_day { expect named == places.map(name_at) }
-      book = next
-      check_board(meg, book)
-      for person in Person.all {
-        check_calls(team[Int(person)].0.send(Server.call_list.mine()), book, [person])
-      }
+test "they also agree when cars come and go during calls" (seed: sim.Seed) {
+  set_time_limit(2m)
+  play(() => compare(seed, (dice, book) => draw_step_around_calls(edit dice, book)))
+}
 
-      check_calls(meg.send(Server.call_list.everyones()), book, Person.all)
+fn compare(seed: sim.Seed, draw: fn(edit random.Rng, PaperBook) -> Step) {
+  meg = manager_of(car_count)
+  team = [invited("ann"), invited("bo"), (meg, id_of(meg, "admin"))]
+  var book = PaperBook { cars: List.filled(car_count, :in_service) }, dice = random.new(seed)
+  var open_forms = Map<Int, Topic>()
+  for _ in 0..60 {
+    (who, step) = (Person.all[dice.below(3)], draw(edit dice, book))
+    (user, expected) = (team[Int(who)].0, book.after(who, step))
+    named = take_step(user, team, edit open_forms, book, step) catch refusal {
+      expect expected is none and refusal.kind is :invalid | :forbidden
+      continue
     }
-  })
+
+    expect expected is not none
+    next = expected else never
+    is_return = step is :change(_, :record_return)
+    places = if is_return { book.losers_since(next) } else { next.losers_since(book) }
+    if step is not :next_day { expect named == places.map(name_at) }
+    book = next
+    check_board(meg, book)
+    for person in Person.all {
+      check_calls(team[Int(person)].0.send(Server.call_list.mine()), book, [person])
+    }
+
+    check_calls(meg.send(Server.call_list.everyones()), book, Person.all)
+  }
 }
 
 fn number_at(place: Int) -> Int { 1001 + place }
@@ -88,10 +96,30 @@ fn draw_step(edit dice: random.Rng, book: PaperBook) -> Step {
   }
 }
 
+// Few of those steps are calls, so this leans toward them, and toward what changes their news.
+fn draw_step_around_calls(edit dice: random.Rng, book: PaperBook) -> Step {
+  first = book.today.plus_days(dice.below(3)) else never
+  last = first.plus_days(dice.below(4)) else never
+  if book.lines.count(line => line.last >= book.today and line.progress is :waiting) < 2 {
+    return :reserve(first, last)
+  }
+
+  place = book.lines.size - 1 - dice.below(2)
+  match dice.below(16) {
+    0 => :next_day
+    1 | 2 | 3 | 4 => :set_status(dice.below(car_count), :off_road(last))
+    5 | 6 => :set_status(dice.below(car_count), :in_service)
+    7 | 8 | 9 => :change(place, :begin_call)
+    10 | 11 | 12 => :change(place, :call(dice.below(4) > 0))
+    else => draw_step(edit dice, book)
+  }
+}
+
 // Returns the customers whom the server names as losing a day, or after a return as gaining one.
 fn take_step(
   user: TestClient,
   team: [(TestClient, Text)],
+  edit open_forms: Map<Int, Topic>,
   book: PaperBook,
   step: Step,
 ) -> List<Text> {
@@ -110,9 +138,11 @@ fn take_step(
         :delay(last) => return delay_as_previewed(user, number, last)
         :record_return => return scenes.record_return(user, number)
         :undo_return => return scenes.undo_return(user, number)
+        :begin_call => open_forms[number] = topic_shown(user, number)
         :call(was_reached) => {
-          topic = Topic { number, news: book.news(place) else :overdue }
+          topic = open_forms.get(number) else Topic { number, news: book.news(place) else :overdue }
           user.send(Server.call_list.record(Seen.of(topic), was_reached, ""))
+          _ = open_forms.swap_remove(number)
         }
         :reassign(adviser) =>
           user.send(Server.customers.reassign(seen(user, number), team[Int(adviser)].1))
@@ -121,6 +151,12 @@ fn take_step(
   }
 
   []
+}
+
+// Opening a form asks nothing of the server, so this refuses it if the user has no such card.
+fn topic_shown(user: TestClient, number: Int) -> Topic {
+  shown = user.send(Server.call_list.everyones()) catch _ { user.send(Server.call_list.mine()) }
+  shown.first_where(it => it.topic.number == number)?.topic else fail calls.invalid("No card.")
 }
 
 fn delay_as_previewed(user: TestClient, number: Int, last: Date) -> List<Text> {

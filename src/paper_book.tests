@@ -16,6 +16,7 @@ pub type Change =
   | delay(last: Date)
   | record_return
   | undo_return
+  | begin_call
   | call(was_reached: Bool)
   | reassign(Person)
 
@@ -27,12 +28,16 @@ pub type Step =
 
 pub type Progress = waiting | out(car: Int) | back(car: Int, date: Date) | canceled
 
+// A call that has begun, and hasn't yet been logged.
+pub type Talk = giving(News) | moved_since
+
 pub data Line {
   adviser: Person,
   first: Date,
   last: Date,
   progress: Progress = :waiting,
   told: (News, Date)? = none,
+  talk: Talk? = none,
 }
 
 pub data PaperBook { today: Date = march(1), cars: List<Status>, lines: List<Line> = [] }
@@ -123,6 +128,7 @@ fn PaperBook.changed_line(self, who: Person, place: Int, change: Change) -> Line
       first,
       last,
       told: none,
+      talk: line.talk.map(_ => Talk.moved_since),
     }
     (:cancel, :waiting) => Line { ..line, progress: :canceled }
     (:hand_over(car, last), :waiting) if @is_on_lot(car) => Line {
@@ -137,9 +143,22 @@ fn PaperBook.changed_line(self, who: Person, place: Int, change: Change) -> Line
       ..line,
       progress: :out(car),
     }
-    (:call(true), _) => Line { ..line, told: (try @news(place), @today) }
-    (:call(false), _) if @news(place) is not none => line
+    (:begin_call, _) => Line { ..line, talk: :giving(try @news(place)) }
+    (:call(was_reached), _) => {
+      given = try @news_to_log(place)
+      Line { ..line, told: if was_reached { (given, @today) } else { line.told }, talk: none }
+    }
     (:reassign(adviser), _) if who == :meg => Line { ..line, adviser }
     else => none
   }
+}
+
+// The news that a call would be logged with now, or none if it has to be refused.
+fn PaperBook.news_to_log(self, place: Int) -> News? {
+  line = @lines[place]
+  talk = line.talk else return @news(place)
+  :giving(given) = talk else return none
+  if given == @news(place) { return given }
+  hides_a_shortage = given is :missed_pickup and line.told is some((:no_car(_), _))
+  if line.progress is :waiting and not hides_a_shortage { given } else { none }
 }
