@@ -100,7 +100,7 @@ fn set_up_users(name: Str) -> Customer {
     scenes.reserve(adviser, name, Stay { first: march(1).plus_days(-1) else never, last: march(2) })
   move_clock(24h)
   adviser.send(
-    Server.call_list.record(Seen.of(Topic { number: missed, news: :missed_pickup }), false, name)
+    Server.call_list.record(Seen.of(Topic { number: missed, move_count: 0, news: :missed_pickup }), false, name)
   )
   Customer {
     people: [adviser],

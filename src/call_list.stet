@@ -3,6 +3,7 @@
 import calls { Seen }
 import time { Date }
 import server/backend { Now, Staff, Tx, User }
+import ../share/dates { Stay }
 import ./access
 import ./availability { Offer }
 import ./entry { Entry }
@@ -12,7 +13,7 @@ import ./recount
 import ./reservation { News, Note, Reservation, Told }
 import ./state { State }
 
-pub data Topic { number: Int, news: News }
+pub data Topic { number: Int, move_count: Int, news: News }
 
 pub data Call {
   entry: Entry,
@@ -86,6 +87,9 @@ export query everyones(staff: Staff, db: State, now: Now) -> List<Call> {
   list(db, User.of_staff(staff), now, only_own: false)
 }
 
+// The call is saved with the news that the adviser gave, which may be out of date by now. The list
+// then compares that with the present news, as it does any earlier call.
+//
 // A call that wasn't answered goes in the history, and the customer still has to be called.
 export mutation record(
   user: User,
@@ -95,15 +99,19 @@ export mutation record(
   was_reached: Bool,
   note: Note,
 ) {
-  (number, today) = (seen.value.number, db.calendar.date_at(tx.now))
+  (number, news, today) = (seen.value.number, seen.value.news, db.calendar.date_at(tx.now))
   saved = access.reservation_to_change(db, user, number)
-  shown = Entry(db, user, recount.of(db, today), number, saved)
-  news = news_for(shown, saved.told, today)
-    else fail calls.invalid("This customer no longer needs a call.")
+  if news is not :overdue and saved.stage is not :reserved {
+    fail calls.invalid(saved.stage.explanation())
+  }
+
   seen.check_unchanged(
-    Topic { number, news },
-    message: "The news for this customer has changed. Check it, and try again.",
+    Topic { number, move_count: saved.move_count, news },
+    message: "This reservation has been moved since the call began.",
   )
+  if not can_be_logged(news, saved, today) {
+    fail calls.invalid("This customer no longer needs that call.")
+  }
 
   told = if was_reached { some(Told { news, date: today }) } else { saved.told }
   has_days_back = not days_back(saved.told, news, today).is_empty()
@@ -148,7 +156,7 @@ fn list(db: State, user: User, now: Moment, only_own: Bool) -> List<Call> {
     news = news_for(shown, saved.told, today) else continue
     found.push(Call {
       entry: shown,
-      topic: Topic { number: shown.number, news },
+      topic: Topic { number: shown.number, move_count: saved.move_count, news },
       is_told: saved.told is some(earlier) and covers(earlier, news, today),
       days_back: days_back(saved.told, news, today),
       phone: access.phone(db, user, shown.number) else panic("they may change this reservation"),
@@ -164,14 +172,30 @@ fn news_for(shown: Entry, told: Told?, today: Date) -> News? {
   // Nobody who has no car, or is overdue, is left off the list.
   claim if shown.standing is :no_car | :overdue { result is not none }
 
-  expects_no_car = told?.news is some(:no_car(_)) and today <= shown.stay.last
   match shown.standing {
     :no_car => :no_car(shown.short_days)
     :overdue => :overdue
-    :reserved | :not_picked_up if expects_no_car => :has_car_again
+    :reserved | :not_picked_up if expects_no_car(told, shown.stay, today) => :has_car_again
     :not_picked_up => :missed_pickup
     else => none
   }
+}
+
+// Whether this news fits the reservation. It comes from the browser, and may be old.
+fn can_be_logged(news: News, saved: Reservation, today: Date) -> Bool {
+  match news {
+    :no_car(days) => not days.is_empty()
+      and days == saved.stay.first.through(saved.stay.last).filter(day => days.has(day))
+    :has_car_again => true
+    :overdue => saved.stage is :out(_) and saved.stay.last < today
+
+    // This says nothing of their days, so it mustn't replace a call that said they had no car.
+    :missed_pickup => saved.stay.first < today and not expects_no_car(saved.told, saved.stay, today)
+  }
+}
+
+fn expects_no_car(told: Told?, stay: Stay, today: Date) -> Bool {
+  told?.news is some(:no_car(_)) and today <= stay.last
 }
 
 proof fn has_news_when_needed(user: User, book: Forecast, shown: Entry, saved: Reservation) {

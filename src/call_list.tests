@@ -76,8 +76,7 @@ test "a shortage that grows needs another call, which the old news doesn't settl
     old_news = Seen.of(meg.send(Server.call_list.mine())[0].topic)
     tell_everyone(meg)
     set_car_status(meg, "L1", :off_road(march(4)))
-    expect meg.send(Server.call_list.record(old_news, true, "")) fails e
-      and e.code == "changed_elsewhere"
+    meg.send(Server.call_list.record(old_news, true, ""))
     expect still_to_call(meg) == [("Kim", :no_car([march(3), march(4)]))]
   })
 }
@@ -122,5 +121,36 @@ test "a shortage that's passing needs no new call, and one that has passed isn't
     expect still_to_call(meg).is_empty()
     wait(24h)
     expect still_to_call(meg) == [("Kim", :missed_pickup)]
+  })
+}
+
+test "a call can't be logged with news that the reservation couldn't have had" {
+  news = each<News>(
+    :no_car([]),
+    :no_car([march(2), march(3)]),
+    :no_car([march(4), march(3)]),
+    :no_car([march(3), march(3)]),
+    :overdue,
+    :missed_pickup,
+  )
+  play(() => {
+    meg = manager_of(1)
+    topic = Topic { number: reserve(meg, "Kim", stay(3, 4)), move_count: 0, news }
+    expect meg.send(Server.call_list.record(Seen.of(topic), true, "")) fails e
+      and e.message == "This customer no longer needs that call."
+  })
+}
+
+test "a slow call about a missed pickup doesn't hide that they've since been told of no car" {
+  play(() => {
+    meg = manager_of(1)
+    _ = reserve(meg, "Kim", stay(1, 4))
+    wait(24h)
+    missed = Seen.of(meg.send(Server.call_list.mine())[0].topic)
+    set_car_status(meg, "L1", :off_road(none))
+    tell_everyone(meg)
+    set_car_status(meg, "L1", :in_service)
+    expect meg.send(Server.call_list.record(missed, true, "")) fails e and e.kind is :invalid
+    expect still_to_call(meg) == [("Kim", :has_car_again)]
   })
 }

@@ -14,6 +14,7 @@ import ./lending
 import ./main { play }
 import ./paper_book { Change, PaperBook, Person, Step }
 import ./people { id_of, invited }
+import ./reservation { News }
 import ./scenes { loaner, manager_of, seen }
 
 with scenarios
@@ -61,6 +62,10 @@ fn compare(seed: sim.Seed, draw: fn(edit random.Rng, PaperBook) -> Step) {
 fn number_at(place: Int) -> Int { 1001 + place }
 
 fn name_at(place: Int) -> Text { "Customer {place}" }
+
+fn topic_at(book: PaperBook, place: Int, news: News) -> Topic {
+  Topic { number: number_at(place), move_count: book.lines[place].moves, news }
+}
 
 // Dates stay within a few days, so that customers often compete.
 fn draw_step(edit dice: random.Rng, book: PaperBook) -> Step {
@@ -140,7 +145,7 @@ fn take_step(
         :undo_return => return scenes.undo_return(user, number)
         :begin_call => open_forms[number] = topic_shown(user, number)
         :call(was_reached) => {
-          topic = open_forms.get(number) else Topic { number, news: book.news(place) else :overdue }
+          topic = open_forms.get(number) else topic_at(book, place, book.news(place) else :overdue)
           user.send(Server.call_list.record(Seen.of(topic), was_reached, ""))
           _ = open_forms.swap_remove(number)
         }
@@ -195,7 +200,7 @@ fn check_calls(shown: [call_list.Call], book: PaperBook, advisers: [Person]) {
   var expected = List<(Topic, Bool)>()
   for place, line in book.lines {
     if advisers.has(line.adviser) and book.news(place) is some(news) {
-      expected.push((Topic { number: number_at(place), news }, book.has_heard(place, news)))
+      expected.push((topic_at(book, place, news), book.has_heard(place, news)))
     }
   }
 

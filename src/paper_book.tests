@@ -29,7 +29,7 @@ pub type Step =
 pub type Progress = waiting | out(car: Int) | back(car: Int, date: Date) | canceled
 
 // A call that has begun, and hasn't yet been logged.
-pub type Talk = giving(News) | moved_since
+pub data Talk { news: News, moves: Int }
 
 pub data Line {
   adviser: Person,
@@ -38,6 +38,7 @@ pub data Line {
   progress: Progress = :waiting,
   told: (News, Date)? = none,
   talk: Talk? = none,
+  moves: Int = 0,
 }
 
 pub data PaperBook { today: Date = march(1), cars: List<Status>, lines: List<Line> = [] }
@@ -128,7 +129,7 @@ fn PaperBook.changed_line(self, who: Person, place: Int, change: Change) -> Line
       first,
       last,
       told: none,
-      talk: line.talk.map(_ => Talk.moved_since),
+      moves: line.moves + 1,
     }
     (:cancel, :waiting) => Line { ..line, progress: :canceled }
     (:hand_over(car, last), :waiting) if @is_on_lot(car) => Line {
@@ -143,7 +144,7 @@ fn PaperBook.changed_line(self, who: Person, place: Int, change: Change) -> Line
       ..line,
       progress: :out(car),
     }
-    (:begin_call, _) => Line { ..line, talk: :giving(try @news(place)) }
+    (:begin_call, _) => Line { ..line, talk: Talk { news: try @news(place), moves: line.moves } }
     (:call(was_reached), _) => {
       given = try @news_to_log(place)
       Line { ..line, told: if was_reached { (given, @today) } else { line.told }, talk: none }
@@ -156,8 +157,8 @@ fn PaperBook.changed_line(self, who: Person, place: Int, change: Change) -> Line
 // The news that a call would be logged with now, or none if it has to be refused.
 fn PaperBook.news_to_log(self, place: Int) -> News? {
   line = @lines[place]
-  talk = line.talk else return @news(place)
-  :giving(given) = talk else return none
+  Talk { news: given, moves } = line.talk else return @news(place)
+  if moves != line.moves { return none }
   if given == @news(place) { return given }
   hides_a_shortage = given is :missed_pickup and line.told is some((:no_car(_), _))
   if line.progress is :waiting and not hides_a_shortage { given } else { none }

@@ -33,6 +33,7 @@ pub data Reservation {
   stay: Stay,
   stage: Stage = :reserved,
   told: Told? = none,
+  move_count: Int = 0,  // This shows that it has been moved during a call, even there and back.
 }
 
 // `open` has the reservations that haven't ended, by adviser, and `car` those that have a car out.

@@ -43,7 +43,7 @@ export mutation move(user: User, edit db: State, edit tx: Tx, seen: Seen<Version
 
   calendar.check_stay(stay, today)
   availability.check_fits(db, today, number, stay)
-  moved = Reservation { ..saved, stay, told: none }
+  moved = Reservation { ..saved, stay, told: none, move_count: saved.move_count + 1 }
   history.save(edit db, tx, number, moved, "Moved to {stay.label()}")
 }
 
