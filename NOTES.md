@@ -4,7 +4,6 @@
 
 - **May an old reservation be reused?** One whose days have all been missed keeps its place in line, and its adviser may rename it and move it. A new customer then comes before everyone who has reserved since, and the history only says that the details were corrected. Instead it could go to the back once its days have passed, and the history could keep the old name.
 - **Who calls the customers of an adviser who has been disabled?** Nobody is prompted. They're in "Everyone's calls", but a manager's own list says that there's nobody to call. Instead they could join the managers' lists, or have to be given to someone else first.
-- **What if a car turns up during the call that says there's none?** The customer leaves the list, so the call can't be logged and nobody is prompted to ring back. Instead a call could be logged with the news that was given, which would bring up a good-news call.
 
 ## Rules that must always hold
 
@@ -53,6 +52,9 @@ The calls:
 - A customer is on the call list if they have no car, are overdue, have missed their pickup, or were told that they had no car and now have one.
 - A call about a shortage counts while the coming days without a car are exactly the coming days that the customer was told of, so a day that merely passes changes nothing. The card says which days have come back.
 - A customer who was told that they had no car, and now has one, is told for which days. The card and the history say "after all" only if a coming day that they were told of has come back.
+- While Calls is open, a "no car" card under "To call" stays if a car turns up, and says so, until its call is logged, it's dismissed, the adviser leaves the screen or the stay is over. The badge doesn't count it. One under "Told" becomes the good-news call.
+- An open "Log call" form stays open, with its note. The call is saved with the news that the form opened with, which is what the card last showed, and is then compared with the present news as any earlier call is.
+- Logging is refused if the reservation has meanwhile been moved (even there and back), canceled or handed over, or the adviser may no longer change it. So is a call about a car that's no longer overdue, or about a missed pickup once the customer has been told that there's no car for the rest.
 - A call about an overdue car or a missed pickup counts for that day.
 - A phone number's link dials its first number, without any extension. If it isn't clear which digits those are, it's plain text.
 - Every adviser can read a reservation's history, with the notes on its delays and calls.

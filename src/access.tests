@@ -11,7 +11,7 @@ import ./reserving
 import ./customers
 import ./fleet
 import ./car
-import ./call_list { Topic }
+import ./call_list { Booking, Topic }
 import ./department
 import ./availability
 import ./lending
@@ -40,7 +40,7 @@ test "only a manager can tell what a colleague's email address is" with scenario
     kim = scenes.reserve(bo, "Kim", stay(3, 4))
     lee = scenes.lend(bo, "Lee", "L1", stay(1, 2))
     _ = scenes.delay(bo, lee, march(3))
-    topic = copy bo.send(Server.call_list.mine())[0].topic
+    topic = copy bo.send(Server.call_list.mine()).calls[0].topic
     settings = manager.send(Server.department.settings())
     for outsider in [bo, anonymous()] {
       _ = outsider.post_call(Server.customers.correct(kim, Edit.of(contact("Kim"), contact("Kay"))))
@@ -100,7 +100,7 @@ fn set_up_users(name: Str) -> Customer {
     scenes.reserve(adviser, name, Stay { first: march(1).plus_days(-1) else never, last: march(2) })
   move_clock(24h)
   adviser.send(
-    Server.call_list.record(Seen.of(Topic { number: missed, move_count: 0, news: :missed_pickup }), false, name)
+    Server.call_list.record(Seen.of(Topic { booking: Booking { number: missed, move_count: 0 }, news: :missed_pickup }), false, name)
   )
   Customer {
     people: [adviser],

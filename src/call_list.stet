@@ -13,7 +13,10 @@ import ./recount
 import ./reservation { News, Note, Reservation, Told }
 import ./state { State }
 
-pub data Topic { number: Int, move_count: Int, news: News }
+// A reservation, for as long as it isn't moved.
+pub data Booking { number: Int, move_count: Int }
+
+pub data Topic { booking: Booking, news: News }
 
 pub data Call {
   entry: Entry,
@@ -24,6 +27,11 @@ pub data Call {
   offers: List<Offer>,
   latest: HistoryLine,
 }
+
+// `with_a_car` has the list's waiting customers who have a car on each of their coming days. By
+// that, an open screen tells a shortage that has ended from a customer who has been moved or has
+// gone.
+pub data CallList { today: Date, calls: List<Call>, with_a_car: List<Booking> }
 
 // They have no car, have missed their pickup, were last told that they had no car, or are overdue.
 spec fn needs_a_call(book: Forecast, number: Int, saved: Reservation) -> Bool {
@@ -73,15 +81,16 @@ spec fn is_to_call(db: State, book: Forecast, adviser_id: Text?, number: Int) ->
     and (needs_a_call(book, number, saved) or is_misinformed(book, number, saved))
 }
 
-export query mine(user: User, db: State, now: Now) -> List<Call> {
-  claim succeeds and is_call_list(result, db, recount.of(db, db.calendar.date_at(now)), user.id)
+export query mine(user: User, db: State, now: Now) -> CallList {
+  claim succeeds
+    and is_call_list(result.calls, db, recount.of(db, db.calendar.date_at(now)), user.id)
 
   list(db, user, now, only_own: true)
 }
 
-export query everyones(staff: Staff, db: State, now: Now) -> List<Call> {
+export query everyones(staff: Staff, db: State, now: Now) -> CallList {
   claim if succeeds {
-    is_call_list(result, db, recount.of(db, db.calendar.date_at(now)), none)
+    is_call_list(result.calls, db, recount.of(db, db.calendar.date_at(now)), none)
   }
 
   list(db, User.of_staff(staff), now, only_own: false)
@@ -99,14 +108,14 @@ export mutation record(
   was_reached: Bool,
   note: Note,
 ) {
-  (number, news, today) = (seen.value.number, seen.value.news, db.calendar.date_at(tx.now))
+  (number, news, today) = (seen.value.booking.number, seen.value.news, db.calendar.date_at(tx.now))
   saved = access.reservation_to_change(db, user, number)
   if news is not :overdue and saved.stage is not :reserved {
     fail calls.invalid(saved.stage.explanation())
   }
 
   seen.check_unchanged(
-    Topic { number, move_count: saved.move_count, news },
+    Topic { booking: Booking { number, move_count: saved.move_count }, news },
     message: "This reservation has been moved since the call began.",
   )
   if not can_be_logged(news, saved, today) {
@@ -124,17 +133,17 @@ export mutation record(
   history.save(edit db, tx, number, Reservation { ..saved, told }, summary, note)
 }
 
-fn list(db: State, user: User, now: Moment, only_own: Bool) -> List<Call> {
+fn list(db: State, user: User, now: Moment, only_own: Bool) -> CallList {
   spec adviser_id = if only_own { some(user.id) } else { none }
   claim if only_own { succeeds }
   claim if succeeds {
-    is_call_list(result, db, recount.of(db, db.calendar.date_at(now)), adviser_id)
+    is_call_list(result.calls, db, recount.of(db, db.calendar.date_at(now)), adviser_id)
   }
 
   today = db.calendar.date_at(now)
   book = recount.of(db, today)
   openings = availability.openings(db, book)
-  var found = List<Call>()
+  var found = List<Call>(), with_a_car = List<Booking>()
   entries = entry.all_open(db, user, book)
   for at, shown in entries {
     invariant found.all_distinct(call => call.entry.number)
@@ -152,11 +161,16 @@ fn list(db: State, user: User, now: Moment, only_own: Bool) -> List<Call> {
 
     if only_own and not shown.is_own { continue }
     saved = access.reservation_to_change(db, user, shown.number)
+    booking = Booking { number: shown.number, move_count: saved.move_count }
+    if shown.standing is :reserved | :not_picked_up and today <= shown.stay.last {
+      with_a_car.push(booking)
+    }
+
     proof has_news_when_needed(user, book, shown, saved)
     news = news_for(shown, saved.told, today) else continue
     found.push(Call {
       entry: shown,
-      topic: Topic { number: shown.number, move_count: saved.move_count, news },
+      topic: Topic { booking, news },
       is_told: saved.told is some(earlier) and covers(earlier, news, today),
       days_back: days_back(saved.told, news, today),
       phone: access.phone(db, user, shown.number) else panic("they may change this reservation"),
@@ -165,7 +179,7 @@ fn list(db: State, user: User, now: Moment, only_own: Bool) -> List<Call> {
     })
   }
 
-  found
+  CallList { today, calls: found, with_a_car }
 }
 
 fn news_for(shown: Entry, told: Told?, today: Date) -> News? {

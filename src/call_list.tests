@@ -9,13 +9,13 @@ import ./scenes { lend, manager_of, reserve, set_car_status }
 with scenarios
 
 fn still_to_call(user: TestClient) -> List<(Text, News)> {
-  user.send(Server.call_list.mine())
+  user.send(Server.call_list.mine()).calls
     .filter(it => not it.is_told)
     .map(it => (Text(it.entry.customer.name), it.topic.news))
 }
 
 fn tell_everyone(user: TestClient) {
-  for call in user.send(Server.call_list.mine()) {
+  for call in user.send(Server.call_list.mine()).calls {
     user.send(Server.call_list.record(Seen.of(call.topic), true, ""))
   }
 }
@@ -37,7 +37,7 @@ test "each adviser has only their own calls, and a manager may see everyone's" w
     office.click("Everyone's calls")
     expect office.texts(css(".case h3")) == ["Lee", "Kim"]
 
-    kims = Seen.of(ann.send(Server.call_list.mine())[0].topic)
+    kims = Seen.of(ann.send(Server.call_list.mine()).calls[0].topic)
     expect bo.send(Server.call_list.record(kims, true, "")) fails e and e.kind is :forbidden
     expect scenarios.anonymous().send(Server.call_list.record(kims, true, "")) fails e
       and e.kind is :signed_out
@@ -64,7 +64,7 @@ test "a customer is called until they're reached, and again if a car turns up" w
     good_news = "Good news: they have a car for Wed, Mar 3 – Thu, Mar 4 after all"
     expect becomes_true(5s, () => tab.is_visible(good_news))
     tell_everyone(ann)
-    expect ann.send(Server.call_list.mine()).is_empty()
+    expect ann.send(Server.call_list.mine()).calls.is_empty()
   })
 }
 
@@ -73,7 +73,7 @@ test "a shortage that grows needs another call, which the old news doesn't settl
     meg = manager_of(1)
     _ = reserve(meg, "Kim", stay(3, 4))
     set_car_status(meg, "L1", :off_road(march(3)))
-    old_news = Seen.of(meg.send(Server.call_list.mine())[0].topic)
+    old_news = Seen.of(meg.send(Server.call_list.mine()).calls[0].topic)
     tell_everyone(meg)
     set_car_status(meg, "L1", :off_road(march(4)))
     meg.send(Server.call_list.record(old_news, true, ""))
@@ -96,7 +96,7 @@ test "an overdue car and a missed pickup need a call each day until they're sett
     expect scenes.record(meg, lee).offers.map(it => it.stay) == [stay(3, 4)]
     scenes.move(meg, lee, stay(3, 4))
     _ = scenes.record_return(meg, kim)
-    expect meg.send(Server.call_list.mine()).is_empty()
+    expect meg.send(Server.call_list.mine()).calls.is_empty()
   })
 }
 
@@ -107,7 +107,7 @@ test "a customer who has agreed to new dates isn't called again" {
     set_car_status(meg, "L1", :off_road(march(3)))
     tell_everyone(meg)
     scenes.move(meg, kim, stay(4, 5))
-    expect meg.send(Server.call_list.mine()).is_empty()
+    expect meg.send(Server.call_list.mine()).calls.is_empty()
   })
 }
 
@@ -135,7 +135,11 @@ test "a call can't be logged with news that the reservation couldn't have had" {
   )
   play(() => {
     meg = manager_of(1)
-    topic = Topic { number: reserve(meg, "Kim", stay(3, 4)), move_count: 0, news }
+    topic = Topic {
+      booking: Booking { number: reserve(meg, "Kim", stay(3, 4)), move_count: 0 },
+      news,
+    }
+
     expect meg.send(Server.call_list.record(Seen.of(topic), true, "")) fails e
       and e.message == "This customer no longer needs that call."
   })
@@ -146,7 +150,7 @@ test "a slow call about a missed pickup doesn't hide that they've since been tol
     meg = manager_of(1)
     _ = reserve(meg, "Kim", stay(1, 4))
     wait(24h)
-    missed = Seen.of(meg.send(Server.call_list.mine())[0].topic)
+    missed = Seen.of(meg.send(Server.call_list.mine()).calls[0].topic)
     set_car_status(meg, "L1", :off_road(none))
     tell_everyone(meg)
     set_car_status(meg, "L1", :in_service)

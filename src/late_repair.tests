@@ -224,3 +224,64 @@ test "no card stays and no call is logged once the reservation has changed hands
     expect record(meg, grace).history == before
   })
 }
+
+test "a call is logged once, even if the screen hasn't yet heard that a car has turned up" {
+  play(() => {
+    Team { ann, bo, .. } = late_repair()
+    tab = ann.open_tab("/calls")
+    begin_log(tab)
+    tab.set_network(:offline)
+    _ = record_return(bo, priya)
+    tab.set_network(each(:ok, :lost_reply(1), :late_request(2s)))
+    tab.click("Save")
+    wait(45s)
+    expect cards(tab, "to-call") == ["Grace", good_news]
+    expect record(ann, grace).history.size == 2
+  })
+}
+
+test "a card follows a car that turns up and goes again, and stays past midnight" {
+  play(() => {
+    Team { ann, bo, .. } = late_repair()
+    tab = ann.open_tab("/calls")
+    _ = record_return(bo, priya)
+    expect cards(tab, "to-call") == ["Grace", turned_up]
+    _ = (scenes.undo_return(bo, priya), delay(bo, priya, march(2)))
+    expect cards(tab, "to-call") == ["Grace", "No car on Tue, Mar 2"]
+    _ = record_return(bo, priya)
+    expect cards(tab, "to-call") == ["Grace", turned_up]
+
+    scenarios.move_clock(48h)
+    wait(1m)
+    expect cards(tab, "to-call") == ["Grace", "A car has turned up for Wed, Mar 3 – Sat, Mar 6"]
+    tab.click("Dismiss Grace")
+    expect cards(tab, "to-call") == ["Grace", "Didn't pick up on Tue, Mar 2"]
+  })
+}
+
+test "no car has turned up if the days without one have merely passed" {
+  play(() => {
+    meg = manager_of(2)
+    _ = (reserve(meg, "Kim", stay(1, 1)), reserve(meg, "Grace", stay(1, 3)))
+    scenes.set_car_status(meg, "L2", :off_road(none))
+    tab = meg.open_tab("/calls")
+    expect cards(tab, "to-call") == ["Grace", "No car on Mon, Mar 1"]
+    scenarios.move_clock(24h)
+    wait(1m)
+    missed = "Didn't pick up on Mon, Mar 1"
+    expect cards(tab, "to-call") == ["Kim", missed, "Grace", missed]
+  })
+}
+
+test "one customer's note isn't offered for the next" {
+  play(() => {
+    Team { ann, .. } = late_repair()
+    _ = reserve(ann, "Kim", stay(8, 9))
+    scenarios.move_clock(24h * 6)
+    tab = ann.open_tab("/calls")
+    begin_log(tab)
+    tab.reload()
+    tab.click("Log call to Kim")
+    expect tab.value("Note for the team") == "" and not tab.is_checked("I told them")
+  })
+}

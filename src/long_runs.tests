@@ -7,7 +7,7 @@ import time { Date }
 import server/scenarios { move_clock, TestClient }
 import ../share/dates { Stay }
 import ./board
-import ./call_list { Topic }
+import ./call_list { Booking, CallList, Topic }
 import ./customers
 import ./fleet
 import ./lending
@@ -63,8 +63,12 @@ fn number_at(place: Int) -> Int { 1001 + place }
 
 fn name_at(place: Int) -> Text { "Customer {place}" }
 
+fn booking_at(book: PaperBook, place: Int) -> Booking {
+  Booking { number: number_at(place), move_count: book.lines[place].moves }
+}
+
 fn topic_at(book: PaperBook, place: Int, news: News) -> Topic {
-  Topic { number: number_at(place), move_count: book.lines[place].moves, news }
+  Topic { booking: booking_at(book, place), news }
 }
 
 // Dates stay within a few days, so that customers often compete.
@@ -160,8 +164,11 @@ fn take_step(
 
 // Opening a form asks nothing of the server, so this refuses it if the user has no such card.
 fn topic_shown(user: TestClient, number: Int) -> Topic {
-  shown = user.send(Server.call_list.everyones()) catch _ { user.send(Server.call_list.mine()) }
-  shown.first_where(it => it.topic.number == number)?.topic else fail calls.invalid("No card.")
+  shown = user.send(Server.call_list.everyones()).calls catch _ {
+    user.send(Server.call_list.mine()).calls
+  }
+
+  shown.first_where(it => it.entry.number == number)?.topic else fail calls.invalid("No card.")
 }
 
 fn delay_as_previewed(user: TestClient, number: Int, last: Date) -> List<Text> {
@@ -196,13 +203,22 @@ fn check_board(user: TestClient, book: PaperBook) {
   }
 }
 
-fn check_calls(shown: [call_list.Call], book: PaperBook, advisers: [Person]) {
-  var expected = List<(Topic, Bool)>()
+fn check_calls(shown: CallList, book: PaperBook, advisers: [Person]) {
+  var expected = List<(Topic, Bool)>(), with_a_car = List<Booking>()
   for place, line in book.lines {
-    if advisers.has(line.adviser) and book.news(place) is some(news) {
+    if not advisers.has(line.adviser) { continue }
+    if book.news(place) is some(news) {
       expected.push((topic_at(book, place, news), book.has_heard(place, news)))
+    }
+
+    if line.progress is :waiting
+        and line.last >= book.today
+        and book.short_days()[place].is_empty() {
+      with_a_car.push(booking_at(book, place))
     }
   }
 
-  expect shown.map(it => (it.topic, it.is_told)).sorted_by(it => it.0.number) == expected
+  expect shown.calls.map(it => (it.topic, it.is_told)).sorted_by(it => it.0.booking.number)
+    == expected
+  expect shown.with_a_car.sorted_by(it => it.number) == with_a_car
 }

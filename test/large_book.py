@@ -83,7 +83,7 @@ def check_large_book():
     board = timed("board/overview", week=0)
     assert sorted(it["entry"]["number"] for it in board["shortages"]) == newer_half
     assert all(it["offers"] for it in board["shortages"])
-    assert len(timed("call_list/mine")) == len(newer_half)
+    assert len(timed("call_list/mine")["calls"]) == len(newer_half)
 
 
 with tempfile.TemporaryDirectory() as folder:

@@ -1,11 +1,12 @@
 // The customers to call, with what to tell each of them.
-import calls
+import calls { Seen }
 import icons { Icon }
 import locale
 import time { Date }
+import ../../share/dates { Stay }
 import ../../src/account
-import ../../src/call_list { Call }
-import ../../src/department
+import ../../src/call_list { Call, CallList }
+import ./call_cards { Card }
 import ./entry_actions { EntryActions }
 import ./entry_parts { CaseHeading, MoveOffers, PhoneLink }
 import ./layout { Field, FormButtons, FormDialog, Shell }
@@ -13,7 +14,6 @@ import ./wording
 
 view MyCalls() at "/calls" in Shell {
   live me = await Server.account.me()
-  live today = await Server.department.today()
   live list = await Server.call_list.mine()
 
   <title>"Your calls"</title>
@@ -23,11 +23,10 @@ view MyCalls() at "/calls" in Shell {
       <a class="button" href="/calls/everyone">"Everyone's calls"</a>
     }
   </header>
-  <CallList list={@list} today={@today}/>
+  <Calls list={@list}/>
 }
 
 view EveryonesCalls() at "/calls/everyone" in Shell {
-  live today = await Server.department.today()
   live list = await Server.call_list.everyones()
 
   <title>"Everyone's calls"</title>
@@ -37,99 +36,137 @@ view EveryonesCalls() at "/calls/everyone" in Shell {
     </hgroup>
     <a class="button" href="/calls">"Your calls"</a>
   </header>
-  <CallList list={@list} today={@today}/>
+  <Calls list={@list}/>
 }
 
-view CallList(list: [Call], today: Date) {
-  if list.all(call => call.is_told) {
-    <div class="empty"><Icon name={icons.phone_off}/><p>"There's nobody to call."</p></div>
-  } else {
-    <Calls title="To call" list={list.filter(call => not call.is_told)} today={today} id="to-call"/>
+// A call's form is drawn here, and not in its card, which may move or go while the form is open.
+view Calls(list: CallList) {
+  var shown = List<Card>()
+  var logging: Logging? = none
+  live cards = call_cards.following(@shown, list)
+
+  task remember {
+    restart on list
+
+    @shown = @cards
   }
-  if list.any(call => call.is_told) {
-    <Calls
-      title="Told, but not settled"
-      list={list.filter(call => call.is_told)}
-      today={today}
-      id="told"
+
+  fn dismiss(number: Int) {
+    @shown = @cards.filter(card => not (card.has_turned_up and card.call.entry.number == number))
+  }
+
+  if @cards.all(card => card.call.is_told) {
+    <div class="empty"><Icon name={icons.phone_off}/><p>"There's nobody to call."</p></div>
+  }
+  for is_told in [false, true] {
+    cards_here = @cards.filter(card => card.call.is_told == is_told)
+    if cards_here.is_empty() { continue }
+    <section id={if is_told { "told" } else { "to-call" }}>
+      <h2>if is_told { "Told, but not settled" } else { "To call" }</h2>
+      <ul class="cases">
+        for card in cards_here key card.call.entry.number {
+          <CallCard
+            card={card}
+            today={list.today}
+            on.log={@logging = Logging { call: card.call, today: list.today }}
+            on.dismiss={dismiss(card.call.entry.number)}
+          />
+        }
+      </ul>
+    </section>
+  }
+  if @logging is some(open) {
+    <LogDialog
+      key={open.call.entry.number}
+      logging={open}
+      on.save={dismiss(open.call.entry.number)}
+      on.close={@logging = none}
     />
   }
 }
 
-view Calls(title: Str, list: [Call], today: Date, ...section) {
-  <section ...>
-    <h2>{title}</h2>
-    <ul class="cases">
-      for call in list key call.entry.number { <CallCard call={call} today={today}/> }
-    </ul>
-  </section>
-}
+view CallCard(card: Card, today: Date, on.log, on.dismiss) {
+  live entry = card.call.entry
 
-view CallCard(call: Call, today: Date) {
-  live entry = call.entry
-
-  <li class="case call" data-standing={@entry.standing.name}>
+  <li class="case call" data-standing={if card.has_turned_up { "reserved" } else { @entry.standing.name }}>
     <CaseHeading entry={@entry}/>
     <p class="row tight">
       <Icon name={icons.phone}/>
-      <PhoneLink phone={call.phone}/>
+      <PhoneLink phone={card.call.phone}/>
       <span class="muted">{@entry.customer.vehicle}</span>
     </p>
-    <p class="trouble">{news_of(call, today)}</p>
-    if @entry.standing is :no_car and not call.days_back.is_empty() {
-      verb = if call.days_back.size == 1 { "has" } else { "have" }
-      <p class="days-back">"{wording.days(call.days_back)} {verb} come back"</p>
+    if card.has_turned_up {
+      <p class="trouble">"A car has turned up for {coming_days(@entry.stay, today)}"</p>
+      <p>"If you've just told them that there's none, log that call. Otherwise dismiss this."</p>
+    } else {
+      <Briefing call={card.call} today={today}/>
     }
-    if @entry.standing is :no_car | :not_picked_up {
-      <MoveOffers entry={@entry} offers={call.offers}/>
-    }
-    if @entry.standing is :overdue {
-      <p>
-        "Ask when it will be back, and record that as a delay. Until then, nobody else can count on it."
-      </p>
-    }
-    <small class="muted latest">
-      "{locale.date_time(call.latest.at)}: {call.latest.summary} "
-      if not call.latest.note.is_blank() { <q>{call.latest.note}</q> }
-    </small>
     <div class="row">
-      <RecordCall call={call}/>
-      <EntryActions entry={@entry} today={today}/>
+      <button aria-label="Log call to {@entry.customer.name}" on.click={on.log()}>
+        <Icon name={icons.phone_call}/>"Log call"
+      </button>
+      if card.has_turned_up {
+        <button aria-label="Dismiss {@entry.customer.name}" on.click={on.dismiss()}>"Dismiss"</button>
+      } else {
+        <EntryActions entry={@entry} today={today}/>
+      }
     </div>
   </li>
 }
 
+view Briefing(call: Call, today: Date) {
+  live entry = call.entry
+
+  <p class="trouble">{news_of(call, today)}</p>
+  if @entry.standing is :no_car and not call.days_back.is_empty() {
+    verb = if call.days_back.size == 1 { "has" } else { "have" }
+    <p class="days-back">"{wording.days(call.days_back)} {verb} come back"</p>
+  }
+  if @entry.standing is :no_car | :not_picked_up {
+    <MoveOffers entry={@entry} offers={call.offers}/>
+  }
+  if @entry.standing is :overdue {
+    <p>
+      "Ask when it will be back, and record that as a delay. Until then, nobody else can count on it."
+    </p>
+  }
+  <small class="muted latest">
+    "{locale.date_time(call.latest.at)}: {call.latest.summary} "
+    if not call.latest.note.is_blank() { <q>{call.latest.note}</q> }
+  </small>
+}
+
 fn news_of(call: Call, today: Date) -> Text {
   if call.topic.news is not :has_car_again { return wording.trouble(call.entry, today) else "" }
-  days = wording.days(max(today, call.entry.stay.first).through(call.entry.stay.last))
+  days = coming_days(call.entry.stay, today)
   if call.days_back.is_empty() { return "They have a car for {days}" }
   "Good news: they have a car for {days} after all"
 }
 
-view RecordCall(call: Call) {
-  live name = call.entry.customer.name
-  live decision = calls.deciding_on(call.topic)
-  var is_open = false
+fn coming_days(stay: Stay, today: Date) -> Text {
+  wording.days(max(today, stay.first).through(stay.last))
+}
 
-  <button aria-label="Log call to {@name}" on.click={@is_open = true}>
-    <Icon name={icons.phone_call}/>"Log call"
-  </button>
-  if @is_open {
-    <FormDialog title="Your call to {@name}" on.close={@is_open = false}>
-      <form
-        on.submit={
-          await Server.call_list.record(@decision.seen, form)
-          @is_open = false
-        }
-      >
-        <fieldset>
-          <legend>"How did it go?"</legend>
-          <label><input type="radio" name="was_reached" value="true" required/>"I told them"</label>
-          <label><input type="radio" name="was_reached" value="false"/>"I didn't reach them"</label>
-        </fieldset>
-        <Field label="Note for the team" name="note" placeholder="Optional"/>
-        <FormButtons submit="Save" on.close={@is_open = false}/>
-      </form>
-    </FormDialog>
-  }
+// A call as it was when its form opened.
+data Logging { call: Call, today: Date }
+
+view LogDialog(logging: Logging, on.save, on.close) {
+  <FormDialog title="Your call to {logging.call.entry.customer.name}" on.close={on.close()}>
+    <form
+      on.submit={
+        await Server.call_list.record(Seen.of(logging.call.topic), form)
+        await on.save()
+        on.close()
+      }
+    >
+      <p>"What it was about: " <strong>{news_of(logging.call, logging.today)}</strong></p>
+      <fieldset>
+        <legend>"How did it go?"</legend>
+        <label><input type="radio" name="was_reached" value="true" required/>"I told them"</label>
+        <label><input type="radio" name="was_reached" value="false"/>"I didn't reach them"</label>
+      </fieldset>
+      <Field label="Note for the team" name="note" placeholder="Optional"/>
+      <FormButtons submit="Save" on.close={on.close()}/>
+    </form>
+  </FormDialog>
 }
