@@ -6,6 +6,7 @@ import ./car { Details }
 import ./customers
 import ./fleet
 import ./main { play }
+import ./people
 import ./people { id_of, invited }
 import ./scenes { delay, lend, manager_of, record, record_return, reserve }
 
@@ -283,5 +284,29 @@ test "one customer's note isn't offered for the next" {
     tab.reload()
     tab.click("Log call to Kim")
     expect tab.value("Note for the team") == "" and not tab.is_checked("I told them")
+  })
+}
+
+test "a disabled adviser's customer is in the manager's own list, until someone else can call" {
+  play(() => {
+    Team { meg, bo, .. } = late_repair()
+    (tab, ann_id) = (meg.open_tab("/calls"), id_of(meg, "Ann"))
+    expect tab.is_visible("There's nobody to call.")
+    meg.send(Server.people.set_disabled(ann_id, true))
+    expect cards(tab, "to-call") == ["Grace", "No car on Tue, Mar 2 – Sat, Mar 6"]
+    expect tab.texts(css(".case-heading small")) == ["Tue, Mar 2 – Sat, Mar 6 · Ann"]
+    expect tab.texts(css("nav .count")) == ["1"]
+    expect bo.open_tab("/calls").count(css(".case")) == 0
+
+    log_call(tab)
+    expect cards(tab, "told") == ["Grace", "No car on Tue, Mar 2 – Sat, Mar 6"]
+    expect tab.count(css("nav .count")) == 0 and record(meg, grace).entry.adviser == "Ann"
+    if each(true, false) {
+      meg.send(Server.people.set_disabled(ann_id, false))
+    } else {
+      meg.send(Server.customers.reassign(scenes.seen(meg, grace), id_of(meg, "Bo")))
+    }
+
+    expect cards(tab, "told").is_empty() and tab.count(css(".case")) == 0
   })
 }
