@@ -6,6 +6,7 @@ import sim
 import time { Date }
 import server/scenarios { move_clock, TestClient }
 import ../share/dates { Stay }
+import ./account { signed_in }
 import ./board
 import ./call_list { Booking, CallList, Topic }
 import ./customers
@@ -13,6 +14,7 @@ import ./fleet
 import ./lending
 import ./main { play }
 import ./paper_book { Change, PaperBook, Person, Step }
+import ./people
 import ./people { id_of, invited }
 import ./reservation { News }
 import ./scenes { loaner, manager_of, seen }
@@ -33,14 +35,20 @@ test "they also agree when cars come and go during calls" (seed: sim.Seed) {
 
 fn compare(seed: sim.Seed, draw: fn(edit random.Rng, PaperBook) -> Step) {
   meg = manager_of(car_count)
-  team = [invited("ann"), invited("bo"), (meg, id_of(meg, "admin"))]
+  var team = [invited("ann"), invited("bo"), (meg, id_of(meg, "admin"))]
   var book = PaperBook { cars: List.filled(car_count, :in_service) }, dice = random.new(seed)
   var open_forms = Map<Int, Topic>()
   for _ in 0..60 {
     (who, step) = (Person.all[dice.below(3)], draw(edit dice, book))
-    (user, expected) = (team[Int(who)].0, book.after(who, step))
+    (user, expected) = (copy team[Int(who)].0, book.after(who, step))
     named = take_step(user, team, edit open_forms, book, step) catch refusal {
-      expect expected is none and refusal.kind is :invalid | :forbidden
+      expect expected is none
+      expect if book.disabled.has(who) {
+        refusal.kind is :signed_out
+      } else {
+        refusal.kind is :invalid | :forbidden
+      }
+
       continue
     }
 
@@ -49,13 +57,21 @@ fn compare(seed: sim.Seed, draw: fn(edit random.Rng, PaperBook) -> Step) {
     is_return = step is :change(_, :record_return)
     places = if is_return { book.losers_since(next) } else { next.losers_since(book) }
     if step is not :next_day { expect named == places.map(name_at) }
+    if step is :set_disabled(person, false) { team[Int(person)].0 = signed_in(person.name) }
     book = next
     check_board(meg, book)
+
+    var own_calls = List<Topic>()
     for person in Person.all {
-      check_calls(team[Int(person)].0.send(Server.call_list.mine()), book, [person])
+      if book.disabled.has(person) { continue }
+      own = team[Int(person)].0.send(Server.call_list.mine())
+      check_calls(own, book, if person is :meg { book.disabled + [person] } else { [person] })
+      own_calls += own.calls.map(it => it.topic)
     }
 
-    check_calls(meg.send(Server.call_list.everyones()), book, Person.all)
+    everyones = meg.send(Server.call_list.everyones())
+    check_calls(everyones, book, Person.all)
+    expect everyones.calls.all(call => own_calls.has(call.topic))  // Nobody is forgotten.
   }
 }
 
@@ -75,7 +91,8 @@ fn topic_at(book: PaperBook, place: Int, news: News) -> Topic {
 fn draw_step(edit dice: random.Rng, book: PaperBook) -> Step {
   first = book.today.plus_days(dice.below(5)) else never
   (last, car) = (first.plus_days(dice.below(3)) else never, dice.below(car_count))
-  match dice.below(20) {
+  match dice.below(21) {
+    20 => :set_disabled(Person.all[dice.below(2)], book.disabled.is_empty())
     0 | 1 => :next_day
     2 => :set_status(car, :off_road(first))
     3 => :set_status(car, match dice.below(6) {
@@ -137,6 +154,8 @@ fn take_step(
       _ = scenes.reserve(user, name_at(book.lines.size), Stay { first, last })
     :set_status(car, status) =>
       return user.send(Server.fleet.set_status(Seen.of(loaner(user, "L{car + 1}")), status))
+    :set_disabled(person, is_disabled) =>
+      user.send(Server.people.set_disabled(team[Int(person)].1, is_disabled))
     :next_day => move_clock(24h)
     :change(place, change) => {
       number = number_at(place)

@@ -24,6 +24,7 @@ pub type Step =
   | reserve(first: Date, last: Date)
   | change(place: Int, Change)
   | set_status(car: Int, Status)
+  | set_disabled(Person, Bool)
   | next_day
 
 pub type Progress = waiting | out(car: Int) | back(car: Int, date: Date) | canceled
@@ -41,7 +42,7 @@ pub data Line {
   moves: Int = 0,
 }
 
-pub data PaperBook { today: Date = march(1), cars: List<Status>, lines: List<Line> = [] }
+pub data PaperBook { today: Date = march(1), cars: List<Status>, lines: List<Line> = [], disabled: List<Person> = [] }
 
 fn PaperBook.is_on_lot(self, car: Int) -> Bool {
   @cars[car] is :in_service and @lines.all(line => line.progress != :out(car))
@@ -103,6 +104,7 @@ pub fn PaperBook.has_heard(self, place: Int, news: News) -> Bool {
 
 // The book after this step, or none if the step has to be refused.
 pub fn PaperBook.after(self, who: Person, step: Step) -> PaperBook? {
+  if @disabled.has(who) and step is not :next_day { return none }
   var next = copy self
   match step {
     :reserve(first, last) => next.lines.push(Line { adviser: who, first, last })
@@ -110,6 +112,11 @@ pub fn PaperBook.after(self, who: Person, step: Step) -> PaperBook? {
     :set_status(car, status) => {
       if who != :meg or @lines.any(line => line.progress == :out(car)) { return none }
       next.cars[car] = status
+    }
+    :set_disabled(person, is_disabled) => {
+      if who != :meg or person == :meg { return none }
+      next.disabled.retain(other => other != person)
+      if is_disabled { next.disabled.push(person) }
     }
     :next_day => next.today = @today.plus_days(1) else never
   }
@@ -149,7 +156,7 @@ fn PaperBook.changed_line(self, who: Person, place: Int, change: Change) -> Line
       given = try @news_to_log(place)
       Line { ..line, told: if was_reached { (given, @today) } else { line.told }, talk: none }
     }
-    (:reassign(adviser), _) if who == :meg => Line { ..line, adviser }
+    (:reassign(adviser), _) if who == :meg and not @disabled.has(adviser) => Line { ..line, adviser }
     else => none
   }
 }
