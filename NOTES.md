@@ -3,7 +3,6 @@
 ## Open questions about the spec
 
 - **May an old reservation be reused?** One whose days have all been missed keeps its place in line, and its adviser may rename it and move it. A new customer then comes before everyone who has reserved since, and the history only says that the details were corrected. Instead it could go to the back once its days have passed, and the history could keep the old name.
-- **Who calls the customers of an adviser who has been disabled?** Nobody is prompted. They're in "Everyone's calls", but a manager's own list says that there's nobody to call. Instead they could join the managers' lists, or have to be given to someone else first.
 
 ## Rules that must always hold
 
@@ -13,7 +12,7 @@ Who may see and do what:
 - An adviser sees the fleet and the whole book, and reserves cars for their own customers.
 - Only a customer's own adviser or a manager may move, cancel or correct a reservation, hand over its car, or record a delay or a call. Any adviser may record a return, or undo one.
 - Only a customer's own adviser and the managers see the customer's phone number.
-- An adviser's call list has all of their own customers who need a call, and nobody else's. A manager may see everyone's.
+- An adviser's call list has all of their own customers who need a call, and nobody else's. A manager's also has those of anyone who is disabled, who stays their adviser. A manager may see everyone's.
 - Only a manager changes the fleet, the settings or the team, or gives a customer to another adviser.
 
 The book:
@@ -31,6 +30,7 @@ The book:
 The calls:
 
 - A waiting customer is under "To call" whenever their coming days without a car differ from what they were last told of that stay.
+- Every customer who needs a call is in the own list of someone who can sign in.
 
 ## Other rules that a user would notice
 

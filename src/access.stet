@@ -16,6 +16,11 @@ pub fn may_change(user: User, saved: Reservation) -> Bool {
   is_own(user, saved) or roles.is_manager(user.role)
 }
 
+// Whether this customer's calls go in the user's own list. `disabled` has those who can't sign in.
+pub fn is_to_ring(user: User, saved: Reservation, disabled: [Text]) -> Bool {
+  is_own(user, saved) or (roles.is_manager(user.role) and disabled.has(saved.adviser_id))
+}
+
 // Everyone on the team may read any reservation, and record its return.
 pub fn any_reservation(db: State, _user: User, number: Int) -> Reservation {
   db.reservations.get(number) else fail calls.not_found("There's no such reservation.")

@@ -2,16 +2,18 @@
 // leaves it as soon as their trouble is over.
 import calls { Seen }
 import time { Date }
-import server/backend { Now, Staff, Tx, User }
+import server/backend { Now, Request, Staff, Tx, User }
 import ../share/dates { Stay }
 import ./access
 import ./availability { Offer }
 import ./entry { Entry }
 import ./forecast { Forecast }
 import ./history { HistoryLine }
+import ./people
 import ./recount
 import ./reservation { News, Note, Reservation, Told }
-import ./state { State }
+import ./roles { Role }
+import ./state { database, State }
 
 // A reservation, for as long as it isn't moved.
 pub data Booking { number: Int, move_count: Int }
@@ -32,6 +34,9 @@ pub data Call {
 // that, an open screen tells a shortage that has ended from a customer who has been moved or has
 // gone.
 pub data CallList { today: Date, calls: List<Call>, with_a_car: List<Booking> }
+
+// A manager's own list also has the customers of anyone who is disabled.
+type Whose = own(disabled: List<Text>) | everyones
 
 // They have no car, have missed their pickup, were last told that they had no car, or are overdue.
 spec fn needs_a_call(book: Forecast, number: Int, saved: Reservation) -> Bool {
@@ -59,12 +64,11 @@ spec fn is_sorted_rightly(db: State, book: Forecast, call: Call) -> Bool {
   call.is_told or call.entry.standing is not :no_car
 }
 
-// Whether this has one call for each customer of the adviser who needs one, and no other call. With
-// no adviser, it's about everyone's customers.
-spec fn is_call_list(found: [Call], db: State, book: Forecast, adviser_id: Text?) -> Bool {
-  has_no_others = every call in found { is_to_call(db, book, adviser_id, call.entry.number) }
+// Whether this has one call for each of those customers who needs one, and no other call.
+spec fn is_call_list(found: [Call], db: State, book: Forecast, user: User, whose: Whose) -> Bool {
+  has_no_others = every call in found { is_to_call(db, book, user, whose, call.entry.number) }
   has_all = every number: Int {
-    if is_to_call(db, book, adviser_id, number) {
+    if is_to_call(db, book, user, whose, number) {
       any call in found { call.entry.number == number }
     }
   }
@@ -75,25 +79,35 @@ spec fn is_call_list(found: [Call], db: State, book: Forecast, adviser_id: Text?
     and every call in found { is_sorted_rightly(db, book, call) }
 }
 
-spec fn is_to_call(db: State, book: Forecast, adviser_id: Text?, number: Int) -> Bool {
+spec fn is_to_call(db: State, book: Forecast, user: User, whose: Whose, number: Int) -> Bool {
   saved = db.reservations.row(number) else return false
-  (adviser_id is none or saved.adviser_id == adviser_id)
-    and (needs_a_call(book, number, saved) or is_misinformed(book, number, saved))
+  is_theirs = match whose {
+    :everyones => true
+    :own(disabled) if disabled.has(saved.adviser_id) and user.role >= Role.manager.rank() => true
+    :own(_) => saved.adviser_id == user.id
+  }
+
+  is_theirs and (needs_a_call(book, number, saved) or is_misinformed(book, number, saved))
 }
 
-export query mine(user: User, db: State, now: Now) -> CallList {
-  claim succeeds
-    and is_call_list(result.calls, db, recount.of(db, db.calendar.date_at(now)), user.id)
-
-  list(db, user, now, only_own: true)
+// This reads the accounts, so it can't take `db`.
+export query mine(request: Request, user: User, now: Now) -> CallList {
+  whose = Whose.own(people.disabled_ids())
+  database.read(request, db => list(db, user, now, whose))
 }
 
 export query everyones(staff: Staff, db: State, now: Now) -> CallList {
   claim if succeeds {
-    is_call_list(result.calls, db, recount.of(db, db.calendar.date_at(now)), none)
+    is_call_list(
+      result.calls,
+      db,
+      recount.of(db, db.calendar.date_at(now)),
+      User.of_staff(staff),
+      :everyones,
+    )
   }
 
-  list(db, User.of_staff(staff), now, only_own: false)
+  list(db, User.of_staff(staff), now, :everyones)
 }
 
 // The call is saved with the news that the adviser gave, which may be out of date by now. The list
@@ -133,11 +147,10 @@ export mutation record(
   history.save(edit db, tx, number, Reservation { ..saved, told }, summary, note)
 }
 
-fn list(db: State, user: User, now: Moment, only_own: Bool) -> CallList {
-  spec adviser_id = if only_own { some(user.id) } else { none }
-  claim if only_own { succeeds }
+fn list(db: State, user: User, now: Moment, whose: Whose) -> CallList {
+  claim if whose is :own(_) { succeeds }
   claim if succeeds {
-    is_call_list(result.calls, db, recount.of(db, db.calendar.date_at(now)), adviser_id)
+    is_call_list(result.calls, db, recount.of(db, db.calendar.date_at(now)), user, whose)
   }
 
   today = db.calendar.date_at(now)
@@ -147,19 +160,23 @@ fn list(db: State, user: User, now: Moment, only_own: Bool) -> CallList {
   entries = entry.all_open(db, user, book)
   for at, shown in entries {
     invariant found.all_distinct(call => call.entry.number)
-    invariant every call in found { is_to_call(db, book, adviser_id, call.entry.number) }
+    invariant every call in found { is_to_call(db, book, user, whose, call.entry.number) }
     invariant every call in found { is_sorted_rightly(db, book, call) }
     invariant every call in found {
       every i in at..entries.size { entries[i].number != call.entry.number }
     }
 
     invariant every i in 0..at {
-      if is_to_call(db, book, adviser_id, entries[i].number) {
+      if is_to_call(db, book, user, whose, entries[i].number) {
         any call in found { call.entry.number == entries[i].number }
       }
     }
 
-    if only_own and not shown.is_own { continue }
+    if whose is :own(disabled)
+        and not access.is_to_ring(user, access.any_reservation(db, user, shown.number), disabled) {
+      continue
+    }
+
     saved = access.reservation_to_change(db, user, shown.number)
     booking = Booking { number: shown.number, move_count: saved.move_count }
     if shown.standing is :reserved | :not_picked_up and today <= shown.stay.last {

@@ -3,6 +3,7 @@ import server/scenarios { becomes_true, TestClient, wait }
 import ../share/dates { march, stay }
 import ./call_list
 import ./main { play }
+import ./people
 import ./people { invited }
 import ./scenes { lend, manager_of, reserve, set_car_status }
 
@@ -42,6 +43,21 @@ test "each adviser has only their own calls, and a manager may see everyone's" w
     expect scenarios.anonymous().send(Server.call_list.record(kims, true, "")) fails e
       and e.kind is :signed_out
     expect bo.send(Server.call_list.everyones()) fails e and e.kind is :forbidden
+  })
+}
+
+test "every manager has the calls of anyone who is disabled, even another manager" {
+  play(() => {
+    (meg, (ann, _)) = (manager_of(1), invited("ann"))
+    ((bo, _), (cy, cy_id)) = (invited("bo", :manager), invited("cy", :manager))
+    _ = (reserve(cy, "Kim", stay(3, 3)), reserve(ann, "Lee", stay(4, 4)))
+    set_car_status(meg, "L1", :off_road(none))
+    meg.send(Server.people.set_disabled(cy_id, true))
+    for manager in [meg, bo] {
+      expect still_to_call(manager) == [("Kim", :no_car([march(3)]))]
+    }
+
+    expect still_to_call(ann) == [("Lee", :no_car([march(4)]))]
   })
 }
 

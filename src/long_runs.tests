@@ -116,7 +116,7 @@ fn draw_step(edit dice: random.Rng, book: PaperBook) -> Step {
 
       // Most changes are refused at any one stage, so this leans toward those that aren't.
       allowed = changes.filter(change => book.after(:meg, :change(place, change)) is not none)
-      choices = if dice.below(3) == 0 { changes } else { allowed }
+      choices = if dice.below(3) == 0 or allowed.is_empty() { changes } else { allowed }
       :change(place, choices[dice.below(choices.size)])
     }
   }

@@ -5,9 +5,11 @@ import test_tabs { css }
 import server/scenarios { kill, start, wait }
 import ../share/dates { march, stay }
 import ./board
+import ./call_list
 import ./lending
 import ./main { play }
-import ./people { invited }
+import ./people
+import ./people { id_of, invited }
 import ./reserving
 import ./scenes { contact, lend, loaner, manager_of, record, reserve, seen }
 
@@ -62,6 +64,22 @@ test "a reservation, a move and a longer loan race for one day, and one gets it"
     shown = meg.send(Server.board.overview(0))
     holders = shown.entries.filter(it => it.stay.first <= march(3) <= it.stay.last)
     expect holders.map(it => it.customer.name) == [winner] and shown.shortages.is_empty()
+  })
+}
+
+test "two managers disable each other at once, and one is left with every call" (_seed: sim.Seed) {
+  play(() => {
+    (meg, (ann, ann_id)) = (manager_of(1), invited("ann", :manager))
+    _ = (reserve(meg, "Kim", stay(3, 3)), reserve(ann, "Lee", stay(4, 4)))
+    scenes.set_car_status(meg, "L1", :off_road(none))
+    requests = [
+      meg.new_call(Server.people.set_disabled(ann_id, true)),
+      ann.new_call(Server.people.set_disabled(id_of(meg, "admin"), true)),
+    ]
+
+    _ = simulate(only: [], () => tasks.map_index(requests.size, i => requests[i].send()))
+    lists = [meg, ann].filter_map(user => some(user.send(Server.call_list.mine())) catch _ { none })
+    expect lists.map(list => list.calls.size) == [2]
   })
 }
 

@@ -18,7 +18,14 @@ view MyCalls() at "/calls" in Shell {
 
   <title>"Your calls"</title>
   <header>
-    <hgroup><h1>"Your calls"</h1><p>"Your own customers, by their pickup day."</p></hgroup>
+    <hgroup>
+      <h1>"Your calls"</h1>
+      <p>
+        "Your own customers, "
+        if @me.is_manager { "and those of anyone who is disabled, " }
+        "by their pickup day."
+      </p>
+    </hgroup>
     if @me.is_manager {
       <a class="button" href="/calls/everyone">"Everyone's calls"</a>
     }
