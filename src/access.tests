@@ -15,6 +15,7 @@ import ./call_list { Booking, Topic }
 import ./department
 import ./availability
 import ./lending
+import ./lookup
 
 // The whole team works in one book, so this is about roles, and those who have signed out or left.
 // It finds each export by itself.
@@ -74,6 +75,32 @@ test "a colleague can't tell what a customer's phone number is" with scenarios {
   })
 }
 
+test "nor can they tell from the history what it was corrected to" with scenarios {
+  set_time_limit(5m)
+  two_worlds.run(play, worlds => {
+    (_, (ann, _), (bo, _)) = (manager_of(1), invited("ann"), invited("bo"))
+    kim = scenes.reserve(ann, "Kim", stay(3, 4))
+    corrections =
+      ["555-0111", "555-0222"].map(phone => Edit.of(contact("Kim"), contact("Kay", phone)))
+    _ = worlds.secretly_either(
+      owner: ann,
+      outsiders: [bo, anonymous()],
+      () => ann.post_call(Server.customers.correct(kim, corrections[0])),
+      () => ann.post_call(Server.customers.correct(kim, corrections[1])),
+    )
+
+    // The test can't make up these requests by itself.
+    topic = Topic { booking: Booking { number: kim, move_count: 0 }, news: :has_car_again }
+    lee = scenes.lend(bo, "Lee", "L1", stay(1, 2))
+    for outsider in [bo, anonymous()] {
+      _ = outsider.post_call(Server.lookup.one(kim))
+      _ = outsider.post_call(Server.call_list.record(Seen.of(topic), true, "555-0111"))
+      _ = outsider.post_call(Server.lending.record_return(seen(bo, lee)))
+      _ = outsider.post_call(Server.lending.undo_return(seen(bo, lee)))
+    }
+  })
+}
+
 const needs_an_account =
   "/_calls/* except /_calls/account/sign_in /_calls/reset/* /_calls/session /_calls/sign_out"
 
@@ -100,7 +127,11 @@ fn set_up_users(name: Str) -> Customer {
     scenes.reserve(adviser, name, Stay { first: march(1).plus_days(-1) else never, last: march(2) })
   move_clock(24h)
   adviser.send(
-    Server.call_list.record(Seen.of(Topic { booking: Booking { number: missed, move_count: 0 }, news: :missed_pickup }), false, name)
+    Server.call_list.record(
+      Seen.of(Topic { booking: Booking { number: missed, move_count: 0 }, news: :missed_pickup }),
+      false,
+      name,
+    )
   )
   Customer {
     people: [adviser],

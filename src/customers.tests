@@ -5,6 +5,7 @@ import ./customers
 import ./main { play }
 import ./people
 import ./people { invited }
+import ./reservation { Customer }
 import ./scenes { contact, manager_of, record, reserve, seen }
 
 with scenarios
@@ -23,6 +24,41 @@ test "an adviser corrects their customer's details, and a colleague can't" with 
     tab.type("Phone", "555-0199")
     tab.click("Save")
     expect tab.texts(css("h1")) == ["Kim Park"] and tab.is_visible("555-0199")
+  })
+}
+
+test "a correction's line has the old and new of just what changed, and never a phone number" {
+  was = Contact {
+    customer: Customer { name: "Kim", vehicle: "Sienna", repair_order: each("RO 1", "") },
+    phone: "555-0100",
+  }
+
+  now = Contact {
+    customer: Customer {
+      name: each("Kim", "Lee"),
+      vehicle: each("Sienna", "Tundra", ""),
+      repair_order: each("RO 1", "RO 2"),
+    },
+    phone: each("555-0100", "555-0199"),
+  }
+
+  play(() => {
+    meg = manager_of(1)
+    kim = meg.send(Server.reserving.reserve(was, stay(3, 4)))
+    _ = meg.send(Server.customers.correct(kim, Edit.of(was, now)))
+    line = copy record(meg, kim).history[0].summary
+    fields: List<(Text, Text, Text)> = [
+      ("name", was.customer.name, now.customer.name),
+      ("vehicle", was.customer.vehicle, now.customer.vehicle),
+      ("repair order", was.customer.repair_order, now.customer.repair_order),
+    ]
+
+    for (field, before, after) in fields {
+      expect line.contains(field) == (before != after)
+      expect before == after or (line.contains(before) and line.contains(after))
+    }
+
+    expect line.contains("phone number") == (was.phone != now.phone) and not line.contains("555")
   })
 }
 

@@ -57,6 +57,10 @@ fn compare(seed: sim.Seed, draw: fn(edit random.Rng, PaperBook) -> Step) {
     is_return = step is :change(_, :record_return)
     places = if is_return { book.losers_since(next) } else { next.losers_since(book) }
     if step is not :next_day { expect named == places.map(name_at) }
+    if step is :change(place, change) and change is not :begin_call {
+      check_history(meg, place, next.losers_since(book))
+    }
+
     if step is :set_disabled(person, false) { team[Int(person)].0 = signed_in(person.name) }
     book = next
     check_board(meg, book)
@@ -195,6 +199,13 @@ fn delay_as_previewed(user: TestClient, number: Int, last: Date) -> List<Text> {
   named = scenes.delay(user, number, last)
   expect preview.map(entries => entries.map(it => Text(it.customer.name))) == named
   named
+}
+
+// Whichever change to a reservation leaves customers short, its line names them, and nobody else.
+fn check_history(user: TestClient, place: Int, losers: [Int]) {
+  line = copy scenes.record(user, number_at(place)).history[0].summary
+  expect line.bytes.count(byte => byte == '(') == losers.size
+  expect losers.all(loser => line.contains("{name_at(loser)} ({number_at(loser)})"))
 }
 
 fn check_board(user: TestClient, book: PaperBook) {
