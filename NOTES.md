@@ -2,7 +2,6 @@
 
 ## Open questions about the spec
 
-- **May an old reservation be reused?** One whose days have all been missed keeps its place in line, and its adviser may rename it and move it. A new customer then comes before everyone who has reserved since, and the history only says that the details were corrected. Instead it could go to the back once its days have passed, and the history could keep the old name.
 
 ## Rules that must always hold
 
@@ -12,6 +11,7 @@ Who may see and do what:
 - An adviser sees the fleet and the whole book, and reserves cars for their own customers.
 - Only a customer's own adviser or a manager may move, cancel or correct a reservation, hand over its car, or record a delay or a call. Any adviser may record a return, or undo one.
 - Only a customer's own adviser and the managers see the customer's phone number.
+- The history never shows a number from the phone field.
 - An adviser's call list has all of their own customers who need a call, and nobody else's. A manager's also has those of anyone who is disabled, who stays their adviser. A manager may see everyone's.
 - Only a manager changes the fleet, the settings or the team, or gives a customer to another adviser.
 
@@ -57,6 +57,8 @@ The calls:
 - Logging is refused if the reservation has meanwhile been moved (even there and back), canceled or handed over, or the adviser may no longer change it. So is a call about a car that's no longer overdue, or about a missed pickup once the customer has been told that there's no car for the rest.
 - A call about an overdue car or a missed pickup counts for that day.
 - A phone number's link dials its first number, without any extension. If it isn't clear which digits those are, it's plain text.
-- Every adviser can read a reservation's history, with the notes on its delays and calls.
+- Every adviser can read a reservation's history, with the notes on its delays and calls. What's typed in a note or another field is shown as typed, even if it's a phone number.
+- A correction's line gives the old and new name, vehicle and repair order, for whichever changed. Of the phone it says only that the number changed.
+- The line of a delay, or of an undone return, names each customer whom it left short on a new day, with their reservation's number and the name that they had then.
 - No two cars have the same tag, whatever its capitals. A car is retired, and never deleted.
 - Two of the team may share a name. The history shows the names that they have today.

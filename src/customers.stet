@@ -6,7 +6,7 @@ import ./access
 import ./account
 import ./entry { Version }
 import ./history
-import ./reservation { Reservation }
+import ./reservation { Customer, Reservation }
 import ./reserving { Contact }
 import ./state { State }
 
@@ -24,8 +24,32 @@ export mutation correct(
 
   db.phones.put(number, Private(saved.adviser_id, contact.phone))
   corrected = Reservation { ..saved, customer: contact.customer }
-  history.save(edit db, tx, number, corrected, "Corrected the customer's details")
+  summary = summary_of(saved.customer, contact.customer, has_new_phone: contact.phone != phone)
+  history.save(edit db, tx, number, corrected, summary)
   contact
+}
+
+// Every adviser can read the history, so this isn't given the phone numbers.
+fn summary_of(was: Customer, now: Customer, has_new_phone: Bool) -> Text {
+  fields: List<(Str, Str, Str)> = [
+    ("name", was.name, now.name),
+    ("vehicle", was.vehicle, now.vehicle),
+    ("repair order", was.repair_order, now.repair_order),
+  ]
+
+  var changes = List<Text>()
+  for (field, before, after) in fields {
+    if before != after {
+      changes.push("the {field} from {quoted(before)} to {quoted(after)}")
+    }
+  }
+
+  if has_new_phone { changes.push("the phone number") }
+  "Changed {changes.join(", and ")}"
+}
+
+fn quoted(text: Str) -> Text {
+  if text.is_empty() { "nothing" } else { "“{text}”" }
 }
 
 // For an adviser who is away or has left. The reservation keeps its place in line.

@@ -16,6 +16,11 @@ pub fn save(
   note: Note = "",
 ) {
   db.reservations.put(number, changed)
+  add_line(edit db, tx, number, summary, note)
+}
+
+// For a line that can only be worded once the reservation has been saved.
+pub fn add_line(edit db: State, tx: Tx, number: Int, summary: Str, note: Note) {
   event = Event { at: tx.now, user_id: tx.user_id, summary, note }
   db.history.insert((number, db.history.count_under(number)), event)
 }

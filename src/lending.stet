@@ -57,11 +57,9 @@ export mutation delay(
     fail calls.invalid("The car is already due back that day.", field: "last")
   }
 
-  earlier = recount.of(db, today)
   delayed = Reservation { ..saved, stay: saved.stay.ending(last) }
   summary = "Now due back {dates.label(last)}, instead of {dates.label(saved.stay.last)}"
-  history.save(edit db, tx, number, delayed, summary, note)
-  recount.customer_names(db, recount.of(db, today).worse_off_than(earlier))
+  save_with_its_cost(edit db, tx, number, delayed, summary, note)
 }
 
 // The reservations that would lose a day if this one's car came back on `last`, as they'd be then.
@@ -122,13 +120,28 @@ export mutation undo_return(
     fail calls.invalid("That car has left the lot since, so its return can't be undone.")
   }
 
+  out_again = Reservation { ..saved, stage: :out(back.car_id) }
+  save_with_its_cost(edit db, tx, number, out_again, "Undid the return")
+}
+
+// Saves a change that may leave customers short. Its line names them, and it returns their names.
+fn save_with_its_cost(
+  edit db: State,
+  tx: Tx,
+  number: Int,
+  take changed: Reservation,
+  summary: Str,
+  note: Note = "",
+) -> List<Text> {
+  today = db.calendar.date_at(tx.now)
   earlier = recount.of(db, today)
-  history.save(
-    edit db,
-    tx,
-    number,
-    Reservation { ..saved, stage: :out(back.car_id) },
-    "Undid the return",
-  )
-  recount.customer_names(db, recount.of(db, today).worse_off_than(earlier))
+  db.reservations.put(number, changed)
+  losers = recount.of(db, today).worse_off_than(earlier)
+  named = losers.filter_map(it => {
+    db.reservations.get(it.number).map(loser => Text("{loser.customer.name} ({it.number})"))
+  })
+
+  cost: Text = if named.is_empty() { "" } else { ". That left {named.join(", ")} short" }
+  history.add_line(edit db, tx, number, "{summary}{cost}", note)
+  recount.customer_names(db, losers)
 }

@@ -21,6 +21,21 @@ test "a delay falls on the newest reservation, and a return mends it" {
   })
 }
 
+test "a delay's line names those whom it left short, but not those who already were" {
+  play(() => {
+    meg = manager_of(1)
+    kim = scenes.lend(meg, "Kim", "L1", stay(1, 1))
+    for day, name in ["Lee", "Max", "Joe"] { _ = reserve(meg, name, stay(day + 3, day + 3)) }
+    for day in 2..=3 { _ = scenes.delay(meg, kim, march(day)) }
+    _ = scenes.delay(meg, kim, march(5))
+    expect record(meg, kim).history[..3].map(line => line.summary) == [
+      "Now due back Fri, Mar 5, instead of Wed, Mar 3. That left Max (1003), Joe (1004) short",
+      "Now due back Wed, Mar 3, instead of Tue, Mar 2. That left Lee (1002) short",
+      "Now due back Tue, Mar 2, instead of Mon, Mar 1",
+    ]
+  })
+}
+
 test "an overdue car counts as out on every day, until it has a new date or is back" {
   play(() => {
     meg = manager_of(1)
@@ -128,9 +143,9 @@ test "an adviser lends a car, sees whom a delay would hurt, and takes the car ba
     expect tab.is_visible("L2 is back. That frees it for Lee.")
     tab.click("Undo return from Kim")
     expect tab.texts(css(".history p")) == [
-      "Undid the return",
+      "Undid the return. That left Lee (1003) short",
       "Returned L2",
-      "Now due back Fri, Mar 5, instead of Tue, Mar 2",
+      "Now due back Fri, Mar 5, instead of Tue, Mar 2. That left Lee (1003) short",
       "Left in L2, due back Tue, Mar 2",
       "Reserved for Mon, Mar 1 – Tue, Mar 2",
     ]
