@@ -52,9 +52,13 @@ spec fn needs_a_call(book: Forecast, number: Int, saved: Reservation) -> Bool {
 // They're waiting, and their coming days without a car aren't those that they were last told of.
 spec fn is_misinformed(book: Forecast, number: Int, saved: Reservation) -> Bool {
   saved.stage is :reserved and any date: Date {
-    was_told = saved.told?.news is some(:no_car(days)) and days.has(date)
-    date.day_number() >= book.today and was_told != entry.lacks_a_car(book, number, saved, date)
+    expects_none_on(book, saved, date) != entry.lacks_a_car(book, number, saved, date)
   }
+}
+
+// Whether this is a coming day on which they were last told that they'd have no car.
+spec fn expects_none_on(book: Forecast, saved: Reservation, date: Date) -> Bool {
+  date.day_number() >= book.today and saved.told?.news is some(:no_car(days)) and days.has(date)
 }
 
 // Someone who is misinformed never counts as told, and anyone else who has no car does.
@@ -122,6 +126,10 @@ export mutation record(
   was_reached: Bool,
   note: Note,
 ) {
+  claim if succeeds and was_reached {
+    db.reservations.row(seen.value.booking.number)?.told?.news == seen.value.news
+  }
+
   (number, news, today) = (seen.value.booking.number, seen.value.news, db.calendar.date_at(tx.now))
   saved = access.reservation_to_change(db, user, number)
   if news is not :overdue and saved.stage is not :reserved {
@@ -185,6 +193,7 @@ fn list(db: State, user: User, now: Moment, whose: Whose) -> CallList {
 
     proof has_news_when_needed(user, book, shown, saved)
     news = news_for(shown, saved.told, today) else continue
+    proof is_covered_when_informed(user, book, shown, saved, news)
     found.push(Call {
       entry: shown,
       topic: Topic { booking, news },
@@ -241,6 +250,31 @@ proof fn has_news_when_needed(user: User, book: Forecast, shown: Entry, saved: R
       not shown.short_days.has(date) and not entry.lacks_a_car(book, shown.number, saved, date)
     }
   }
+}
+
+proof fn is_covered_when_informed(
+  user: User,
+  book: Forecast,
+  shown: Entry,
+  saved: Reservation,
+  news: News,
+) {
+  spec today = Date.from_day_number(book.today)
+  spec is_told = saved.told is some(earlier) and covers(earlier, news, today)
+
+  require shown.shows(user, book, saved) and news_for(shown, saved.told, today) == news
+
+  claim if is_misinformed(book, shown.number, saved) {
+    not is_told
+  } else {
+    is_told or shown.standing is not :no_car
+  }
+
+  if shown.short_days.first() is some(date) {
+    prove shown.short_days.has(date) and entry.lacks_a_car(book, shown.number, saved, date)
+  }
+
+  prove every date: Date { (date >= today) == (date.day_number() >= book.today) }
 }
 
 // Whether an earlier call has already given the customer this news.

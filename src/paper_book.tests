@@ -42,7 +42,12 @@ pub data Line {
   moves: Int = 0,
 }
 
-pub data PaperBook { today: Date = march(1), cars: List<Status>, lines: List<Line> = [], disabled: List<Person> = [] }
+pub data PaperBook {
+  today: Date = march(1),
+  cars: List<Status>,
+  lines: List<Line> = [],
+  disabled: List<Person> = [],
+}
 
 fn PaperBook.is_on_lot(self, car: Int) -> Bool {
   @cars[car] is :in_service and @lines.all(line => line.progress != :out(car))
@@ -156,7 +161,10 @@ fn PaperBook.changed_line(self, who: Person, place: Int, change: Change) -> Line
       given = try @news_to_log(place)
       Line { ..line, told: if was_reached { (given, @today) } else { line.told }, talk: none }
     }
-    (:reassign(adviser), _) if who == :meg and not @disabled.has(adviser) => Line { ..line, adviser }
+    (:reassign(adviser), _) if who == :meg and not @disabled.has(adviser) => Line {
+      ..line,
+      adviser,
+    }
     else => none
   }
 }

@@ -1,5 +1,6 @@
-// Which cards the Calls screen has. An adviser may be on the phone to anyone who is still to be told
-// that there's no car, so that card stays if a car turns up, though the server no longer lists it.
+// Which cards the Calls screen has. An adviser may be on the phone to anyone who is still to be
+// told that there's no car, so that card stays if a car turns up, though the server no longer lists
+// it.
 import time { Date }
 import ../../src/call_list { Call, CallList }
 

@@ -69,7 +69,9 @@ view Calls(list: CallList) {
     cards_here = @cards.filter(card => card.call.is_told == is_told)
     if cards_here.is_empty() { continue }
     <section id={if is_told { "told" } else { "to-call" }}>
-      <h2>if is_told { "Told, but not settled" } else { "To call" }</h2>
+      <h2>
+        if is_told { "Told, but not settled" } else { "To call" }
+      </h2>
       <ul class="cases">
         for card in cards_here key card.call.entry.number {
           <CallCard
@@ -95,7 +97,10 @@ view Calls(list: CallList) {
 view CallCard(card: Card, today: Date, on.log, on.dismiss) {
   live entry = card.call.entry
 
-  <li class="case call" data-standing={if card.has_turned_up { "reserved" } else { @entry.standing.name }}>
+  <li
+    class="case call"
+    data-standing={if card.has_turned_up { "reserved" } else { @entry.standing.name }}
+  >
     <CaseHeading entry={@entry}/>
     <p class="row tight">
       <Icon name={icons.phone}/>
@@ -113,7 +118,9 @@ view CallCard(card: Card, today: Date, on.log, on.dismiss) {
         <Icon name={icons.phone_call}/>"Log call"
       </button>
       if card.has_turned_up {
-        <button aria-label="Dismiss {@entry.customer.name}" on.click={on.dismiss()}>"Dismiss"</button>
+        <button aria-label="Dismiss {@entry.customer.name}" on.click={on.dismiss()}>
+          "Dismiss"
+        </button>
       } else {
         <EntryActions entry={@entry} today={today}/>
       }
@@ -161,6 +168,7 @@ view LogDialog(logging: Logging, on.save, on.close) {
   <FormDialog title="Your call to {logging.call.entry.customer.name}" on.close={on.close()}>
     <form
       on.submit={
+        // allow(unchecked-edit): No refresh changes this, since it was copied as the form opened.
         await Server.call_list.record(Seen.of(logging.call.topic), form)
         await on.save()
         on.close()
