@@ -83,7 +83,13 @@ def check_large_book():
     board = timed("board/overview", week=0)
     assert sorted(it["entry"]["number"] for it in board["shortages"]) == newer_half
     assert all(it["offers"] for it in board["shortages"])
-    assert len(timed("call_list/mine")["calls"]) == len(newer_half)
+    calls = timed("call_list/mine")["calls"]
+    assert len(calls) == len(newer_half)
+    timed("call_list/record", seen=calls[0]["topic"], was_reached=True, note="")
+
+    # One more late car costs one customer in each round, and its line names them all.
+    timed("lending/delay", seen=seen(loans[-1]), last=day(360), note="")
+    assert call("lookup/one", number=loans[-1])["history"][0]["summary"].count("Kim (") == ROUNDS
 
 
 with tempfile.TemporaryDirectory() as folder:
