@@ -2,6 +2,7 @@
 
 ## Open questions about the spec
 
+- **What if a car is lost again during the good-news call?** If "Log call" is already open, the good news is saved and the customer comes up again. If it isn't, the card goes back under "Told", as it should for a customer who hasn't been rung yet, and the good news can't be logged. Instead that card could stay too, as one does when a car turns up.
 
 ## Rules that must always hold
 

@@ -8,7 +8,7 @@ Open http://127.0.0.1:8081 and sign in with those, as the service manager. Choos
 
 - **Board** has who is left without a car, and a timeline with each day's count.
 - **Today** has the cars to hand over and take back. A delay shows whom it would leave short before it's saved.
-- **Calls** has an adviser's own customers to call, and what to tell them.
+- **Calls** has an adviser's own customers to call, and what to tell them. A manager's also has those of anyone who is disabled.
 - **Reservations** has every reservation and its history.
 
 NOTES.md has the rules, and the questions that the brief leaves open.
@@ -43,7 +43,9 @@ Dates *work* if the customer would have a car on each day, and nobody else would
 
 And it shows these of what an adviser is sent (src/call_list.stet and access.stet):
 
-- Their call list has, once each, all of their customers who have no car, are overdue, have missed their pickup, or are still waiting and were last told that they had no car. It has nobody else. A manager's list of everyone's calls, if it isn't refused, has the same for all customers.
+- Their call list has, once each, all of their customers who have no car, are overdue, have missed their pickup, or are still waiting and were last told that they had no car. It has nobody else, except that a manager's has the same for each adviser who is disabled. Finding who is disabled is only tested. A manager's list of everyone's calls, if it isn't refused, has the same for all customers.
+- A waiting customer is on the list, and isn't marked as told, whenever their coming days without a car differ from those of the last call that reached them. One who has no car is marked as told if they're the same.
+- A call that reached the customer is saved with the news that the page sent. That this is the news which the adviser saw is only tested.
 - A saved phone number is read only for the adviser whom it's filed under, or a manager.
 
 Of the timeline (site/src/timeline.stet), it shows that a car that's out is marked on each day until it's due, or on all of them if it's overdue, and that a day with no car is never marked as reserved. Drawing the marks as bars is only tested.
@@ -63,11 +65,13 @@ The rest is tested by `stet test --thorough --scripts`. That includes:
 - that a line of the history names the right person, and says what they did;
 - which two recounts a delay, its preview or a return compares, and the names that it then shows;
 - that the board and the forms ask about the right reservation, and are sent every shortage and offer that's found;
-- what each call is about, and whether the customer has already been told;
-- that no reply gives away a phone number or an email address;
+- what each call is about, which days have come back, and whether an overdue car or a missed pickup has been called about today;
+- that a card stays when a car turns up, when a call can't be logged, and that a move forgets what the customer was told;
+- that a manager who can sign in is always left, to have a disabled adviser's calls;
+- that no reply or line of the history gives away a phone number or an email address;
 - the search, accounts, and the rest of what the page shows.
 
-src/long_runs.tests takes 128 runs of 60 random steps on both the server and a plain model, src/paper_book.tests. They have to accept the same steps, name the same customers, and agree on the board and on every call list. Three races are each tried in over a hundred orders. The tests also cover who may call each route, stale screens, lost replies, crashes, and a book of 40 cars and 800 reservations. One of them needs Chromium. slow/full_year.sh, which takes a few minutes, books those cars for a year, with 4,800 reservations. The board then takes under half a second.
+src/long_runs.tests takes 256 runs of 60 random steps on both the server and a plain model, src/paper_book.tests. They have to accept the same steps, name the same customers, and agree on the board and on every call list. Four races are each tried in over a hundred orders. The tests also cover who may call each route, stale screens, lost replies, crashes, and a book of 40 cars and 800 reservations. One of them needs Chromium. slow/full_year.sh, which takes a few minutes, books those cars for a year, with 4,800 reservations. The board then takes under half a second.
 
 ## Reading the code
 
