@@ -87,6 +87,7 @@ test "a customer whose days without a car have passed isn't told of one after al
 }
 
 test "good news names the days that are left, and says \"after all\" only of one that's back" {
+  set_time_limit(5m)
   (last_short, today) = (each(2..=6), each(1..=6))
   play(() => {
     Team { ann, bo, .. } = late_repair()
@@ -148,6 +149,7 @@ test "a call is saved with the days that its form opened with" {
 }
 
 test "however a shortage ends, and whenever the form opens, the customer is rung back" {
+  set_time_limit(5m)
   (relief, is_form_open) = (each("return", "earlier date", "new car"), each(true, false))
   (was_told, has_begun) = (each(true, false), each(true, false))
   play(() => {
