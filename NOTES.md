@@ -2,7 +2,7 @@
 
 ## Open questions about the spec
 
-- **What if a car is lost again during the good-news call?** If "Log call" is already open, the good news is saved and the customer comes up again. If it isn't, the card goes back under "Told", as it should for a customer who hasn't been rung yet, and the good news can't be logged. Instead that card could stay too, as one does when a car turns up.
+- **Should a standby for the same dates keep its place?** A new standby replaces a reservation's old one and goes to the back, even if its dates are the same. The form says what it would replace. Instead that could be refused.
 
 ## Rules that must always hold
 
@@ -13,6 +13,7 @@ Who may see and do what:
 - Only a customer's own adviser or a manager may move, cancel or correct a reservation, hand over its car, or record a delay or a call. Any adviser may record a return, or undo one.
 - Only a customer's own adviser and the managers see the customer's phone number.
 - The history never shows a number from the phone field.
+- Those rules apply to a standby too, and to booking or withdrawing it. A reservation's standby has that reservation's adviser and details.
 - An adviser's call list has all of their own customers who need a call, and nobody else's. A manager's also has those of anyone who is disabled, who stays their adviser. A manager may see everyone's.
 - Only a manager changes the fleet, the settings or the team, or gives a customer to another adviser.
 
@@ -33,9 +34,18 @@ The calls:
 - A waiting customer is under "To call" whenever their coming days without a car differ from what they were last told of that stay.
 - Every customer who needs a call is in the own list of someone who can sign in.
 
+The standbys:
+
+- A standby holds no car, and changes no day's count, shortage or offer.
+- There are cars enough for all the ready standbys at once, with nobody losing a day.
+- A standby never misses out because of a younger one that's still on standby.
+- Every ready standby is in the own call list of someone who can sign in.
+- A standby is only booked while it's ready. Its dates never change, and once it has ended, that's for good.
+- Every change to a standby is in its history, or its reservation's. A lapse is nobody's change, and has no line.
+
 ## Other rules that a user would notice
 
-- A reservation is refused if any of its days has no car. There's no waiting list.
+- A reservation is refused if any of its days has no car. The form then offers a standby.
 - The pickup day and the return day both count, but a car is free as soon as its return is recorded.
 - An overdue car is out on every coming day, until its return or a new date is recorded. One that isn't yet overdue is expected back on its date.
 - A moved or renamed reservation keeps its place in line, however old it is.
@@ -46,6 +56,7 @@ The calls:
 - The offers are the nearest earlier and the nearest later stay of the same length, and the longest part of the customer's own days. Each begins and ends on a day when the department is open, which at first is Monday to Saturday. An adviser may still type in a closed day.
 - An offer holds no car. Two customers may be offered the same dates, and the first to be moved gets them.
 - A car may be handed over early, if one is spare on the extra days. It isn't handed over for a day that's promised to someone else, even while it's on the lot.
+- The hand-over form names the days that lack a car, from today to the date that's entered. It still lists the keys, since an earlier date may work.
 - A manager who makes a reservation is its adviser, until they give it to someone who can sign in.
 - A customer who misses their pickup keeps the rest of their days. Once those have passed they hold no car, but stay on the call list until they're moved or canceled.
 - A car that's off the road past its expected date counts as away until a manager puts it back.
@@ -56,6 +67,7 @@ The calls:
 - While Calls is open, a "no car" card under "To call" stays if a car turns up, and says so, until its call is logged, it's dismissed, the adviser leaves the screen or the stay is over. The badge doesn't count it. One under "Told" becomes the good-news call.
 - An open "Log call" form stays open, with its note. The call is saved with the news that the form opened with, which is what the card last showed, and is then compared with the present news as any earlier call is.
 - Logging is refused if the reservation has meanwhile been moved (even there and back), canceled or handed over, or the adviser may no longer change it. So is a call about a car that's no longer overdue, or about a missed pickup once the customer has been told that there's no car for the rest.
+- If a car is lost again during the good-news call, and "Log call" is already open, the good news is saved and the customer comes up again. If it isn't open, the card goes back under "Told", and the good news can't be logged.
 - A call about an overdue car or a missed pickup counts for that day.
 - A phone number's link dials its first number, without any extension. If it isn't clear which digits those are, it's plain text.
 - Every adviser can read a reservation's history, with the notes on its delays and calls. What's typed in a note or another field is shown as typed, even if it's a phone number.
@@ -63,3 +75,14 @@ The calls:
 - The line of a delay, or of an undone return, names each customer whom it left short on a new day, with their reservation's number and the name that they had then.
 - No two cars have the same tag, whatever its capitals. A car is retired, and never deleted.
 - Two of the team may share a name. The history shows the names that they have today.
+
+Standbys:
+
+- A standby has a reservation's details and limits, and is refused for dates that would work. A reservation whose car hasn't left may have one, for dates other than its own. A new one replaces the old.
+- Moving a customer who has no car offers a standby for the dates that they give up, unless the pickup day has passed. So does booking their standby. The box starts unticked. If it's ticked and those dates would work by then, the move is refused too.
+- Taken oldest first, a standby is ready if on each of its days its reservation already has a car, or there's a spare one that no older ready standby needs. One that isn't ready holds up nobody. Days that a booking would give up aren't spare until then.
+- A ready standby has its own card under "To call", in the same lists as its adviser's other calls, and counts in the badge. An unanswered call leaves the card there. Its form stays open if the card goes, and can be saved until the standby ends.
+- The reserve, move and hand-over forms name each ready standby that would stop being ready, which is only a warning. That includes the customer's own, unless they'd get its very dates.
+- Booking gives a new customer a reservation at the back of the line, with the standby's adviser. From then on the standby shows that reservation's adviser and details. A customer who has a reservation is moved, and keeps their place.
+- A standby ends when it's booked or withdrawn, and lapses once its pickup day has passed, even if a change of time zone brings that day back. A reservation's also ends if that's canceled, handed over, or moved to those very dates.
+- Everyone on the team sees the standbys, oldest first, each with "Ready" or the days that it lacks. A search also finds those that have ended, and says how.
