@@ -96,7 +96,11 @@ spec fn is_to_call(db: State, book: Forecast, user: User, whose: Whose, number: 
 
 // This reads the accounts, so it can't take `db`.
 export query mine(request: Request, user: User, now: Now) -> CallList {
-  claim if succeeds { list(user: user, now: now) returned result }
+  claim if succeeds {
+    any people.disabled_ids() returned disabled {
+      list(user: user, now: now, whose: Whose.own(disabled)) returned result
+    }
+  }
 
   whose = Whose.own(people.disabled_ids())
   database.read(request, db => list(db, user, now, whose))

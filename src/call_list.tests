@@ -46,6 +46,18 @@ test "each adviser has only their own calls, and a manager may see everyone's" w
   })
 }
 
+test "a list stays one's own, however many people are disabled" {
+  play(() => {
+    (meg, (ann, _), (bo, _)) = (manager_of(1), invited("ann"), invited("bo"))
+    _ = (reserve(ann, "Kim", stay(3, 3)), reserve(bo, "Lee", stay(4, 4)))
+    set_car_status(meg, "L1", :off_road(none))
+    for n in 1..=5 {
+      meg.send(Server.people.set_disabled(invited("leaver{n}").1, true))
+      expect still_to_call(ann) == [("Kim", :no_car([march(3)]))] and still_to_call(meg).is_empty()
+    }
+  })
+}
+
 test "every manager has the calls of anyone who is disabled, even another manager" {
   play(() => {
     (meg, (ann, _)) = (manager_of(1), invited("ann"))
