@@ -151,3 +151,32 @@ test "an adviser lends a car, sees whom a delay would hurt, and takes the car ba
     ]
   })
 }
+
+test "the hand-over form names the days that lack a car before it's sent" with test_tabs {
+  play(() => {
+    meg = manager_of(2)
+    (_, lee) = (reserve(meg, "Kim", stay(3, 4)), reserve(meg, "Lee", stay(2, 5)))
+    set_car_status(meg, "L2", :off_road(none))
+    tab = meg.open_tab("/reservations/{lee}")
+    tab.click("Hand over to Lee")
+    expect tab.texts(css(".verdict p")) == ["No loaner is free on Wed, Mar 3 – Thu, Mar 4."]
+    tab.type("Due back", "2027-02-28")
+    expect tab.has_text(css(".verdict"), "Choose a date from today on")
+    tab.type("Due back", "2027-03-02")
+    expect tab.texts(css(".verdict p")) == ["A loaner is free for 2 days: Mon, Mar 1 – Tue, Mar 2."]
+    tab.click("L1 Camry")
+    tab.click("Record departure")
+    expect record(meg, lee).entry.stay == stay(1, 2)
+  })
+}
+
+test "an open hand-over form follows a move that someone else makes" with test_tabs {
+  play(() => {
+    meg = manager_of(1)
+    tab = meg.open_tab("/reservations/{reserve(meg, "Kim", stay(1, 2))}")
+    tab.click("Hand over to Kim")
+    scenes.move(meg, 1001, stay(1, 4))
+    wait(5s)
+    expect tab.value("Due back") == "2027-03-04"
+  })
+}

@@ -59,6 +59,7 @@ pub view EntryActions(entry: Entry, today: Date) {
     :closed => {}
     :move => <MoveDialog entry={entry} seen={@decision.seen} on.close={@open = :closed}/>
     :hand_over => <HandOverDialog
+      key={(entry.number, entry.stay.last)}
       entry={entry}
       today={today}
       seen={@decision.seen}

@@ -2,15 +2,17 @@
 import calls { Seen }
 import time { Date }
 import widgets/toasts
-import ../../share/dates
+import ../../share/dates { Stay }
 import ../../src/entry { Entry, Version }
 import ../../src/fleet
 import ../../src/lending
 import ./layout { Field, FormButtons, FormDialog }
+import ./stay_fields { Verdict }
 import ./wording
 
 pub view HandOverDialog(entry: Entry, today: Date, seen: Seen<Version>, on.close) {
   live on_lot = Server.fleet.on_lot()
+  var last: Date? = max(entry.stay.last, today)
 
   <FormDialog title="Hand a car to {entry.customer.name}" on.close={on.close()}>
     <form
@@ -37,7 +39,14 @@ pub view HandOverDialog(entry: Entry, today: Date, seen: Seen<Version>, on.close
           </label>
         }
       </fieldset>
-      <Field label="Due back" name="last" type="date" value={max(entry.stay.last, today)} required/>
+      <Field label="Due back" name="last" type="date" value={edit @last} required/>
+      <div class="verdict stack tight" role="status">
+        if @last is some(last) and today <= last {
+          <Verdict number={entry.number} stay={Stay { first: today, last }} has_offers={false}/>
+        } else {
+          <p class="muted">"Choose a date from today on, to see whether a loaner is free."</p>
+        }
+      </div>
       <FormButtons submit="Record departure" on.close={on.close()}/>
     </form>
   </FormDialog>

@@ -29,7 +29,7 @@ pub view StayFields(number: Int?, initial: Stay) {
   </div>
 }
 
-view Verdict(number: Int?, stay: Stay, on.pick: Stay) {
+pub view Verdict(number: Int?, stay: Stay, has_offers: Bool = true, on.pick: Stay) {
   live found = Server.availability.check(number, stay)
 
   if @found.failure is some(error) { <p class="warning">{error.message}</p> }
@@ -42,7 +42,7 @@ view Verdict(number: Int?, stay: Stay, on.pick: Stay) {
     </p>
   } else {
     <p class="danger">"No loaner is free on {wording.days(answer.full_days)}."</p>
-    <Offers offers={answer.offers} may_pick={true} on.pick={on.pick(value)}/>
+    if has_offers { <Offers offers={answer.offers} may_pick={true} on.pick={on.pick(value)}/> }
   }
 }
 
