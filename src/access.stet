@@ -1,19 +1,21 @@
-// Who may see and do what with a reservation. The exports get their rows from these functions, and
+// Who may see and do what with a reservation or a standby. The exports get their rows from these functions, and
 // don't test the user themselves. Those that are only for managers take `Staff`.
 import calls
 import server/backend { User }
-import server/private_rows
+import server/private_rows { Private }
 import ./account
 import ./reservation { Phone, Reservation }
 import ./roles
+import ./standby { Standby }
 import ./state { State }
 
 pub fn is_own(user: User, saved: Reservation) -> Bool { saved.adviser_id == user.id }
 
-pub fn may_change(user: User, saved: Reservation) -> Bool {
-  claim result == (saved.adviser_id == user.id or user.role >= roles.Role.manager.rank())
+// Whether the user may act for this adviser's customers.
+pub fn may_change(user: User, adviser_id: Str) -> Bool {
+  claim result == (adviser_id == user.id or user.role >= roles.Role.manager.rank())
 
-  is_own(user, saved) or roles.is_manager(user.role)
+  adviser_id == user.id or roles.is_manager(user.role)
 }
 
 // Whether this customer's calls go in the user's own list. `disabled` has those who can't sign in.
@@ -28,7 +30,7 @@ pub fn any_reservation(db: State, _user: User, number: Int) -> Reservation {
 
 pub fn reservation_to_change(db: State, user: User, number: Int) -> Reservation {
   saved = any_reservation(db, user, number)
-  if not may_change(user, saved) {
+  if not may_change(user, saved.adviser_id) {
     fail calls.forbidden(
       "Only {account.name_of(db, saved.adviser_id)} or a manager can change this reservation."
     )
@@ -37,13 +39,27 @@ pub fn reservation_to_change(db: State, user: User, number: Int) -> Reservation 
   saved
 }
 
-// This is the only function that can read a saved phone number, as main.stet claims.
+pub fn any_standby(db: State, _user: User, id: Int) -> Standby {
+  db.standbys.get(id) else fail calls.not_found("There's no such standby.")
+}
+
 pub fn phone(db: State, user: User, number: Int) -> Phone? {
   claim if result is not none {
     db.phones.row(number)?.owner == user.id or user.role >= roles.Role.manager.rank()
   }
 
-  stored = try db.phones.get(number)
+  read_phone(user, try db.phones.get(number))
+}
+
+pub fn standby_phone(db: State, user: User, id: Int, saved: Standby) -> Phone? {
+  if saved.holder is :reservation(number) { return phone(db, user, number) }
+  read_phone(user, try db.standby_phones.get(id))
+}
+
+// This is the only function that can read a saved phone number, as main.stet claims.
+fn read_phone(user: User, stored: Private<Phone>) -> Phone? {
+  claim if result is not none { stored.owner == user.id or user.role >= roles.Role.manager.rank() }
+
   if stored.owner != user.id and not roles.is_manager(user.role) { return none }
   copy (try stored.read(private_rows.read_as(stored.owner)))
 }

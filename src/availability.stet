@@ -62,6 +62,15 @@ pub fn check_fits(db: State, today: Date, number: Int, stay: Stay) {
   }
 }
 
+// Refuses a standby for dates that would work.
+pub fn check_is_full(db: State, today: Date, number: Int, stay: Stay) {
+  claim fails == recount.of(db, today).could_grant(recount.request(number, stay))
+
+  if full_days_for(recount.of(db, today), number, stay).is_empty() {
+    fail calls.invalid("A loaner is free for {stay.label()}, so there's no need for a standby.")
+  }
+}
+
 fn full_days_for(book: Forecast, number: Int, stay: Stay) -> List<Date> {
   claim result.is_empty() == book.could_grant(recount.request(number, stay))
 

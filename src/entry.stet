@@ -37,7 +37,7 @@ pub fn Entry.new(db: State, user: User, book: Forecast, number: Int, saved: Rese
     customer: saved.customer,
     adviser: account.name_of(db, saved.adviser_id),
     is_own: access.is_own(user, saved),
-    may_change: access.may_change(user, saved),
+    may_change: access.may_change(user, saved.adviser_id),
     stay: if saved.stage is :returned(back) { saved.stay.ending(back.date) } else { saved.stay },
     standing: standing_of(
       saved,

@@ -18,8 +18,8 @@ import ./people
 import ./routes
 import ./state { database }
 
-// Only access.phone can look inside a saved phone number.
-claim never uses private_rows.read_as except [access.phone]
+// Only access.read_phone can look inside a saved phone number.
+claim never uses private_rows.read_as except [access.read_phone]
 
 fn main() {
   system.private_file_modes()  // so that this machine's other users can't read what it saves

@@ -4,6 +4,7 @@ import time { Date }
 import ../share/dates { Stay }
 import ./car { Status }
 import ./forecast { Forecast, is_in_order, Presence, Request, Span }
+import ./readiness { Prospect, Wish }
 import ./reservation { Reservation }
 import ./state { State }
 
@@ -43,6 +44,17 @@ pub fn open_reservations(db: State) -> Map<Int, Reservation> {
   }
 
   db.reservations.all_by(it => it.open).to_map()
+}
+
+// The standbys that haven't ended, oldest first, with the days that each of them lacks.
+pub fn standbys(db: State, book: Forecast) -> List<Prospect> {
+  open = db.standbys.all_by(it => it.pickup).from(Date.from_day_number(book.today)).to_map()
+  wishes = open.map((id, saved) => Wish {
+    id,
+    reservation: saved.reservation(),
+    span: request(id, saved.stay).span,
+  })
+  readiness.judge(book, wishes.sorted_by(it => it.id))
 }
 
 pub spec fn has_the_rows(book: Forecast, db: State) -> Bool {

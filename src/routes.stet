@@ -14,6 +14,8 @@ import ./lookup
 import ./people
 import ./reserving
 import ./reset
+import ./standby_lookup
+import ./standing_by
 import ./state { database }
 
 pub fn config() -> http.Config {
@@ -36,6 +38,8 @@ pub fn add(edit router: backend.Router) {
   people.add_routes(edit router)
   reserving.add_routes(edit router)
   reset.add_routes(edit router)
+  standby_lookup.add_routes(edit router)
+  standing_by.add_routes(edit router)
   backend.add_sign_out(edit router, database)
   router.background(() => account_mail.send_links(database))
 }

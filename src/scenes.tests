@@ -1,6 +1,7 @@
 // What the scenes share. Each begins on Monday, March 1, 2027.
 import calls { Seen }
 import time { Date }
+import extra/data_table { Query }
 import server/scenarios { TestClient }
 import ../share/dates { Stay }
 import ./account { signed_in }
@@ -11,6 +12,8 @@ import ./lending
 import ./lookup { Record }
 import ./reservation { Customer, Phone }
 import ./reserving { Contact }
+import ./standby_lookup { StandbyRecord }
+import ./standing_by
 
 // Returns the manager, who has listed the cars L1, L2 and so on.
 pub fn manager_of(car_count: Int) -> TestClient {
@@ -74,4 +77,18 @@ pub fn record_return(user: TestClient, number: Int) -> List<Text> {
 
 pub fn undo_return(user: TestClient, number: Int) -> List<Text> {
   user.send(Server.lending.undo_return(seen(user, number)))
+}
+
+pub fn stand_by(user: TestClient, name: Str, stay: Stay) -> Int {
+  user.send(Server.standing_by.add(contact(name), stay))
+}
+
+pub fn standby(user: TestClient, id: Int) -> StandbyRecord {
+  user.send(Server.standby_lookup.one(id))
+}
+
+// Who is on standby, each with the days of the month that they lack.
+pub fn standbys(user: TestClient) -> List<(Text, List<Int>)> {
+  user.send(Server.standby_lookup.search(Query {})).rows
+    .map(it => (Text(it.customer.name), it.lacking.map(date => Int(date.day))))
 }

@@ -12,6 +12,7 @@ import ./recount
 import ./reservation { Event, Phone, Reservation, ReservationIndexes }
 import ./roles { Role }
 import ./rules
+import ./standby { Party, Standby, StandbyIndexes }
 
 // A form shows the message that follows each `where`.
 pub type UserName = Text
@@ -28,6 +29,21 @@ pub type State {
   pub history: store.Table<(Int, Int), Event> = store.Table(),  // by reservation, and then in order
   pub last_number: Int = 1000,
   pub calendar: Calendar = Calendar {},
+  pub standbys: store.Table<Int, Standby, store.InMemory, StandbyIndexes> = store.Table(),
+  // These two are by standby, and for new customers. A reservation's standby uses the reservation's.
+  pub standby_phones: store.Table<Int, Private<Phone>> = store.Table(),
+  pub standby_history: store.Table<(Int, Int), Event> = store.Table(),
+  pub last_standby: Int = 0,
+}
+
+pub fn State.party_of(self, saved: Standby) -> Party {
+  match saved.holder {
+    :newcomer(party) => party
+    :reservation(number) => {
+      own = @reservations.get(number) else panic("no reservation is erased")
+      Party { adviser_id: own.adviser_id, customer: own.customer }
+    }
+  }
 }
 
 pub State is store.Tables
@@ -52,7 +68,7 @@ pub State is saved_state.Stored {
   // This runs after every change, whichever mutation, job or sign-up made it. If a rule is broken,
   // nothing is saved.
   fn rules(before: State, after: State, edit tx: Tx) {
-    State { names, cars, reservations, phones, history, last_number, calendar: _ } = after
+    State { names, cars, reservations, phones, history, last_number, calendar: _, standbys: _, standby_phones: _, standby_history: _, last_standby: _ } = after
     is_manager = roles.is_manager(tx.role)
 
     // ## Who may change what
