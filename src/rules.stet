@@ -1,7 +1,8 @@
-// What the rules in state.stet ask of a reservation that has changed from `was` to `now`. The
+// What the rules in state.stet ask of a row that has changed from `was` to `now`. The
 // mutations don't call these, so a slip in one can't hide a slip in the other.
 import time { Date }
 import ./reservation { Reservation }
+import ./standby { Standby }
 
 pub fn is_return_or_its_undoing(was: Reservation, now: Reservation) -> Bool {
   is_stage_allowed = match (was.stage, now.stage) {
@@ -42,4 +43,15 @@ pub fn takes_days(was: Reservation?, now: Reservation?) -> Bool {
     (:reserved, :reserved) => later.stay != earlier.stay
     else => not is_return_or_its_undoing(earlier, later)
   }
+}
+
+// A standby lapses once its pickup day has passed, and can't end in any other way after that.
+pub fn keeps_its_dates_and_ending(was: Standby?, now: Standby?, today: Date) -> Bool {
+  (some(earlier), some(later)) = (was, now) else return true
+  ends_rightly = match (earlier.ending, later.ending) {
+    (none, some(ending)) => (ending is :lapsed) == (earlier.stay.first < today)
+    else => later.ending == earlier.ending
+  }
+
+  ends_rightly and later.stay == earlier.stay
 }

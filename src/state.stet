@@ -30,7 +30,8 @@ pub type State {
   pub last_number: Int = 1000,
   pub calendar: Calendar = Calendar {},
   pub standbys: store.Table<Int, Standby, store.InMemory, StandbyIndexes> = store.Table(),
-  // These two are by standby, and for new customers. A reservation's standby uses the reservation's.
+  // These two are by standby, and for new customers. A reservation's standby uses the
+  // reservation's.
   pub standby_phones: store.Table<Int, Private<Phone>> = store.Table(),
   pub standby_history: store.Table<(Int, Int), Event> = store.Table(),
   pub last_standby: Int = 0,
@@ -68,7 +69,20 @@ pub State is saved_state.Stored {
   // This runs after every change, whichever mutation, job or sign-up made it. If a rule is broken,
   // nothing is saved.
   fn rules(before: State, after: State, edit tx: Tx) {
-    State { names, cars, reservations, phones, history, last_number, calendar: _, standbys: _, standby_phones: _, standby_history: _, last_standby: _ } = after
+    State {
+      names,
+      cars,
+      reservations,
+      phones,
+      history,
+      last_number,
+      calendar: _,
+      standbys,
+      standby_phones,
+      standby_history,
+      last_standby,
+    } = after
+
     is_manager = roles.is_manager(tx.role)
 
     // ## Who may change what
@@ -101,7 +115,16 @@ pub State is saved_state.Stored {
       tx.keeps_rule("only a manager gives someone else a customer", for_self or is_manager)
     proved require kept_advisers
 
+    own_standbys = standbys.all_changes(before.standbys, (_, was, now) => {
+      before.is_advised_by(was, tx.user_id) and after.is_advised_by(now, tx.user_id)
+    })
+
+    kept_own_standbys =
+      tx.keeps_rule("only its adviser or a manager changes a standby", own_standbys or is_manager)
+    proved require kept_own_standbys
+
     own_phones = phones.all_old_rows(before.phones, phone => phone.owner == tx.user_id)
+      and standby_phones.all_old_rows(before.standby_phones, phone => phone.owner == tx.user_id)
     tx.guard_rule("only its adviser or a manager changes a phone number", own_phones or is_manager)
 
     // ## The book
@@ -139,20 +162,44 @@ pub State is saved_state.Stored {
     is_recorded = reservations.all_changes(before.reservations, (number, _, _) => {
       history.count_under(number) > before.history.count_under(number)
     })
+      and standbys.all_changes(before.standbys, (id, _, now) => {
+        now?.ending is some(:lapsed)
+          or standby_history.count_under(id) > before.standby_history.count_under(id)
+          or (now?.holder is some(:reservation(number))
+            and history.count_under(number) > before.history.count_under(number))
+      })
 
     kept_record = tx.keeps_rule("every change is in the history", is_recorded)
     proved require kept_record
 
     kept_history = tx.keeps_rule(
       "the history is never rewritten",
-      history.all_old_rows(before.history, _ => false),
+      history.all_old_rows(before.history, _ => false)
+        and standby_history.all_old_rows(before.standby_history, _ => false),
     )
     proved require kept_history
+
+    // ## The standbys
+
+    by_age = last_standby >= before.last_standby
+      and standbys.all_changes(before.standbys, (id, was, now) => {
+        now is not none and (was is not none or before.last_standby < id <= last_standby)
+      })
+
+    kept_ages = tx.keeps_rule("a new standby is the youngest, and stays", by_age)
+    proved require kept_ages
+
+    are_final = standbys.all_changes(
+      before.standbys,
+      (_, was, now) => rules.keeps_its_dates_and_ending(was, now, before.calendar.date_at(tx.now)),
+    )
+    kept_final = tx.keeps_rule("a standby keeps its dates, and ends for good", are_final)
+    proved require kept_final
   }
 
   // These are also tested on the rows that a new release starts with.
   fn invariants(before: State, after: State, edit checks: saved_state.Checks) {
-    State { cars, reservations, phones, .. } = after
+    State { cars, reservations, phones, standbys, standby_phones, .. } = after
 
     lent_in_service = reservations.all_new_values(
       before.reservations,
@@ -191,6 +238,14 @@ pub State is saved_state.Stored {
         before.phones,
         (number, _, _) => phone_follows_adviser(before, after, number),
       )
+      and standbys.all_changes(
+        before.standbys,
+        (id, _, _) => standby_phone_follows(before, after, id),
+      )
+      and standby_phones.all_changes(
+        before.standby_phones,
+        (id, _, _) => standby_phone_follows(before, after, id),
+      )
     kept_phones =
       checks.keeps_rule("a phone number belongs to the customer's adviser", phones_follow)
     proved require kept_phones
@@ -205,6 +260,24 @@ fn phone_follows_adviser(before: State, after: State, number: Int) -> Bool {
 
 fn State.phone_is_with_adviser(self, number: Int) -> Bool {
   @phones.get(number)?.owner == @reservations.get(number)?.adviser_id
+}
+
+fn standby_phone_follows(before: State, after: State, id: Int) -> Bool {
+  after.standby_phone_is_with_adviser(id) or not before.standby_phone_is_with_adviser(id)
+}
+
+// Only a new customer's standby has a number of its own.
+fn State.standby_phone_is_with_adviser(self, id: Int) -> Bool {
+  some(:newcomer(party)) = @standbys.get(id)?.holder else return not @standby_phones.has(id)
+  @standby_phones.get(id)?.owner == party.adviser_id
+}
+
+fn State.is_advised_by(self, saved: Standby?, user_id: Str) -> Bool {
+  match saved?.holder {
+    some(:newcomer(party)) => party.adviser_id == user_id
+    some(:reservation(number)) => @reservations.get(number)?.adviser_id == user_id
+    none => true
+  }
 }
 
 fn leaves_nobody_short(before: State, after: State, today: Date) -> Bool {

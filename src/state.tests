@@ -1,6 +1,7 @@
 // These tests break each rule on purpose. The mutations never do, so nothing else would notice if a
 // rule were weakened or removed.
 import ../share/dates { march, stay, Stay }
+import ../share/ending { Ending }
 import ./reservation { Customer, Event, Reservation, Return, Stage }
 
 // There are two cars. Ann's first customer has car A until the 2nd, and her next two want cars on
@@ -229,4 +230,97 @@ test "a car can't be out with two customers" {
     "meg",
     db => force_reservation(edit db, 1002, "ann", stay(1, 1), :out("A")),
   ) == "a car is out with one customer at a time"
+}
+
+// ## Standbys
+
+// Ann's new customer has standby 1, and her reservation 1002 has standby 2.
+fn with_standbys() -> State {
+  var db = sample_state()
+  force_standby(edit db, 1, Standby { holder: newcomer_of("ann"), stay: stay(2, 3) })
+  force_standby(edit db, 2, Standby { holder: :reservation(1002), stay: stay(1, 2) })
+  db
+}
+
+fn newcomer_of(adviser_id: Str) -> standby.Holder {
+  :newcomer(Party { adviser_id, customer: Customer { name: "Lee" } })
+}
+
+fn force_standby(edit db: State, id: Int, row: Standby) {
+  db.standbys.put(id, row)
+  db.last_standby = max(db.last_standby, id)
+  match row.holder {
+    :reservation(number) => add_event(edit db, number)
+    :newcomer(party) => {
+      db.standby_phones.put(id, Private<Phone>.new(party.adviser_id, "555-0100"))
+      event = Event { at: Moment.epoch(), user_id: "ann", summary: "Changed", note: "" }
+      db.standby_history.put((id, db.standby_history.count_under(id)), event)
+    }
+  }
+}
+
+fn edit_standby(edit db: State, id: Int, make_edit: fn(edit Standby)) {
+  var row = db.standbys.get(id) else panic("no such standby")
+  make_edit(edit row)
+  force_standby(edit db, id, row)
+}
+
+fn broken_by_standby(user_id: Str, id: Int, make_edit: fn(edit Standby)) -> Text? {
+  broken_from(with_standbys(), user_id, db => edit_standby(edit db, id, row => make_edit(edit row)))
+}
+
+test "only its adviser or a manager changes a standby, or gives it to someone else" {
+  (rule, id) = ("only its adviser or a manager changes a standby", each(1, 2))
+  for user in ["ann", "meg"] {
+    expect broken_by_standby(user, id, row => { row.ending = :withdrawn }) is none
+  }
+
+  expect broken_by_standby("bo", id, row => { row.ending = :withdrawn }) == rule
+  expect broken_by_standby("meg", 1, row => { row.holder = newcomer_of("bo") }) is none
+  expect broken_by_standby(each("ann", "bo"), 1, row => { row.holder = newcomer_of("bo") }) == rule
+  theirs = Standby { holder: :reservation(1003), stay: stay(1, 2) }
+  expect broken_by("bo", db => force_standby(edit db, 1, theirs)) == rule
+}
+
+test "a standby's phone number stays with its adviser" {
+  bos = Private<Phone>.new("bo", "555-0199")
+  expect broken_from(with_standbys(), "bo", db => db.standby_phones.put(1, bos))
+    == "only its adviser or a manager changes a phone number"
+  expect broken_from(with_standbys(), "meg", db => db.standby_phones.put(each(1, 2), bos))
+    == "a phone number belongs to the customer's adviser"
+}
+
+test "a new standby is the youngest, and stays" {
+  (rule, row) = (
+    "a new standby is the youngest, and stays",
+    Standby { holder: newcomer_of("ann"), stay: stay(2, 3) },
+  )
+  expect broken_from(with_standbys(), "meg", db => force_standby(edit db, 3, row)) is none
+  expect broken_from(with_standbys(), "meg", db => force_standby(edit db, 0, row)) == rule
+  expect broken_from(with_standbys(), "meg", db => { db.last_standby = 1 }) == rule
+  expect broken_from(with_standbys(), "meg", db => {
+    force_standby(edit db, 1, row)
+    db.standbys.remove(1)
+  }) == rule
+}
+
+test "a standby keeps its dates, and ends for good" {
+  rule = "a standby keeps its dates, and ends for good"
+  expect broken_by_standby("meg", 1, row => { row.stay = stay(2, 4) }) == rule
+  expect broken_by_standby("meg", 2, row => { row.ending = :lapsed }) == rule
+
+  var before = with_standbys()
+  edit_standby(edit before, 1, row => { row.ending = :withdrawn })
+  ending: Ending? = each(none, some(Ending.replaced))
+  expect broken_from(before, "meg", db => edit_standby(edit db, 1, row => { row.ending = ending }))
+    == rule
+}
+
+test "every change to a standby is in a history, which is never rewritten" {
+  expect broken_from(with_standbys(), "meg", db => {
+    _ = db.standbys.update(each(1, 2), row => { row.ending = :withdrawn })
+  }) == "every change is in the history"
+
+  expect broken_from(with_standbys(), "meg", db => db.standby_history.remove((1, 0)))
+    == "the history is never rewritten"
 }
