@@ -1,5 +1,5 @@
-// Who may see and do what with a reservation or a standby. The exports get their rows from these functions, and
-// don't test the user themselves. Those that are only for managers take `Staff`.
+// Who may see and do what with a reservation or a standby. The exports get their rows from these
+// functions, and don't test the user themselves. Those that are only for managers take `Staff`.
 import calls
 import server/backend { User }
 import server/private_rows { Private }
@@ -58,7 +58,9 @@ pub fn standby_phone(db: State, user: User, id: Int, saved: Standby) -> Phone? {
 
 // This is the only function that can read a saved phone number, as main.stet claims.
 fn read_phone(user: User, stored: Private<Phone>) -> Phone? {
-  claim if result is not none { stored.owner == user.id or user.role >= roles.Role.manager.rank() }
+  claim if result is not none {
+    stored.owner == user.id or user.role >= roles.Role.manager.rank()
+  }
 
   if stored.owner != user.id and not roles.is_manager(user.role) { return none }
   copy (try stored.read(private_rows.read_as(stored.owner)))

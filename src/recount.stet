@@ -54,6 +54,7 @@ pub fn standbys(db: State, book: Forecast) -> List<Prospect> {
     reservation: saved.reservation(),
     span: request(id, saved.stay).span,
   })
+
   readiness.judge(book, wishes.sorted_by(it => it.id))
 }
 

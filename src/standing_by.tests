@@ -1,7 +1,6 @@
 import server/scenarios { TestClient }
 import ../share/dates { march, stay }
 import ./board
-import ./call_list
 import ./main { play }
 import ./people { invited }
 import ./scenes { lend, manager_of, stand_by, standby, standbys }

@@ -12,6 +12,8 @@ import ./reservations_screen
 import ./reserve_screen
 import ./reset_screens
 import ./settings_screen
+import ./standby_screen
+import ./standbys_screen
 import ./today_screen
 import ./sign_in { SignInForm }
 

@@ -9,7 +9,7 @@ import ../../src/lending
 import ../../src/reserving
 import ./layout { FormButtons, FormDialog }
 import ./lending_forms { DelayDialog, HandOverDialog }
-import ./stay_fields { StayFields }
+import ./stay_fields { StayFields, Typed }
 import ./wording
 
 type OpenForm = closed | move | hand_over | delay
@@ -57,7 +57,12 @@ pub view EntryActions(entry: Entry, today: Date) {
   </div>
   match @open {
     :closed => {}
-    :move => <MoveDialog entry={entry} seen={@decision.seen} on.close={@open = :closed}/>
+    :move => <MoveDialog
+      key={entry.number}
+      entry={entry}
+      seen={@decision.seen}
+      on.close={@open = :closed}
+    />
     :hand_over => <HandOverDialog
       key={(entry.number, entry.stay.last)}
       entry={entry}
@@ -93,6 +98,8 @@ pub view CancelButton(entry: Entry) {
 }
 
 view MoveDialog(entry: Entry, seen: Seen<Version>, on.close) {
+  var typed = Typed(entry.stay)
+
   <FormDialog title="New dates for {entry.customer.name}" on.close={on.close()}>
     <form
       on.submit={
@@ -101,7 +108,7 @@ view MoveDialog(entry: Entry, seen: Seen<Version>, on.close) {
         on.close()
       }
     >
-      <StayFields number={entry.number} initial={entry.stay}/>
+      <StayFields number={entry.number} typed={edit @typed}/>
       <FormButtons submit="Move it" on.close={on.close()}/>
     </form>
   </FormDialog>

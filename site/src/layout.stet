@@ -65,6 +65,7 @@ pub view Shell(children: view()) in Layout {
           if @to_call > 0 { <span class="count">"{@to_call}"</span> }
         </NavLink>
         <NavLink href="/reservations"><Icon name={icons.book_open}/>"Reservations"</NavLink>
+        <NavLink href="/standbys"><Icon name={icons.hourglass}/>"Standby"</NavLink>
         <NavLink href="/fleet"><Icon name={icons.car}/>"Fleet"</NavLink>
       </nav>
       <div class="row">

@@ -72,11 +72,11 @@ view Facts(record: Record) {
   </dl>
 }
 
-view Fact(label: Str, text: Str) {
+pub view Fact(label: Str, text: Str) {
   if not text.is_blank() { <div><dt>{label}</dt><dd>{text}</dd></div> }
 }
 
-view History(lines: [HistoryLine]) {
+pub view History(lines: [HistoryLine]) {
   <ul class="list history">
     for i, line in lines key i {
       <li>

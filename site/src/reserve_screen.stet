@@ -3,30 +3,36 @@ import router
 import widgets/toasts
 import ../../share/dates { Stay }
 import ../../src/department
-import ../../src/reserving
+import ../../src/reserving { Contact }
+import ../../src/standing_by
 import ./layout { Field, Shell }
-import ./stay_fields { StayFields }
+import ./stay_fields { StandbyButton, StayFields, Typed }
 
 view ReserveScreen() at "/reserve" in Shell {
   live today = await Server.department.today()
+  var typed = Typed(Stay { first: @today, last: @today })
+
+  fn send(contact: Contact, stay: Stay, is_standby: Bool = false) {
+    if is_standby {
+      id = await Server.standing_by.add(contact, stay)
+      toasts.show("They're on standby.", kind: :success)
+      router.push("/standbys/{id}")
+    } else {
+      number = await Server.reserving.reserve(contact, stay)
+      toasts.show("The loaner is reserved.", kind: :success)
+      router.push("/reservations/{number}")
+    }
+  }
 
   <title>"Reserve a loaner"</title>
   <hgroup>
     <h1>"Reserve a loaner"</h1><p>"You'll choose the car when the customer picks it up."</p>
   </hgroup>
-  <form
-    class="card wide-form"
-    on.submit={
-      // allow(unchecked-edit): this adds a reservation, and only suggests today's date.
-      number = await Server.reserving.reserve(form)
-      toasts.show("The loaner is reserved.", kind: :success)
-      router.push("/reservations/{number}")
-    }
-  >
+  <form class="card wide-form" on.submit={await send(form)}>
     <div class="columns">
       <div class="stack">
         <h2>"Expected repair days"</h2>
-        <StayFields number={none} initial={Stay { first: @today, last: @today }}/>
+        <StayFields number={none} typed={edit @typed}/>
       </div>
       <div class="stack">
         <h2>"Customer"</h2>
@@ -40,6 +46,9 @@ view ReserveScreen() at "/reserve" in Shell {
         </div>
       </div>
     </div>
-    <footer><button class="primary">"Reserve"</button></footer>
+    <footer>
+      <button class="primary">"Reserve"</button>
+      <StandbyButton number={none} typed={@typed}/>
+    </footer>
   </form>
 }

@@ -5,22 +5,25 @@ import ../../src/availability { Offer, OfferKind }
 import ./layout { Field }
 import ./wording
 
-// `number` is the reservation that's being moved, or none for a new one.
-pub view StayFields(number: Int?, initial: Stay) {
-  var first: Date? = initial.first
-  var last: Date? = initial.last
+// What has been typed for a stay.
+pub data Typed { first: Date?, last: Date? }
 
+pub fn Typed.new(stay: Stay) -> Typed { Typed { first: stay.first, last: stay.last } }
+
+fn Typed.stay(self) -> Stay? {
+  (first, last) = (try @first, try @last)
+  if first <= last { Stay { first, last } } else { none }
+}
+
+// `number` is the reservation that's being moved, or none for a new one.
+pub view StayFields(number: Int?, edit typed: Typed) {
   <div class="pair">
-    <Field label="Pickup" name="first" type="date" value={edit @first} required/>
-    <Field label="Return" name="last" type="date" value={edit @last} required/>
+    <Field label="Pickup" name="first" type="date" value={edit @typed.first} required/>
+    <Field label="Return" name="last" type="date" value={edit @typed.last} required/>
   </div>
   <div class="verdict stack tight" role="status">
-    if @first is some(first) and @last is some(last) and first <= last {
-      <Verdict
-        number={number}
-        stay={Stay { first, last }}
-        on.pick={(@first, @last) = (value.first, value.last)}
-      />
+    if @typed.stay() is some(stay) {
+      <Verdict number={number} stay={stay} on.pick={@typed = Typed(value)}/>
     } else {
       <p class="muted">
         "Choose a return on or after the pickup, to see whether a loaner is free."
@@ -42,7 +45,23 @@ pub view Verdict(number: Int?, stay: Stay, has_offers: Bool = true, on.pick: Sta
     </p>
   } else {
     <p class="danger">"No loaner is free on {wording.days(answer.full_days)}."</p>
-    if has_offers { <Offers offers={answer.offers} may_pick={true} on.pick={on.pick(value)}/> }
+    if has_offers {
+      <Offers offers={answer.offers} may_pick={true} on.pick={on.pick(value)}/>
+    }
+  }
+}
+
+// Sends its form with `is_standby`, and is only there while the dates don't work. It goes after the
+// form's own button, since Enter presses the first.
+pub view StandbyButton(number: Int?, typed: Typed) {
+  if typed.stay() is some(stay) { <ButtonIfFull number={number} stay={stay}/> }
+}
+
+view ButtonIfFull(number: Int?, stay: Stay) {
+  live found = Server.availability.check(number, stay)
+
+  if @found?.full_days.is_empty() == false {
+    <button name="is_standby" value="true">"Put on standby"</button>
   }
 }
 
