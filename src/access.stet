@@ -30,13 +30,16 @@ pub fn any_reservation(db: State, _user: User, number: Int) -> Reservation {
 
 pub fn reservation_to_change(db: State, user: User, number: Int) -> Reservation {
   saved = any_reservation(db, user, number)
-  if not may_change(user, saved.adviser_id) {
+  check_may_change(db, user, saved.adviser_id, "reservation")
+  saved
+}
+
+fn check_may_change(db: State, user: User, adviser_id: Str, what: Str) {
+  if not may_change(user, adviser_id) {
     fail calls.forbidden(
-      "Only {account.name_of(db, saved.adviser_id)} or a manager can change this reservation."
+      "Only {account.name_of(db, adviser_id)} or a manager can change this {what}."
     )
   }
-
-  saved
 }
 
 pub fn any_standby(db: State, _user: User, id: Int) -> Standby {
@@ -49,6 +52,12 @@ pub fn phone(db: State, user: User, number: Int) -> Phone? {
   }
 
   read_phone(user, try db.phones.get(number))
+}
+
+pub fn standby_to_change(db: State, user: User, id: Int) -> Standby {
+  saved = any_standby(db, user, id)
+  check_may_change(db, user, db.party_of(saved).adviser_id, "standby")
+  saved
 }
 
 pub fn standby_phone(db: State, user: User, id: Int, saved: Standby) -> Phone? {

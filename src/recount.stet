@@ -58,6 +58,10 @@ pub fn standbys(db: State, book: Forecast) -> List<Prospect> {
   readiness.judge(book, wishes.sorted_by(it => it.id))
 }
 
+pub fn is_ready(db: State, today: Date, id: Int) -> Bool {
+  standbys(db, of(db, today)).any(it => it.wish.id == id and it.is_ready())
+}
+
 pub spec fn has_the_rows(book: Forecast, db: State) -> Bool {
   has_the_cars(book, db) and has_the_requests(book, db)
 }

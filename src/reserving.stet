@@ -21,15 +21,26 @@ export mutation reserve(
   contact: Contact,
   stay: Stay,
 ) -> Int {
-  (number, today) = (db.last_number + 1, db.calendar.date_at(tx.now))
-  calendar.check_stay(stay, today)
-  availability.check_fits(db, today, number, stay)
+  calendar.check_stay(stay, db.calendar.date_at(tx.now))
+  made = Reservation { adviser_id: user.id, customer: contact.customer, stay }
+  join_line(edit db, tx, made, contact.phone, "Reserved for {stay.label()}")
+}
+
+// Saves a new reservation if its dates work, and returns its number.
+pub fn join_line(
+  edit db: State,
+  tx: Tx,
+  take made: Reservation,
+  phone: Phone,
+  summary: Str,
+) -> Int {
+  number = db.last_number + 1
+  availability.check_fits(db, db.calendar.date_at(tx.now), number, made.stay)
 
   if db.reservations.has(number) { panic("a number is only given out once") }
   db.last_number = number
-  db.phones.insert(number, Private(user.id, contact.phone))
-  made = Reservation { adviser_id: user.id, customer: contact.customer, stay }
-  history.save(edit db, tx, number, made, "Reserved for {stay.label()}")
+  db.phones.insert(number, Private(made.adviser_id, phone))
+  history.save(edit db, tx, number, made, summary)
   number
 }
 

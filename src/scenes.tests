@@ -12,6 +12,7 @@ import ./lending
 import ./lookup { Record }
 import ./reservation { Customer, Phone }
 import ./reserving { Contact }
+import ./standby_entry { StandbyVersion }
 import ./standby_lookup { StandbyRecord }
 import ./standing_by
 
@@ -91,4 +92,16 @@ pub fn standby(user: TestClient, id: Int) -> StandbyRecord {
 pub fn standbys(user: TestClient) -> List<(Text, List<Int>)> {
   user.send(Server.standby_lookup.search(Query {})).rows
     .map(it => (Text(it.customer.name), it.lacking.map(date => Int(date.day))))
+}
+
+pub fn seen_standby(user: TestClient, id: Int) -> Seen<StandbyVersion> {
+  Seen.of(standby(user, id).entry.version)
+}
+
+pub fn book(user: TestClient, id: Int) -> Int {
+  user.send(Server.standing_by.book(seen_standby(user, id)))
+}
+
+pub fn withdraw(user: TestClient, id: Int) {
+  user.send(Server.standing_by.withdraw(seen_standby(user, id)))
 }

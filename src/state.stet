@@ -195,6 +195,15 @@ pub State is saved_state.Stored {
     )
     kept_final = tx.keeps_rule("a standby keeps its dates, and ends for good", are_final)
     proved require kept_final
+
+    were_ready = standbys.all_changes(before.standbys, (id, was, now) => {
+      now?.ending is not some(:booked)
+        or was?.ending is some(:booked)
+        or recount.is_ready(before, before.calendar.date_at(tx.now), id)
+    })
+
+    kept_turns = tx.keeps_rule("a standby is only booked while it's ready", were_ready)
+    proved require kept_turns
   }
 
   // These are also tested on the rows that a new release starts with.

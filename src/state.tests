@@ -316,6 +316,13 @@ test "a standby keeps its dates, and ends for good" {
     == rule
 }
 
+// Car B is spare on the 2nd, but both cars are reserved on the 3rd.
+test "a standby is only booked while it's ready" {
+  expect broken_by_standby("meg", 1, row => { row.ending = :booked })
+    == "a standby is only booked while it's ready"
+  expect broken_by_standby("meg", 2, row => { row.ending = :booked }) is none
+}
+
 test "every change to a standby is in a history, which is never rewritten" {
   expect broken_from(with_standbys(), "meg", db => {
     _ = db.standbys.update(each(1, 2), row => { row.ending = :withdrawn })

@@ -4,6 +4,7 @@ import ../../src/standby_lookup { StandbyRecord }
 import ./entry_parts { PhoneLink }
 import ./layout { Shell }
 import ./reservation_screen { Fact, History }
+import ./standby_actions { StandbyActions }
 import ./standby_parts { StandbyStatus }
 
 view StandbyScreen(id: Int) at "/standbys/{id}" in Shell {
@@ -16,6 +17,7 @@ view StandbyScreen(id: Int) at "/standbys/{id}" in Shell {
       <h1>{@entry.customer.name}</h1>
       <p>"Standby · "<StandbyStatus entry={@entry}/></p>
     </hgroup>
+    <StandbyActions entry={@entry}/>
   </header>
   <div class="columns">
     <section>

@@ -1,0 +1,49 @@
+// The buttons for what can happen next to a standby.
+import calls
+import widgets/dialog
+import widgets/toasts
+import ../../src/standby_entry { StandbyEntry }
+import ../../src/standing_by
+import ./layout { FormButtons, FormDialog }
+
+pub view StandbyActions(entry: StandbyEntry) {
+  live name = entry.customer.name
+  live decision = calls.deciding_on(entry.version)
+  var is_booking = false
+
+  fn withdraw() {
+    is_sure = await dialog.confirm(
+      "Withdraw the standby for {@name}?",
+      detail: "They'll lose their place among the standbys.",
+      accept: "Withdraw it",
+      decline: "Keep it",
+      is_destructive: true,
+    )
+    if is_sure { await Server.standing_by.withdraw(@decision.seen) }
+  }
+
+  if entry.ending is none and entry.may_change {
+    <div class="row actions">
+      if entry.lacking.is_empty() {
+        <button aria-label="Book {@name}" on.click={@is_booking = true}>"Book"</button>
+      }
+      <button aria-label="Withdraw the standby for {@name}" on.click={await withdraw()}>
+        "Withdraw"
+      </button>
+    </div>
+  }
+  if @is_booking {
+    <FormDialog title="Book {@name} for {entry.stay.label()}?" on.close={@is_booking = false}>
+      <form
+        on.submit={
+          number = await Server.standing_by.book(@decision.seen)
+          toasts.show("The standby is booked, as reservation {number}.", kind: :success)
+          @is_booking = false
+        }
+      >
+        <p>"They'll get a reservation, at the back of the line."</p>
+        <FormButtons submit="Book it" on.close={@is_booking = false}/>
+      </form>
+    </FormDialog>
+  }
+}
