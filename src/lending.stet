@@ -12,6 +12,7 @@ import ./history
 import ./recount
 import ./reservation { Note, Reservation, Return }
 import ./reserving
+import ./standing_by
 import ./state { State }
 
 // The car leaves today, whichever day was reserved, and is due back on `last`. So this is checked
@@ -36,6 +37,7 @@ export mutation hand_over(
   availability.check_fits(db, today, number, stay)
   lent = Reservation { ..saved, stay, stage: :out(car_id) }
   history.save(edit db, tx, number, lent, "Left in {tag}, due back {dates.label(last)}")
+  standing_by.end_for(edit db, tx, number, :handed_over)
 }
 
 // A repair takes as long as it takes, so this is never refused for the shortage that it causes. It

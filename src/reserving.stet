@@ -9,6 +9,7 @@ import ./calendar
 import ./entry { Version }
 import ./history
 import ./reservation { Customer, Phone, Reservation }
+import ./standing_by
 import ./state { State }
 
 pub data Contact { customer: Customer, phone: Phone }
@@ -44,8 +45,15 @@ pub fn join_line(
   number
 }
 
-// A reservation keeps its number, and so its place in line.
-export mutation move(user: User, edit db: State, edit tx: Tx, seen: Seen<Version>, stay: Stay) {
+// With `stands_by`, the customer goes on standby for the dates that they give up.
+export mutation move(
+  user: User,
+  edit db: State,
+  edit tx: Tx,
+  seen: Seen<Version>,
+  stay: Stay,
+  stands_by: Bool = false,
+) {
   (number, today) = (seen.value.number, db.calendar.date_at(tx.now))
   saved = waiting_reservation(db, user, seen)
   if stay == saved.stay {
@@ -53,7 +61,19 @@ export mutation move(user: User, edit db: State, edit tx: Tx, seen: Seen<Version
   }
 
   calendar.check_stay(stay, today)
-  availability.check_fits(db, today, number, stay)
+  change_dates(edit db, tx, number, saved, stay)
+  if db.standby_of(number) is some((_, wish)) and wish.stay == stay {
+    standing_by.end_for(edit db, tx, number, :moved)
+  }
+
+  if stands_by {
+    _ = standing_by.join(edit db, tx, :reservation(number), saved.stay)
+  }
+}
+
+// A reservation keeps its number, and so its place in line.
+pub fn change_dates(edit db: State, tx: Tx, number: Int, saved: Reservation, stay: Stay) {
+  availability.check_fits(db, db.calendar.date_at(tx.now), number, stay)
   moved = Reservation { ..saved, stay, told: none, move_count: saved.move_count + 1 }
   history.save(edit db, tx, number, moved, "Moved to {stay.label()}")
 }
@@ -61,6 +81,7 @@ export mutation move(user: User, edit db: State, edit tx: Tx, seen: Seen<Version
 export mutation cancel(user: User, edit db: State, edit tx: Tx, seen: Seen<Version>) {
   canceled = Reservation { ..waiting_reservation(db, user, seen), stage: :canceled }
   history.save(edit db, tx, seen.value.number, canceled, "Canceled")
+  standing_by.end_for(edit db, tx, seen.value.number, :canceled)
 }
 
 // Returns the reservation that the user saw, if they may change it and its car hasn't left.

@@ -49,8 +49,8 @@ pub fn reserve(user: TestClient, name: Str, stay: Stay) -> Int {
   user.send(Server.reserving.reserve(contact(name), stay))
 }
 
-pub fn move(user: TestClient, number: Int, stay: Stay) {
-  user.send(Server.reserving.move(seen(user, number), stay))
+pub fn move(user: TestClient, number: Int, stay: Stay, stands_by: Bool = false) {
+  user.send(Server.reserving.move(seen(user, number), stay, stands_by: stands_by))
 }
 
 pub fn cancel(user: TestClient, number: Int) {
@@ -82,6 +82,10 @@ pub fn undo_return(user: TestClient, number: Int) -> List<Text> {
 
 pub fn stand_by(user: TestClient, name: Str, stay: Stay) -> Int {
   user.send(Server.standing_by.add(contact(name), stay))
+}
+
+pub fn stand_by_for(user: TestClient, number: Int, stay: Stay) -> Int {
+  user.send(Server.standing_by.add_for(seen(user, number), stay))
 }
 
 pub fn standby(user: TestClient, id: Int) -> StandbyRecord {

@@ -4,9 +4,11 @@ import time { Date }
 import server/backend { Tx, User }
 import server/private_rows { Private }
 import ../share/dates { Stay }
+import ../share/ending { Ending }
 import ./access
 import ./availability
 import ./calendar
+import ./entry { Version }
 import ./history
 import ./recount
 import ./reservation { Reservation }
@@ -22,8 +24,30 @@ export mutation add(user: User, edit db: State, edit tx: Tx, contact: Contact, s
   id
 }
 
-// Returns the number of the customer's reservation.
-export mutation book(user: User, edit db: State, edit tx: Tx, seen: Seen<StandbyVersion>) -> Int {
+// For a customer who has a reservation, which keeps its own dates meanwhile.
+export mutation add_for(
+  user: User,
+  edit db: State,
+  edit tx: Tx,
+  seen: Seen<Version>,
+  stay: Stay,
+) -> Int {
+  if reserving.waiting_reservation(db, user, seen).stay == stay {
+    fail calls.invalid("The reservation already has those dates.")
+  }
+
+  join(edit db, tx, :reservation(seen.value.number), stay)
+}
+
+// Returns the number of the customer's reservation. If that's moved, `stands_by` is as for any
+// move.
+export mutation book(
+  user: User,
+  edit db: State,
+  edit tx: Tx,
+  seen: Seen<StandbyVersion>,
+  stands_by: Bool = false,
+) -> Int {
   (id, today) = (seen.value.id, db.calendar.date_at(tx.now))
   saved = open_standby(db, user, id, today)
   if not recount.is_ready(db, today, id) {
@@ -31,25 +55,56 @@ export mutation book(user: User, edit db: State, edit tx: Tx, seen: Seen<Standby
   }
 
   standby_entry.check_unchanged(db, seen, saved)
-  party = db.party_of(saved)
-  phone = access.standby_phone(db, user, id, saved) else panic("they may change this standby")
-  made = Reservation { adviser_id: party.adviser_id, customer: party.customer, stay: saved.stay }
-  number =
-    reserving.join_line(edit db, tx, made, phone, "Reserved for {saved.stay.label()}, from standby")
-  booked = Standby { ..saved, ending: :booked }
-  history.save_standby(edit db, tx, id, booked, "Booked as reservation {number}")
+  match saved.holder {
+    :newcomer(party) => {
+      phone = access.standby_phone(db, user, id, saved) else panic("they may change this standby")
+      made = Reservation {
+        adviser_id: party.adviser_id,
+        customer: party.customer,
+        stay: saved.stay,
+      }
 
-  // From now on it has the reservation's details, so a former adviser isn't left with the phone.
-  db.standbys.put(id, Standby { ..booked, holder: :reservation(number) })
-  db.standby_phones.remove(id)
-  number
+      summary = "Reserved for {saved.stay.label()}, from standby"
+      number = reserving.join_line(edit db, tx, made, phone, summary)
+      booked = Standby { ..saved, ending: :booked }
+      history.save_standby(edit db, tx, id, booked, "Booked as reservation {number}")
+
+      // From now on it has the reservation's details, so a former adviser isn't left with the
+      // phone.
+      db.standbys.put(id, Standby { ..booked, holder: :reservation(number) })
+      db.standby_phones.remove(id)
+      number
+    }
+    :reservation(number) => {
+      own = access.any_reservation(db, user, number)
+      if own.stage is not :reserved { panic("a standby ends when its reservation stops waiting") }
+      reserving.change_dates(edit db, tx, number, own, saved.stay)
+      end(edit db, tx, id, saved, :booked)
+      if stands_by { _ = join(edit db, tx, saved.holder, own.stay) }
+      number
+    }
+  }
 }
 
 export mutation withdraw(user: User, edit db: State, edit tx: Tx, seen: Seen<StandbyVersion>) {
   saved = open_standby(db, user, seen.value.id, db.calendar.date_at(tx.now))
   standby_entry.check_unchanged(db, seen, saved)
-  summary = "Withdrew the standby for {saved.stay.label()}"
-  history.save_standby(edit db, tx, seen.value.id, Standby { ..saved, ending: :withdrawn }, summary)
+  end(edit db, tx, seen.value.id, saved, :withdrawn)
+}
+
+// Ends this reservation's standby, if it has one. One that has already lapsed is saved as that.
+pub fn end_for(edit db: State, tx: Tx, number: Int, ending: Ending) {
+  (id, saved) = db.standby_of(number) else return
+  if saved.ending_by(db.calendar.date_at(tx.now)) is some(lapse) {
+    db.standbys.put(id, Standby { ..saved, ending: lapse })
+  } else {
+    end(edit db, tx, id, saved, ending)
+  }
+}
+
+fn end(edit db: State, tx: Tx, id: Int, saved: Standby, ending: Ending) {
+  summary = "Ended the standby for {saved.stay.label()}: {ending.label.lower_ascii()}"
+  history.save_standby(edit db, tx, id, Standby { ..saved, ending }, summary)
 }
 
 // A new time zone can bring yesterday back, so this is called before the zone changes.
@@ -66,12 +121,14 @@ fn open_standby(db: State, user: User, id: Int, today: Date) -> Standby {
   saved
 }
 
-fn join(edit db: State, tx: Tx, take holder: Holder, stay: Stay) -> Int {
+// Saves a new standby, which replaces any that its reservation has, and returns its id.
+pub fn join(edit db: State, tx: Tx, take holder: Holder, stay: Stay) -> Int {
   (id, today) = (db.last_standby + 1, db.calendar.date_at(tx.now))
   made = Standby { holder, stay }
   calendar.check_stay(stay, today)
   availability.check_is_full(db, today, made.reservation() else (db.last_number + 1), stay)
 
+  if made.holder is :reservation(number) { end_for(edit db, tx, number, :replaced) }
   if db.standbys.has(id) { panic("an id is only given out once") }
   db.last_standby = id
   history.save_standby(edit db, tx, id, made, "Put on standby for {stay.label()}")

@@ -37,6 +37,11 @@ pub type State {
   pub last_standby: Int = 0,
 }
 
+// This reservation's standby and its id, unless its ending has been saved. So it may have lapsed.
+pub fn State.standby_of(self, number: Int) -> (Int, Standby)? {
+  @standbys.find(it => it.reservation, number)
+}
+
 pub fn State.party_of(self, saved: Standby) -> Party {
   match saved.holder {
     :newcomer(party) => party
@@ -204,6 +209,21 @@ pub State is saved_state.Stored {
 
     kept_turns = tx.keeps_rule("a standby is only booked while it's ready", were_ready)
     proved require kept_turns
+
+    are_for_other_dates = reservations.all_changes(before.reservations, (number, was, now) => {
+      was?.stage is not some(:reserved)
+        or (now?.stage is some(:reserved) and now?.stay == was?.stay)
+        or after.suits_reservation(after.standby_of(number)?.1)
+    })
+      and standbys.all_changes(
+        before.standbys,
+        (_, was, now) => was is not none or after.suits_reservation(now),
+      )
+    kept_other_dates = tx.keeps_rule(
+      "a reservation only has a standby while it waits for other dates",
+      are_for_other_dates,
+    )
+    proved require kept_other_dates
   }
 
   // These are also tested on the rows that a new release starts with.
@@ -279,6 +299,11 @@ fn standby_phone_follows(before: State, after: State, id: Int) -> Bool {
 fn State.standby_phone_is_with_adviser(self, id: Int) -> Bool {
   some(:newcomer(party)) = @standbys.get(id)?.holder else return not @standby_phones.has(id)
   @standby_phones.get(id)?.owner == party.adviser_id
+}
+
+fn State.suits_reservation(self, saved: Standby?) -> Bool {
+  some(:reservation(number)) = saved?.holder else return true
+  @reservations.get(number) is some(own) and own.stage is :reserved and own.stay != saved?.stay
 }
 
 fn State.is_advised_by(self, saved: Standby?, user_id: Str) -> Bool {

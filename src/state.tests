@@ -323,6 +323,19 @@ test "a standby is only booked while it's ready" {
   expect broken_by_standby("meg", 2, row => { row.ending = :booked }) is none
 }
 
+test "a reservation only has a standby while it waits for other dates" {
+  rule = "a reservation only has a standby while it waits for other dates"
+  (days, stage) =
+    each((stay(3, 4), Stage.canceled), (stay(1, 1), Stage.out("B")), (stay(1, 2), Stage.reserved))
+  expect broken_from(
+    with_standbys(),
+    "meg",
+    db => force_reservation(edit db, 1002, "ann", days, stage),
+  ) == rule
+  unsuited = Standby { holder: :reservation(each(1001, 1003, 1004)), stay: stay(3, 4) }
+  expect broken_by("meg", db => force_standby(edit db, 1, unsuited)) == rule
+}
+
 test "every change to a standby is in a history, which is never rewritten" {
   expect broken_from(with_standbys(), "meg", db => {
     _ = db.standbys.update(each(1, 2), row => { row.ending = :withdrawn })

@@ -1,0 +1,111 @@
+// The standby of a customer who has a reservation.
+import server/scenarios { move_clock }
+import ../share/dates { march, stay }
+import ./main { play }
+import ./scenes { record, reserve, stand_by, stand_by_for, standby, standbys }
+import ./standing_by { full_week, priya, Team }
+
+with scenarios
+
+const kim = 1002
+const kims_standby = 1
+
+// Priya is delayed to March 9, so Ann's customer Kim has no car for March 8–9.
+fn kim_is_short() -> Team {
+  team = full_week()
+  expect reserve(team.ann, "Kim", stay(8, 9)) == kim
+  expect scenes.delay(team.bo, priya, march(9)) == ["Kim"]
+  team
+}
+
+test "a moved customer gets their first dates back, which frees the others" {
+  play(() => {
+    Team { ann, bo, .. } = kim_is_short()
+    scenes.move(ann, kim, stay(10, 11), stands_by: true)
+    _ = stand_by(bo, "Hal", stay(11, 11))
+    _ = scenes.delay(bo, priya, march(6))
+    expect standbys(ann) == [("Kim", []), ("Hal", [11])]
+    expect record(ann, kim).entry.stay == stay(10, 11)
+    if each(true, false) {
+      expect scenes.book(ann, kims_standby) == kim and record(ann, kim).entry.stay == stay(8, 9)
+      expect record(bo, kim).history.map(it => it.summary) == [
+        "Ended the standby for Mon, Mar 8 – Tue, Mar 9: booked",
+        "Moved to Mon, Mar 8 – Tue, Mar 9",
+        "Put on standby for Mon, Mar 8 – Tue, Mar 9",
+        "Moved to Wed, Mar 10 – Thu, Mar 11",
+        "Reserved for Mon, Mar 8 – Tue, Mar 9",
+      ]
+    } else {
+      scenes.cancel(ann, kim)
+      expect standby(ann, kims_standby).entry.ending == :canceled
+    }
+
+    expect standbys(ann) == [("Hal", [])]
+    expect standby(bo, kims_standby).history == record(bo, kim).history
+  })
+}
+
+test "a reservation's standby is only for its own adviser to add, and for other dates that are full" {
+  play(() => {
+    Team { ann, bo, .. } = kim_is_short()
+    expect stand_by_for(bo, kim, stay(3, 4)) fails e and e.kind is :forbidden
+    expect stand_by_for(bo, priya, stay(3, 4)) fails e and e.message.contains("has a car out")
+    expect stand_by_for(ann, kim, stay(8, 9)) fails e and e.message.contains("already has those")
+    expect stand_by_for(ann, kim, stay(10, 11)) fails e and e.message.contains("no need for a")
+
+    // Her own days count as working, though there's no spare car on them.
+    scenes.move(ann, kim, stay(10, 11))
+    expect stand_by_for(ann, kim, stay(11, 12)) fails e and e.message.contains("no need for a")
+    _ = stand_by_for(ann, kim, stay(9, 11))
+    expect standbys(ann) == [("Kim", [9])]
+  })
+}
+
+test "a move is refused whole if the dates that it gives up can't have a standby" {
+  play(() => {
+    Team { ann, bo, .. } = kim_is_short()
+    if each(true, false) { _ = scenes.record_return(bo, priya) } else { move_clock(24h * 8) }
+    expect scenes.move(ann, kim, stay(10, 11), stands_by: true) fails e and e.kind is :invalid
+    expect record(ann, kim).entry.stay == stay(8, 9) and standbys(ann).is_empty()
+  })
+}
+
+test "a standby ends with what happens to its reservation, unless it has already lapsed" {
+  (change, has_lapsed) = (each("replace", "cancel", "hand over", "move"), each(false, true))
+  play(() => {
+    Team { ann, bo, .. } = kim_is_short()
+    _ = (stand_by_for(ann, kim, stay(2, 4)), stand_by(bo, "Hal", stay(9, 9)))
+    if has_lapsed { move_clock(48h) }
+    if change != "replace" { _ = scenes.record_return(bo, priya) }
+    match change {
+      "replace" => _ = stand_by_for(ann, kim, stay(5, 6))
+      "cancel" => scenes.cancel(ann, kim)
+      "hand over" => scenes.hand_over(ann, kim, "L1", march(4))
+      else => scenes.move(ann, kim, stay(if has_lapsed { 3 } else { 2 }, 4))
+    }
+
+    expect standby(bo, kims_standby).entry.ending?.label == match change {
+      _ if has_lapsed => "Lapsed"
+      "replace" => "Replaced by a newer standby"
+      "cancel" => "Reservation canceled"
+      "hand over" => "Car handed over"
+      else => "Moved to those dates"
+    }
+
+    expect standbys(bo).map(it => it.0)
+      == if change == "replace" { ["Hal", "Kim"] } else { ["Hal"] }
+    expect record(bo, kim).history.count(it => it.summary.starts_with("Ended"))
+      == Int(not has_lapsed)
+  })
+}
+
+test "a standby outlasts a move to other dates, which a booking then has to have seen" {
+  play(() => {
+    Team { meg, ann, bo } = kim_is_short()
+    _ = (stand_by_for(ann, kim, stay(2, 4)), scenes.record_return(bo, priya))
+    stale = scenes.seen_standby(ann, kims_standby)
+    scenes.move(meg, kim, stay(2, 3))
+    expect standbys(ann) == [("Kim", [])]
+    expect ann.send(Server.standing_by.book(stale)) fails e and e.code == "changed_elsewhere"
+  })
+}
