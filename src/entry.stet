@@ -14,6 +14,9 @@ import ./state { State }
 // A button passes back the version that was on the screen, so that nobody acts on old news.
 pub data Version { number: Int, revision: Int }
 
+// A reservation's standby, which hasn't ended.
+pub data OwnStandby { id: Int, stay: Stay }
+
 pub data Entry {
   key number: Int,
   version: Version,
@@ -25,6 +28,7 @@ pub data Entry {
   standing: Standing,
   car_tag: Text?,
   short_days: List<Date>,
+  standby: OwnStandby?,
 }
 
 pub fn Entry.new(db: State, user: User, book: Forecast, number: Int, saved: Reservation) -> Entry {
@@ -46,6 +50,7 @@ pub fn Entry.new(db: State, user: User, book: Forecast, number: Int, saved: Rese
     ),
     car_tag: car_tag_of(db, saved),
     short_days,
+    standby: standby_of(db, number, Date.from_day_number(book.today)),
   }
 }
 
@@ -123,6 +128,11 @@ fn standing_of(saved: Reservation, today: Date, is_short: Bool) -> Standing {
     :returned(_) => :returned
     :canceled => :canceled
   }
+}
+
+fn standby_of(db: State, number: Int, today: Date) -> OwnStandby? {
+  (id, saved) = try db.standby_of(number)
+  if saved.ending_by(today) is none { OwnStandby { id, stay: saved.stay } } else { none }
 }
 
 fn car_tag_of(db: State, saved: Reservation) -> Text? {

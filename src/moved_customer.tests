@@ -1,4 +1,5 @@
 // The standby of a customer who has a reservation.
+import test_tabs { css }
 import server/scenarios { move_clock }
 import ../share/dates { march, stay }
 import ./main { play }
@@ -107,5 +108,67 @@ test "a standby outlasts a move to other dates, which a booking then has to have
     scenes.move(meg, kim, stay(2, 3))
     expect standbys(ann) == [("Kim", [])]
     expect ann.send(Server.standing_by.book(stale)) fails e and e.code == "changed_elsewhere"
+  })
+}
+
+// ## Through the page
+
+const keeps_first_dates = "Put them on standby for Mon, Mar 8 – Tue, Mar 9"
+
+test "each way of moving a customer who has no car offers a standby" with test_tabs {
+  set_time_limit(5m)
+  (way, is_ticked) = (each("form", "offer", "booking"), each(true, false))
+  play(() => {
+    Team { meg, ann, bo } = kim_is_short()
+    if way == "booking" {
+      max = reserve(bo, "Max", stay(10, 11))
+      _ = stand_by_for(meg, kim, stay(10, 11))
+      scenes.cancel(bo, max)
+    }
+
+    tab = ann.open_tab(if way == "booking" { "/standbys/1" } else { "/calls" })
+    match way {
+      "form" => {
+        tab.click("Change dates for Kim")
+        expect not tab.is_visible("Put on standby")
+        tab.click(css("dialog .offer"))
+      }
+      "offer" => tab.click("Later: Wed, Mar 10 – Thu, Mar 11")
+      else => tab.click("Book Kim")
+    }
+
+    if is_ticked { tab.click(keeps_first_dates) }
+    tab.click(css("dialog .primary"))
+    expect record(ann, kim).entry.stay == stay(10, 11) and tab.count(css("dialog")) == 0
+    expect standbys(ann) == if is_ticked { [("Kim", [8, 9])] } else { [] }
+  })
+}
+
+test "none is offered to a customer who has a car, or whose pickup day has passed" with test_tabs {
+  play(() => {
+    Team { ann, bo, .. } = kim_is_short()
+    day = each(1, 8, 9)
+    if day == 1 { _ = scenes.record_return(bo, priya) }
+    move_clock(24h * (day - 1))
+    tab = ann.open_tab("/reservations/{kim}")
+    tab.click("Change dates for Kim")
+    expect tab.is_visible(keeps_first_dates) == (day == 8)
+  })
+}
+
+test "the move form offers a standby for dates that don't work, in place of the last"
+    with test_tabs {
+  play(() => {
+    Team { ann, .. } = kim_is_short()
+    _ = stand_by_for(ann, kim, stay(2, 3))
+    tab = ann.open_tab("/reservations/{kim}")
+    tab.click("Change dates for Kim")
+    tab.type("Pickup", "2027-03-05")
+    expect tab.has_text(css("dialog"), "They're on standby for Tue, Mar 2 – Wed, Mar 3.")
+    tab.click("Put on standby")
+    expect record(ann, kim).entry.stay == stay(8, 9)
+    tab.click("Fri, Mar 5 – Tue, Mar 9")
+    expect tab.address() == "/standbys/2"
+    expect tab.has_text(css(".facts"), "#1002 · Mon, Mar 8 – Tue, Mar 9")
   })
 }

@@ -91,7 +91,7 @@ view Shortages(book: Board) {
         <li class="case stack tight" data-standing="no_car">
           <CaseHeading entry={shortage.entry}/>
           <p class="trouble">"No car on {wording.days(shortage.entry.short_days)}"</p>
-          <MoveOffers entry={shortage.entry} offers={shortage.offers}/>
+          <MoveOffers entry={shortage.entry} offers={shortage.offers} today={book.today}/>
         </li>
       }
     </ul>

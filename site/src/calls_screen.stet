@@ -137,7 +137,7 @@ view Briefing(call: Call, today: Date) {
     <p class="days-back">"{wording.days(call.days_back)} {verb} come back"</p>
   }
   if @entry.standing is :no_car | :not_picked_up {
-    <MoveOffers entry={@entry} offers={call.offers}/>
+    <MoveOffers entry={@entry} offers={call.offers} today={today}/>
   }
   if @entry.standing is :overdue {
     <p>

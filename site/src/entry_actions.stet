@@ -4,12 +4,14 @@ import locale
 import time { Date }
 import widgets/dialog
 import widgets/toasts
+import ../../share/dates { Stay }
 import ../../src/entry { Entry, Version }
 import ../../src/lending
 import ../../src/reserving
+import ../../src/standing_by
 import ./layout { FormButtons, FormDialog }
 import ./lending_forms { DelayDialog, HandOverDialog }
-import ./stay_fields { StayFields, Typed }
+import ./stay_fields { GivenUpField, ReplacementNote, StandbyButton, StayFields, Typed }
 import ./wording
 
 type OpenForm = closed | move | hand_over | delay
@@ -58,6 +60,7 @@ pub view EntryActions(entry: Entry, today: Date) {
   match @open {
     :closed => {}
     :move => <MoveDialog
+      today={today}
       key={entry.number}
       entry={entry}
       seen={@decision.seen}
@@ -97,19 +100,29 @@ pub view CancelButton(entry: Entry) {
   <button class="ghost" on.click={await cancel()}>"Cancel reservation"</button>
 }
 
-view MoveDialog(entry: Entry, seen: Seen<Version>, on.close) {
+view MoveDialog(entry: Entry, today: Date, seen: Seen<Version>, on.close) {
   var typed = Typed(entry.stay)
 
+  fn send(stay: Stay, stands_by: Bool = false, is_standby: Bool = false) {
+    if is_standby {
+      _ = await Server.standing_by.add_for(seen, stay)
+      toasts.show("They're on standby, and keep their dates meanwhile.", kind: :success)
+    } else {
+      await Server.reserving.move(seen, stay, stands_by: stands_by)
+      toasts.show("The reservation is moved.", kind: :success)
+    }
+
+    await on.close()
+  }
+
   <FormDialog title="New dates for {entry.customer.name}" on.close={on.close()}>
-    <form
-      on.submit={
-        await Server.reserving.move(seen, form)
-        toasts.show("The reservation is moved.", kind: :success)
-        on.close()
-      }
-    >
+    <form on.submit={await send(form)}>
       <StayFields number={entry.number} typed={edit @typed}/>
-      <FormButtons submit="Move it" on.close={on.close()}/>
+      <GivenUpField entry={entry} today={today}/>
+      <ReplacementNote entry={entry}/>
+      <FormButtons submit="Move it" on.close={on.close()}>
+        if @typed != Typed(entry.stay) { <StandbyButton number={entry.number} typed={@typed}/> }
+      </FormButtons>
     </form>
   </FormDialog>
 }

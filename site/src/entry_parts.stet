@@ -1,13 +1,14 @@
 // The pieces from which the screens draw a reservation.
 import calls
-import widgets/dialog
+import time { Date }
 import widgets/toasts
 import ../../share/dates { Stay }
 import ../../share/standing { Standing }
 import ../../src/availability { Offer }
 import ../../src/entry { Entry }
 import ../../src/reserving
-import ./stay_fields { Offers }
+import ./layout { FormButtons, FormDialog }
+import ./stay_fields { GivenUpField, Offers, ReplacementNote }
 
 pub view StandingBadge(standing: Standing) {
   <span class="badge {standing.tone}">{standing.label}</span>
@@ -25,26 +26,28 @@ pub view CaseHeading(entry: Entry) {
 }
 
 // The nearest dates that would work. They're buttons for someone who may move the reservation.
-pub view MoveOffers(entry: Entry, offers: [Offer]) {
+pub view MoveOffers(entry: Entry, offers: [Offer], today: Date) {
   live decision = calls.deciding_on(entry.version)
+  var picked: Stay? = none
 
-  fn move_to(stay: Stay) {
+  fn move_to(stay: Stay, stands_by: Bool = false) {
     name = copy entry.customer.name
-    detail = "This gives up {entry.stay.label()}, so agree it with them first."
-    if not await dialog.confirm(
-      "Move {name} to {stay.label()}?",
-      detail: detail,
-      accept: "Move it",
-      decline: "Not yet",
-    ) {
-      return
-    }
-
-    await Server.reserving.move(@decision.seen, stay)
+    await Server.reserving.move(@decision.seen, stay, stands_by: stands_by)
     toasts.show("{name} is moved to {stay.label()}.", kind: :success)
+    @picked = none
   }
 
-  <Offers offers={offers} may_pick={entry.may_change} on.pick={await move_to(value)}/>
+  <Offers offers={offers} may_pick={entry.may_change} on.pick={@picked = value}/>
+  if @picked is some(stay) {
+    <FormDialog title="Move {entry.customer.name} to {stay.label()}?" on.close={@picked = none}>
+      <form on.submit={await move_to(stay, form)}>
+        <p>"This gives up {entry.stay.label()}, so agree it with them first."</p>
+        <GivenUpField entry={entry} today={today}/>
+        <ReplacementNote entry={entry}/>
+        <FormButtons submit="Move it" close="Not yet" on.close={@picked = none}/>
+      </form>
+    </FormDialog>
+  }
 }
 
 pub view PhoneLink(phone: Str) {

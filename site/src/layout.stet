@@ -116,9 +116,10 @@ pub view FormDialog(title: Str, on.close, children: view()) {
   </dialog.AlertDialog>
 }
 
-pub view FormButtons(submit: Str, on.close) {
+pub view FormButtons(submit: Str, close: Str = "Close", on.close, children: view() = view() {}) {
   <footer>
-    <button type="button" on.click={on.close()}>"Close"</button>
+    <button type="button" on.click={on.close()}>{close}</button>
     <button class="primary">{submit}</button>
+    children()
   </footer>
 }

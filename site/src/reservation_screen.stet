@@ -30,7 +30,9 @@ view ReservationScreen(number: Int) at "/reservations/{number}" in Shell {
   if wording.trouble(@entry, @record.today) is some(trouble) {
     <div class="case stack tight" data-standing={@entry.standing.name}>
       <p class="trouble">{trouble}</p>
-      if @entry.standing.is_waiting() { <MoveOffers entry={@entry} offers={@record.offers}/> }
+      if @entry.standing.is_waiting() {
+        <MoveOffers entry={@entry} offers={@record.offers} today={@record.today}/>
+      }
     </div>
   }
   <div class="columns">
@@ -62,6 +64,11 @@ view Facts(record: Record) {
       label={if @entry.standing is :returned { "Returned" } else { "Due back" }}
       text={dates.label_with_year(@entry.stay.last)}
     />
+    if @entry.standby is some(own) {
+      <div>
+        <dt>"On standby for"</dt><dd><a href="/standbys/{own.id}">{own.stay.label()}</a></dd>
+      </div>
+    }
     <Fact label="Loaner" text={@entry.car_tag else ""}/>
     <Fact label="Adviser" text={@entry.adviser}/>
     <Fact label="Their vehicle" text={@entry.customer.vehicle}/>

@@ -1,12 +1,14 @@
 // The buttons for what can happen next to a standby.
 import calls
+import time { Date }
 import widgets/dialog
 import widgets/toasts
 import ../../src/standby_entry { StandbyEntry }
 import ../../src/standing_by
 import ./layout { FormButtons, FormDialog }
+import ./stay_fields { GivenUpField }
 
-pub view StandbyActions(entry: StandbyEntry) {
+pub view StandbyActions(entry: StandbyEntry, today: Date) {
   live name = entry.customer.name
   live decision = calls.deciding_on(entry.version)
   var is_booking = false
@@ -36,12 +38,19 @@ pub view StandbyActions(entry: StandbyEntry) {
     <FormDialog title="Book {@name} for {entry.stay.label()}?" on.close={@is_booking = false}>
       <form
         on.submit={
-          number = await Server.standing_by.book(@decision.seen)
+          number = await Server.standing_by.book(@decision.seen, form)
           toasts.show("The standby is booked, as reservation {number}.", kind: :success)
           @is_booking = false
         }
       >
-        <p>"They'll get a reservation, at the back of the line."</p>
+        if entry.reservation is some(own) {
+          <p>
+            "This gives up {own.stay.label()}, so agree it with them first. They keep their place in line."
+          </p>
+          <GivenUpField entry={own} today={today}/>
+        } else {
+          <p>"They'll get a reservation, at the back of the line."</p>
+        }
         <FormButtons submit="Book it" on.close={@is_booking = false}/>
       </form>
     </FormDialog>

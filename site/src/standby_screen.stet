@@ -17,7 +17,7 @@ view StandbyScreen(id: Int) at "/standbys/{id}" in Shell {
       <h1>{@entry.customer.name}</h1>
       <p>"Standby · "<StandbyStatus entry={@entry}/></p>
     </hgroup>
-    <StandbyActions entry={@entry}/>
+    <StandbyActions entry={@entry} today={@record.today}/>
   </header>
   <div class="columns">
     <section>

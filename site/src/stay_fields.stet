@@ -2,6 +2,7 @@
 import time { Date }
 import ../../share/dates { Stay }
 import ../../src/availability { Offer, OfferKind }
+import ../../src/entry { Entry }
 import ./layout { Field }
 import ./wording
 
@@ -62,6 +63,24 @@ view ButtonIfFull(number: Int?, stay: Stay) {
 
   if @found?.full_days.is_empty() == false {
     <button name="is_standby" value="true">"Put on standby"</button>
+  }
+}
+
+// For a form that moves a customer. If they have no car, it offers a standby for their old dates.
+pub view GivenUpField(entry: Entry, today: Date) {
+  if entry.standing is :no_car and today <= entry.stay.first {
+    <label>
+      <input type="checkbox" name="stands_by"/>"Put them on standby for {entry.stay.label()}"
+    </label>
+  }
+}
+
+// For a form that may add a standby to a reservation.
+pub view ReplacementNote(entry: Entry) {
+  if entry.standby is some(own) {
+    <p class="muted">
+      "They're on standby for {own.stay.label()}. A new standby would replace that."
+    </p>
   }
 }
 
