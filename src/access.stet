@@ -18,9 +18,9 @@ pub fn may_change(user: User, adviser_id: Str) -> Bool {
   adviser_id == user.id or roles.is_manager(user.role)
 }
 
-// Whether this customer's calls go in the user's own list. `disabled` has those who can't sign in.
-pub fn is_to_ring(user: User, saved: Reservation, disabled: [Text]) -> Bool {
-  is_own(user, saved) or (roles.is_manager(user.role) and disabled.has(saved.adviser_id))
+// Whether this adviser's calls go in the user's own list. `disabled` has those who can't sign in.
+pub fn is_to_ring(user: User, adviser_id: Str, disabled: [Text]) -> Bool {
+  adviser_id == user.id or (roles.is_manager(user.role) and disabled.has(adviser_id))
 }
 
 // Everyone on the team may read any reservation, and record its return.

@@ -13,6 +13,7 @@ import ./people
 import ./recount
 import ./reservation { News, Note, Reservation, Told }
 import ./roles { Role }
+import ./standby_entry { StandbyEntry }
 import ./state { database, State }
 
 // A reservation, for as long as it isn't moved.
@@ -30,10 +31,18 @@ pub data Call {
   latest: HistoryLine,
 }
 
+// To a customer whose standby is ready.
+pub data StandbyCall { entry: StandbyEntry, phone: Text, latest: HistoryLine }
+
 // `with_a_car` has the list's waiting customers who have a car on each of their coming days. By
 // that, an open screen tells a shortage that has ended from a customer who has been moved or has
 // gone.
-pub data CallList { today: Date, calls: List<Call>, with_a_car: List<Booking> }
+pub data CallList {
+  today: Date,
+  calls: List<Call>,
+  with_a_car: List<Booking>,
+  standbys: List<StandbyCall>,
+}
 
 // A manager's own list also has the customers of anyone who is disabled.
 type Whose = own(disabled: List<Text>) | everyones
@@ -187,7 +196,11 @@ fn list(db: State, user: User, now: Moment, whose: Whose) -> CallList {
     }
 
     if whose is :own(disabled)
-        and not access.is_to_ring(user, access.any_reservation(db, user, shown.number), disabled) {
+        and not access.is_to_ring(
+          user,
+          access.any_reservation(db, user, shown.number).adviser_id,
+          disabled,
+        ) {
       continue
     }
 
@@ -211,7 +224,29 @@ fn list(db: State, user: User, now: Moment, whose: Whose) -> CallList {
     })
   }
 
-  CallList { today, calls: found, with_a_car }
+  CallList { today, calls: found, with_a_car, standbys: standby_calls(db, user, book, whose) }
+}
+
+fn standby_calls(db: State, user: User, book: Forecast, whose: Whose) -> List<StandbyCall> {
+  line = recount.standbys(db, book)
+  var found = List<StandbyCall>()
+  for prospect in line {
+    id = prospect.wish.id
+    saved = db.standbys.get(id) else panic("the line only has saved standbys")
+    if not prospect.is_ready() { continue }
+    if whose is :own(disabled)
+        and not access.is_to_ring(user, db.party_of(saved).adviser_id, disabled) {
+      continue
+    }
+
+    found.push(StandbyCall {
+      entry: StandbyEntry(db, user, book, line, id, saved),
+      phone: access.standby_phone(db, user, id, saved) else panic("they may change this standby"),
+      latest: history.of_standby(db, id, saved)[0],
+    })
+  }
+
+  found
 }
 
 fn news_for(shown: Entry, told: Told?, today: Date) -> News? {

@@ -11,7 +11,7 @@ import ./calendar
 import ./entry { Version }
 import ./history
 import ./recount
-import ./reservation { Reservation }
+import ./reservation { Note, Reservation }
 import ./reserving { Contact }
 import ./standby { Holder, Party, Standby }
 import ./standby_entry { StandbyVersion }
@@ -90,6 +90,13 @@ export mutation withdraw(user: User, edit db: State, edit tx: Tx, seen: Seen<Sta
   saved = open_standby(db, user, seen.value.id, db.calendar.date_at(tx.now))
   standby_entry.check_unchanged(db, seen, saved)
   end(edit db, tx, seen.value.id, saved, :withdrawn)
+}
+
+// The standby needn't still be ready, since that may have changed while the phone rang.
+export mutation record_no_answer(user: User, edit db: State, edit tx: Tx, id: Int, note: Note) {
+  saved = open_standby(db, user, id, db.calendar.date_at(tx.now))
+  summary = "Called about the standby for {saved.stay.label()}, and didn't reach them"
+  history.save_standby(edit db, tx, id, saved, summary, note)
 }
 
 // Ends this reservation's standby, if it has one. One that has already lapsed is saved as that.

@@ -2,7 +2,7 @@
 // told that there's no car, so that card stays if a car turns up, though the server no longer lists
 // it.
 import time { Date }
-import ../../src/call_list { Call, CallList }
+import ../../src/call_list { Call, CallList, StandbyCall }
 
 // If a car has turned up, `call` is as the card last showed it.
 pub data Card { call: Call, has_turned_up: Bool = false }
@@ -21,4 +21,23 @@ pub fn following(shown: [Card], list: CallList) -> List<Card> {
 // If its days without a car have merely passed, no car has turned up.
 fn Card.would_stay(self, today: Date) -> Bool {
   @has_turned_up or (not @call.is_told and @call.entry.short_days.any(day => day >= today))
+}
+
+pub type AnyCard = reservation(Card) | standby(StandbyCall)
+
+pub fn AnyCard.id(self) -> Text {
+  match self {
+    :reservation(card) => "reservation {card.call.entry.number}"
+    :standby(call) => "standby {call.entry.id}"
+  }
+}
+
+// The cards under "Told" or "To call", by their pickup day.
+pub fn under_heading(is_told: Bool, cards: [Card], standbys: [StandbyCall]) -> List<AnyCard> {
+  var found = cards.filter(card => card.call.is_told == is_told).map(AnyCard.reservation)
+  if not is_told { found += standbys.map(AnyCard.standby) }
+  found.sorted_by(item => match item {
+    :reservation(card) => card.call.entry.stay.first
+    :standby(call) => call.entry.stay.first
+  })
 }

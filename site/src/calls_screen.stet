@@ -1,15 +1,16 @@
 // The customers to call, with what to tell each of them.
 import calls { Seen }
 import icons { Icon }
-import locale
 import time { Date }
 import ../../share/dates { Stay }
 import ../../src/account
 import ../../src/call_list { Call, CallList }
+import ../../src/standby_entry { StandbyEntry }
 import ./call_cards { Card }
 import ./entry_actions { EntryActions }
-import ./entry_parts { CaseHeading, MoveOffers, PhoneLink }
+import ./entry_parts { CaseHeading, LatestLine, MoveOffers, PhoneLine }
 import ./layout { Field, FormButtons, FormDialog, Shell }
+import ./standby_calls { NoAnswerDialog, StandbyCard }
 import ./wording
 
 view MyCalls() at "/calls" in Shell {
@@ -50,6 +51,7 @@ view EveryonesCalls() at "/calls/everyone" in Shell {
 view Calls(list: CallList) {
   var shown = List<Card>()
   var logging: Logging? = none
+  var unanswered: StandbyEntry? = none
   live cards = call_cards.following(@shown, list)
 
   task remember {
@@ -62,24 +64,31 @@ view Calls(list: CallList) {
     @shown = @cards.filter(card => not (card.has_turned_up and card.call.entry.number == number))
   }
 
-  if @cards.all(card => card.call.is_told) {
+  if @cards.all(card => card.call.is_told) and list.standbys.is_empty() {
     <div class="empty"><Icon name={icons.phone_off}/><p>"There's nobody to call."</p></div>
   }
   for is_told in [false, true] {
-    cards_here = @cards.filter(card => card.call.is_told == is_told)
+    cards_here = call_cards.under_heading(is_told, @cards, list.standbys)
     if cards_here.is_empty() { continue }
     <section id={if is_told { "told" } else { "to-call" }}>
       <h2>
         if is_told { "Told, but not settled" } else { "To call" }
       </h2>
       <ul class="cases">
-        for card in cards_here key card.call.entry.number {
-          <CallCard
-            card={card}
-            today={list.today}
-            on.log={@logging = Logging { call: card.call, today: list.today }}
-            on.dismiss={dismiss(card.call.entry.number)}
-          />
+        for item in cards_here key item.id() {
+          match item {
+            :reservation(card) => <CallCard
+              card={card}
+              today={list.today}
+              on.log={@logging = Logging { call: card.call, today: list.today }}
+              on.dismiss={dismiss(card.call.entry.number)}
+            />
+            :standby(call) => <StandbyCard
+              call={call}
+              today={list.today}
+              on.log={@unanswered = call.entry}
+            />
+          }
         }
       </ul>
     </section>
@@ -92,6 +101,9 @@ view Calls(list: CallList) {
       on.close={@logging = none}
     />
   }
+  if @unanswered is some(entry) {
+    <NoAnswerDialog key={entry.id} entry={entry} on.close={@unanswered = none}/>
+  }
 }
 
 view CallCard(card: Card, today: Date, on.log, on.dismiss) {
@@ -102,11 +114,7 @@ view CallCard(card: Card, today: Date, on.log, on.dismiss) {
     data-standing={if card.has_turned_up { "reserved" } else { @entry.standing.name }}
   >
     <CaseHeading entry={@entry}/>
-    <p class="row tight">
-      <Icon name={icons.phone}/>
-      <PhoneLink phone={card.call.phone}/>
-      <span class="muted">{@entry.customer.vehicle}</span>
-    </p>
+    <PhoneLine phone={card.call.phone} vehicle={@entry.customer.vehicle}/>
     if card.has_turned_up {
       <p class="trouble">"A car has turned up for {coming_days(@entry.stay, today)}"</p>
       <p>"If you've just told them that there's none, log that call. Otherwise dismiss this."</p>
@@ -144,10 +152,7 @@ view Briefing(call: Call, today: Date) {
       "Ask when it will be back, and record that as a delay. Until then, nobody else can count on it."
     </p>
   }
-  <small class="muted latest">
-    "{locale.date_time(call.latest.at)}: {call.latest.summary} "
-    if not call.latest.note.is_blank() { <q>{call.latest.note}</q> }
-  </small>
+  <LatestLine line={call.latest}/>
 }
 
 fn news_of(call: Call, today: Date) -> Text {

@@ -1,11 +1,14 @@
 // The pieces from which the screens draw a reservation.
 import calls
+import icons { Icon }
+import locale
 import time { Date }
 import widgets/toasts
 import ../../share/dates { Stay }
 import ../../share/standing { Standing }
 import ../../src/availability { Offer }
 import ../../src/entry { Entry }
+import ../../src/history { HistoryLine }
 import ../../src/reserving
 import ./layout { FormButtons, FormDialog }
 import ./stay_fields { GivenUpField, Offers, ReplacementNote }
@@ -48,6 +51,21 @@ pub view MoveOffers(entry: Entry, offers: [Offer], today: Date) {
       </form>
     </FormDialog>
   }
+}
+
+pub view LatestLine(line: HistoryLine) {
+  <small class="muted latest">
+    "{locale.date_time(line.at)}: {line.summary} "
+    if not line.note.is_blank() { <q>{line.note}</q> }
+  </small>
+}
+
+pub view PhoneLine(phone: Str, vehicle: Str) {
+  <p class="row tight">
+    <Icon name={icons.phone}/>
+    <PhoneLink phone={phone}/>
+    <span class="muted">{vehicle}</span>
+  </p>
 }
 
 pub view PhoneLink(phone: Str) {

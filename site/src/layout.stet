@@ -41,7 +41,7 @@ pub view Doorway(children: view()) {
 pub view Shell(children: view()) in Layout {
   live me = await Server.account.me()
   live my_calls = await Server.call_list.mine()
-  live to_call = @my_calls.calls.count(call => not call.is_told)
+  live to_call = @my_calls.calls.count(call => not call.is_told) + @my_calls.standbys.size
 
   task live { await Server.follow_changes() }
 
