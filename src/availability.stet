@@ -3,10 +3,12 @@ import calls
 import time { Date }
 import server/backend { Now, User }
 import ../share/dates { Stay }
+import ./account
 import ./calendar
 import ./entry { Entry }
 import ./forecast { Forecast, Request, Span }
 import ./offers { Openings }
+import ./readiness
 import ./recount
 import ./state { State }
 
@@ -14,18 +16,42 @@ pub type OfferKind = earlier | later | shorter
 
 pub data Offer { key kind: OfferKind, stay: Stay }
 
-// The dates work if `full_days` is empty.
-pub data Availability { full_days: List<Date>, offers: List<Offer> }
+// A standby that would stop being ready.
+pub data Displaced { key id: Int, name: Text, adviser: Text, stay: Stay }
 
-// `number` is the reservation that would move, or none for a new one.
-export query check(_user: User, db: State, now: Now, number: Int?, stay: Stay) -> Availability {
+// The dates work if `full_days` is empty.
+pub data Availability { full_days: List<Date>, offers: List<Offer>, displaced: List<Displaced> }
+
+// `number` is the reservation that would move, or none for a new one. A departure takes the same
+// days as a move would, and `ends_standby` says that the reservation's standby would end with it.
+export query check(
+  _user: User,
+  db: State,
+  now: Now,
+  number: Int?,
+  stay: Stay,
+  ends_standby: Bool = false,
+) -> Availability {
   today = db.calendar.date_at(now)
   calendar.check_stay(stay, today)
   (book, wanted) = (recount.of(db, today), recount.request(number else (db.last_number + 1), stay))
   full_days = full_days_for(book, wanted.number, stay)
-  Availability {
-    full_days,
-    offers: if full_days.is_empty() { [] } else { offers_for(openings(db, book), wanted) },
+  if not full_days.is_empty() {
+    return Availability { full_days, offers: offers_for(openings(db, book), wanted), displaced: [] }
+  }
+
+  losers = readiness.displaced_by(book, recount.standbys(db, book), wanted, ends_standby)
+  Availability { full_days, offers: [], displaced: losers.map(wish => Displaced(db, wish.id)) }
+}
+
+fn Displaced.new(db: State, id: Int) -> Displaced {
+  saved = db.standbys.get(id) else panic("the line only has saved standbys")
+  party = db.party_of(saved)
+  Displaced {
+    id,
+    name: party.customer.name,
+    adviser: account.name_of(db, party.adviser_id),
+    stay: saved.stay,
   }
 }
 

@@ -35,6 +35,11 @@ pub fn Forecast.new(
   Forecast { today, cars, requests }
 }
 
+// The book once `taken` is in it, in place of any reservation with the same number.
+pub fn Forecast.after_taking(self, taken: Request) -> Forecast {
+  Forecast(@today, @cars, @requests.filter(it => it.number != taken.number) + [taken])
+}
+
 pub spec fn is_in_order(requests: [Request]) -> Bool {
   every i in 0..requests.size {
     every j in 0..i { requests[j].number < requests[i].number }

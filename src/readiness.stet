@@ -1,6 +1,6 @@
 // Which standbys are ready. They only get the cars that the recount leaves spare, oldest first.
 import time { DayNumber }
-import ./forecast { Forecast, Span }
+import ./forecast { Forecast, Request, Span }
 
 // A standby that hasn't ended. A younger one has a higher id. A new customer has no reservation.
 pub data Wish { id: Int, reservation: Int?, span: Span }
@@ -29,6 +29,24 @@ pub fn judge(book: Forecast, wishes: [Wish]) -> List<Prospect> {
   }
 
   line
+}
+
+// The standbys that would stop being ready if a reservation took these days, which have to work for
+// it. Days that it gives up may go to an older standby, at a younger one's cost, so this judges
+// them all again. With `ends_own`, its own standby ends. One that gets its very dates has lost
+// nothing.
+pub fn displaced_by(
+  book: Forecast,
+  line: [Prospect],
+  taken: Request,
+  ends_own: Bool,
+) -> List<Wish> {
+  unmet = line.filter(it => it.wish.reservation != taken.number or it.wish.span != taken.span)
+  staying =
+    unmet.map(it => it.wish).filter(wish => not ends_own or wish.reservation != taken.number)
+  later = judge(book.after_taking(taken), staying)
+  still_ready = Set.of(later.filter(it => it.is_ready()).map(it => it.wish.id))
+  unmet.filter(it => it.is_ready() and not still_ready.has(it.wish.id)).map(it => it.wish)
 }
 
 // The days on which it needs a spare car, in order.

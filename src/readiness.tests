@@ -54,3 +54,18 @@ test "all the ready standbys can be booked at once, and no younger one matters" 
   after = Forecast(0, book.cars, others + booked)
   expect after.worse_off_than(book).is_empty() and booked.all(it => after.short_days(it).is_empty())
 }
+
+test "days that a move gives up may go to an older standby, at a younger one's cost" {
+  book = Forecast(1, [:on_lot], [request(7, 2, 2)])
+  line = judge(book, [wish(1, 2, 3), wish(2, 3, 4)])
+  expect displaced_by(book, line, request(7, 9, 9), false) == [wish(2, 3, 4)]
+  expect displaced_by(book, line, request(8, 9, 9), false).is_empty()
+}
+
+test "a reservation's own standby is displaced if it ends, unless it gets its dates" {
+  book = Forecast(1, [:on_lot], [request(7, 2, 2)])
+  line = judge(book, [wish(1, 4, 5, reservation: 7)])
+  expect displaced_by(book, line, request(7, 5, 6), false).is_empty()
+  expect displaced_by(book, line, request(7, 5, 6), true).size == 1
+  expect displaced_by(book, line, request(7, 4, 5), each(true, false)).is_empty()
+}

@@ -11,7 +11,9 @@ import ../../src/reserving
 import ../../src/standing_by
 import ./layout { FormButtons, FormDialog }
 import ./lending_forms { DelayDialog, HandOverDialog }
-import ./stay_fields { GivenUpField, ReplacementNote, StandbyButton, StayFields, Typed }
+import ./stay_fields {
+  GivenUpField, offers_standby, ReplacementNote, StandbyButton, StayFields, Typed,
+}
 import ./wording
 
 type OpenForm = closed | move | hand_over | delay
@@ -102,6 +104,7 @@ pub view CancelButton(entry: Entry) {
 
 view MoveDialog(entry: Entry, today: Date, seen: Seen<Version>, on.close) {
   var typed = Typed(entry.stay)
+  var is_ticked = false
 
   fn send(stay: Stay, stands_by: Bool = false, is_standby: Bool = false) {
     if is_standby {
@@ -117,8 +120,12 @@ view MoveDialog(entry: Entry, today: Date, seen: Seen<Version>, on.close) {
 
   <FormDialog title="New dates for {entry.customer.name}" on.close={on.close()}>
     <form on.submit={await send(form)}>
-      <StayFields number={entry.number} typed={edit @typed}/>
-      <GivenUpField entry={entry} today={today}/>
+      <StayFields
+        number={entry.number}
+        typed={edit @typed}
+        ends_standby={@is_ticked and offers_standby(entry, today)}
+      />
+      <GivenUpField entry={entry} today={today} is_ticked={edit @is_ticked}/>
       <ReplacementNote entry={entry}/>
       <FormButtons submit="Move it" on.close={on.close()}>
         if @typed != Typed(entry.stay) { <StandbyButton number={entry.number} typed={@typed}/> }

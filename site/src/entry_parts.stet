@@ -11,7 +11,7 @@ import ../../src/entry { Entry }
 import ../../src/history { HistoryLine }
 import ../../src/reserving
 import ./layout { FormButtons, FormDialog }
-import ./stay_fields { GivenUpField, Offers, ReplacementNote }
+import ./stay_fields { GivenUpField, Offers, offers_standby, ReplacementNote, Verdict }
 
 pub view StandingBadge(standing: Standing) {
   <span class="badge {standing.tone}">{standing.label}</span>
@@ -32,6 +32,7 @@ pub view CaseHeading(entry: Entry) {
 pub view MoveOffers(entry: Entry, offers: [Offer], today: Date) {
   live decision = calls.deciding_on(entry.version)
   var picked: Stay? = none
+  var is_ticked = false
 
   fn move_to(stay: Stay, stands_by: Bool = false) {
     name = copy entry.customer.name
@@ -40,12 +41,24 @@ pub view MoveOffers(entry: Entry, offers: [Offer], today: Date) {
     @picked = none
   }
 
-  <Offers offers={offers} may_pick={entry.may_change} on.pick={@picked = value}/>
+  <Offers
+    offers={offers}
+    may_pick={entry.may_change}
+    on.pick={(@picked, @is_ticked) = (value, false)}
+  />
   if @picked is some(stay) {
     <FormDialog title="Move {entry.customer.name} to {stay.label()}?" on.close={@picked = none}>
       <form on.submit={await move_to(stay, form)}>
         <p>"This gives up {entry.stay.label()}, so agree it with them first."</p>
-        <GivenUpField entry={entry} today={today}/>
+        <div class="verdict stack tight" role="status">
+          <Verdict
+            number={entry.number}
+            stay={stay}
+            ends_standby={@is_ticked and offers_standby(entry, today)}
+            has_offers={false}
+          />
+        </div>
+        <GivenUpField entry={entry} today={today} is_ticked={edit @is_ticked}/>
         <ReplacementNote entry={entry}/>
         <FormButtons submit="Move it" close="Not yet" on.close={@picked = none}/>
       </form>

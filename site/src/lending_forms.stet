@@ -42,7 +42,12 @@ pub view HandOverDialog(entry: Entry, today: Date, seen: Seen<Version>, on.close
       <Field label="Due back" name="last" type="date" value={edit @last} required/>
       <div class="verdict stack tight" role="status">
         if @last is some(last) and today <= last {
-          <Verdict number={entry.number} stay={Stay { first: today, last }} has_offers={false}/>
+          <Verdict
+            number={entry.number}
+            stay={Stay { first: today, last }}
+            ends_standby={true}
+            has_offers={false}
+          />
         } else {
           <p class="muted">"Choose a date from today on, to see whether a loaner is free."</p>
         }

@@ -12,6 +12,7 @@ pub view StandbyActions(entry: StandbyEntry, today: Date) {
   live name = entry.customer.name
   live decision = calls.deciding_on(entry.version)
   var is_booking = false
+  var is_ticked = false
 
   fn withdraw() {
     is_sure = await dialog.confirm(
@@ -27,7 +28,9 @@ pub view StandbyActions(entry: StandbyEntry, today: Date) {
   if entry.ending is none and entry.may_change {
     <div class="row actions">
       if entry.lacking.is_empty() {
-        <button aria-label="Book {@name}" on.click={@is_booking = true}>"Book"</button>
+        <button aria-label="Book {@name}" on.click={(@is_booking, @is_ticked) = (true, false)}>
+          "Book"
+        </button>
       }
       <button aria-label="Withdraw the standby for {@name}" on.click={await withdraw()}>
         "Withdraw"
@@ -47,7 +50,7 @@ pub view StandbyActions(entry: StandbyEntry, today: Date) {
           <p>
             "This gives up {own.stay.label()}, so agree it with them first. They keep their place in line."
           </p>
-          <GivenUpField entry={own} today={today}/>
+          <GivenUpField entry={own} today={today} is_ticked={edit @is_ticked}/>
         } else {
           <p>"They'll get a reservation, at the back of the line."</p>
         }

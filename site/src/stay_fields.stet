@@ -17,14 +17,19 @@ fn Typed.stay(self) -> Stay? {
 }
 
 // `number` is the reservation that's being moved, or none for a new one.
-pub view StayFields(number: Int?, edit typed: Typed) {
+pub view StayFields(number: Int?, edit typed: Typed, ends_standby: Bool = false) {
   <div class="pair">
     <Field label="Pickup" name="first" type="date" value={edit @typed.first} required/>
     <Field label="Return" name="last" type="date" value={edit @typed.last} required/>
   </div>
   <div class="verdict stack tight" role="status">
     if @typed.stay() is some(stay) {
-      <Verdict number={number} stay={stay} on.pick={@typed = Typed(value)}/>
+      <Verdict
+        number={number}
+        stay={stay}
+        ends_standby={ends_standby}
+        on.pick={@typed = Typed(value)}
+      />
     } else {
       <p class="muted">
         "Choose a return on or after the pickup, to see whether a loaner is free."
@@ -33,8 +38,14 @@ pub view StayFields(number: Int?, edit typed: Typed) {
   </div>
 }
 
-pub view Verdict(number: Int?, stay: Stay, has_offers: Bool = true, on.pick: Stay) {
-  live found = Server.availability.check(number, stay)
+pub view Verdict(
+  number: Int?,
+  stay: Stay,
+  ends_standby: Bool,
+  has_offers: Bool = true,
+  on.pick: Stay,
+) {
+  live found = Server.availability.check(number, stay, ends_standby: ends_standby)
 
   if @found.failure is some(error) { <p class="warning">{error.message}</p> }
 
@@ -44,6 +55,11 @@ pub view Verdict(number: Int?, stay: Stay, has_offers: Bool = true, on.pick: Sta
     <p class="success">
       "A loaner is free for {stay.day_count().with_noun("day", "days")}: {stay.label()}."
     </p>
+    for loser in answer.displaced {
+      <p class="alert warning">
+        "{loser.name} ({loser.adviser}) is on standby for {loser.stay.label()}, and would no longer be ready."
+      </p>
+    }
   } else {
     <p class="danger">"No loaner is free on {wording.days(answer.full_days)}."</p>
     if has_offers {
@@ -66,11 +82,16 @@ view ButtonIfFull(number: Int?, stay: Stay) {
   }
 }
 
-// For a form that moves a customer. If they have no car, it offers a standby for their old dates.
-pub view GivenUpField(entry: Entry, today: Date) {
-  if entry.standing is :no_car and today <= entry.stay.first {
+// Whether a form that moves this customer offers a standby for the dates that they give up.
+pub fn offers_standby(entry: Entry, today: Date) -> Bool {
+  entry.standing is :no_car and today <= entry.stay.first
+}
+
+pub view GivenUpField(entry: Entry, today: Date, edit is_ticked: Bool) {
+  if offers_standby(entry, today) {
     <label>
-      <input type="checkbox" name="stands_by"/>"Put them on standby for {entry.stay.label()}"
+      <input type="checkbox" name="stands_by" checked={edit @is_ticked}/>
+      "Put them on standby for {entry.stay.label()}"
     </label>
   }
 }
