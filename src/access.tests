@@ -139,6 +139,7 @@ fn set_up_users(name: Str) -> Customer {
     staff_only: [
       "/_calls/people/*",
       "/_calls/customers/reassign",
+      "/_calls/customers/reassign_standby",
       "/_calls/call_list/everyones",
       "/_calls/fleet/* except /_calls/fleet/list /_calls/fleet/on_lot",
       "/_calls/department/* except /_calls/department/today",

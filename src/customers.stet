@@ -8,6 +8,8 @@ import ./entry { Version }
 import ./history
 import ./reservation { Customer, Reservation }
 import ./reserving { Contact }
+import ./standby { Party, Standby }
+import ./standby_entry { StandbyVersion }
 import ./state { State }
 
 export mutation correct(
@@ -27,6 +29,34 @@ export mutation correct(
   summary = summary_of(saved.customer, contact.customer, has_new_phone: contact.phone != phone)
   history.save(edit db, tx, number, corrected, summary)
   contact
+}
+
+export mutation correct_standby(
+  user: User,
+  edit db: State,
+  edit tx: Tx,
+  id: Int,
+  change: Edit<Contact>,
+) -> Contact {
+  saved = access.standby_to_change(db, user, id)
+  party = own_details(saved)
+  phone = access.standby_phone(db, user, id, saved) else panic("they may change this standby")
+  contact = change.over(Contact { customer: party.customer, phone })
+  if contact.customer == party.customer and contact.phone == phone { return contact }
+
+  db.standby_phones.put(id, Private(party.adviser_id, contact.phone))
+  corrected = Standby { ..saved, holder: :newcomer(Party { ..party, customer: contact.customer }) }
+  summary = summary_of(party.customer, contact.customer, has_new_phone: contact.phone != phone)
+  history.save_standby(edit db, tx, id, corrected, summary)
+  contact
+}
+
+fn own_details(saved: Standby) -> Party {
+  match saved.holder {
+    :newcomer(party) => party
+    :reservation(number) =>
+      fail calls.invalid("This standby has the details of reservation {number}. Change them there.")
+  }
 }
 
 // Every adviser can read the history, so this isn't given the phone numbers.
@@ -63,14 +93,39 @@ export mutation reassign(
   (manager, number) = (User.of_staff(staff), seen.value.number)
   saved = access.reservation_to_change(db, manager, number)
   entry.check_unchanged(db, seen)
-  is_on_team =
-    tx.members.get(adviser_id) is some(member) and not (member.disabled or member.invited)
-  if not is_on_team {
-    fail calls.invalid("Choose someone who can sign in.", field: "adviser_id")
-  }
+  check_is_on_team(tx, adviser_id)
 
   phone = access.phone(db, manager, number) else panic("a manager sees every phone number")
   db.phones.put(number, Private(adviser_id, phone))
   summary = "Made {account.name_of(db, adviser_id)} the adviser"
   history.save(edit db, tx, number, Reservation { ..saved, adviser_id }, summary)
+}
+
+// The standby keeps its place too.
+export mutation reassign_standby(
+  staff: Staff,
+  edit db: State,
+  edit tx: Tx,
+  seen: Seen<StandbyVersion>,
+  adviser_id: Text,
+) {
+  (manager, id) = (User.of_staff(staff), seen.value.id)
+  saved = access.standby_to_change(db, manager, id)
+  party = own_details(saved)
+  standby_entry.check_unchanged(db, seen, saved)
+  check_is_on_team(tx, adviser_id)
+
+  phone =
+    access.standby_phone(db, manager, id, saved) else panic("a manager sees every phone number")
+  db.standby_phones.put(id, Private(adviser_id, phone))
+  given = Standby { ..saved, holder: :newcomer(Party { ..party, adviser_id }) }
+  history.save_standby(edit db, tx, id, given, "Made {account.name_of(db, adviser_id)} the adviser")
+}
+
+fn check_is_on_team(tx: Tx, adviser_id: Str) {
+  is_on_team =
+    tx.members.get(adviser_id) is some(member) and not (member.disabled or member.invited)
+  if not is_on_team {
+    fail calls.invalid("Choose someone who can sign in.", field: "adviser_id")
+  }
 }

@@ -12,6 +12,8 @@ import ./main { play }
 import ./reservation { Customer }
 import ./reserving { Contact }
 import ./scenes { manager_of, record, set_car_status }
+import ./standby_lookup { StandbyRecord }
+import ./standing_by
 
 with scenarios, test_tabs
 
@@ -22,14 +24,17 @@ const forms: [(Str, [Str])] = [
   ("/reservations/1001", ["Edit details"]),
   ("/reservations/1001", ["Change dates for Kim"]),
   ("/reservations/1001", ["Change adviser"]),
+  ("/standbys/1", ["Edit details"]),
+  ("/standbys/1", ["Change adviser"]),
   ("/settings", []),
   ("/account", []),
 ]
 
-fn all_saved(meg: TestClient) -> (List<Loaner>, Record, Settings, account.Me) {
+fn all_saved(meg: TestClient) -> (List<Loaner>, Record, StandbyRecord, Settings, account.Me) {
   (
     meg.send(Server.fleet.list()),
     record(meg, 1001),
+    scenes.standby(meg, 1),
     meg.send(Server.department.settings()),
     meg.send(Server.account.me()),
   )
@@ -44,6 +49,7 @@ test "a form that's saved just as it opened changes nothing" {
     set_car_status(meg, "L1", :off_road(march(2)))
     customer = Customer { name: "Kim", vehicle: "Sienna", repair_order: "RO 1" }
     _ = meg.send(Server.reserving.reserve(Contact { customer, phone: "555-0100" }, stay(4, 6)))
+    _ = meg.send(Server.standing_by.add(Contact { customer, phone: "555-0101" }, stay(5, 8)))
     chosen = Settings { zone: "Europe/Berlin", open_days: [:tuesday, :sunday] }
     defaults = meg.send(Server.department.settings())
     _ = meg.send(Server.department.change_settings(Edit.of(defaults, chosen)))

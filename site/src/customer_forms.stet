@@ -5,26 +5,33 @@ import ../../src/customers
 import ../../src/entry { Entry }
 import ../../src/people
 import ../../src/reserving { Contact }
+import ../../src/standby_entry { StandbyEntry }
 import ./layout { Field, FormButtons, FormDialog }
 
-pub view CorrectButton(number: Int, contact: Contact) {
+// Where a customer's details are kept.
+pub type Home = reservation(number: Int) | standby(id: Int)
+
+pub view CorrectButton(home: Home, contact: Contact) {
   var is_open = false
 
   <button class="ghost small" on.click={@is_open = true}>"Edit details"</button>
   if @is_open {
-    <CorrectDialog number={number} contact={contact} on.close={@is_open = false}/>
+    <CorrectDialog home={home} contact={contact} on.close={@is_open = false}/>
   }
 }
 
-view CorrectDialog(number: Int, contact: Contact, on.close) {
+view CorrectDialog(home: Home, contact: Contact, on.close) {
   var draft = Draft.of(contact)
 
   <FormDialog title="The customer's details" on.close={on.close()}>
     <form
       edits={edit @draft}
-      key={number}
+      key={home}
       on.submit={
-        await Server.customers.correct(number, form)
+        match home {
+          :reservation(number) => await Server.customers.correct(number, form)
+          :standby(id) => await Server.customers.correct_standby(id, form)
+        }
         on.close()
       }
     >
@@ -43,17 +50,34 @@ view CorrectDialog(number: Int, contact: Contact, on.close) {
 
 pub view ReassignButton(entry: Entry) {
   live decision = calls.deciding_on(entry.version)
+
+  <AdviserChooser
+    name={entry.customer.name}
+    on.choose={await Server.customers.reassign(@decision.seen, value)}
+  />
+}
+
+pub view ReassignStandbyButton(entry: StandbyEntry) {
+  live decision = calls.deciding_on(entry.version)
+
+  <AdviserChooser
+    name={entry.customer.name}
+    on.choose={await Server.customers.reassign_standby(@decision.seen, value)}
+  />
+}
+
+view AdviserChooser(name: Str, on.choose: Text) {
   var is_open = false
+
+  fn choose(adviser_id: Text) {
+    await on.choose(adviser_id)
+    @is_open = false
+  }
 
   <button class="ghost small" on.click={@is_open = true}>"Change adviser"</button>
   if @is_open {
-    <FormDialog title="Another adviser for {entry.customer.name}" on.close={@is_open = false}>
-      <form
-        on.submit={
-          await Server.customers.reassign(@decision.seen, form)
-          @is_open = false
-        }
-      >
+    <FormDialog title="Another adviser for {name}" on.close={@is_open = false}>
+      <form on.submit={await choose(form)}>
         <AdviserField/>
         <FormButtons submit="Save" on.close={@is_open = false}/>
       </form>

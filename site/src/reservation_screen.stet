@@ -42,7 +42,10 @@ view ReservationScreen(number: Int) at "/reservations/{number}" in Shell {
         <div class="row">
           if @me.is_manager { <ReassignButton entry={@entry}/> }
           if @record.phone is some(phone) {
-            <CorrectButton number={number} contact={Contact { customer: @entry.customer, phone }}/>
+            <CorrectButton
+              home={:reservation(number)}
+              contact={Contact { customer: @entry.customer, phone }}
+            />
           }
         </div>
       </header>

@@ -1,6 +1,9 @@
 // One standby, with its history.
 import ../../share/dates
+import ../../src/account
+import ../../src/reserving { Contact }
 import ../../src/standby_lookup { StandbyRecord }
+import ./customer_forms { CorrectButton, Home, ReassignButton, ReassignStandbyButton }
 import ./entry_parts { PhoneLink }
 import ./layout { Shell }
 import ./reservation_screen { Fact, History }
@@ -8,6 +11,7 @@ import ./standby_actions { StandbyActions }
 import ./standby_parts { StandbyStatus }
 
 view StandbyScreen(id: Int) at "/standbys/{id}" in Shell {
+  live me = await Server.account.me()
   live record = await Server.standby_lookup.one(id)
   live entry = @record.entry
 
@@ -21,7 +25,26 @@ view StandbyScreen(id: Int) at "/standbys/{id}" in Shell {
   </header>
   <div class="columns">
     <section>
-      <header><h2>"Details"</h2></header>
+      <header>
+        <h2>"Details"</h2>
+        <div class="row">
+          if @me.is_manager {
+            if @entry.reservation is some(own) {
+              <ReassignButton entry={own}/>
+            } else {
+              <ReassignStandbyButton entry={@entry}/>
+            }
+          }
+          if @record.phone is some(phone) {
+            home: Home = if @entry.reservation is some(own) {
+              :reservation(own.number)
+            } else {
+              :standby(id)
+            }
+            <CorrectButton home={home} contact={Contact { customer: @entry.customer, phone }}/>
+          }
+        </div>
+      </header>
       <Facts record={@record}/>
     </section>
     <section>
