@@ -16,6 +16,7 @@ import ./department
 import ./availability
 import ./lending
 import ./lookup
+import ./standby_lookup
 
 // The whole team works in one book, so this is about roles, and those who have signed out or left.
 // It finds each export by itself.
@@ -48,6 +49,7 @@ test "only a manager can tell what a colleague's email address is" with scenario
       _ = outsider.post_call(Server.department.change_settings(Edit.of(settings, settings)))
       _ = outsider.post_call(Server.call_list.record(Seen.of(topic), true, "ann@example.com"))
       _ = outsider.post_call(Server.lending.delay(seen(bo, lee), march(4), "ann@example.com"))
+      _ = outsider.post_call(Server.customers.reassign(seen(bo, kim), "ann@example.com"))
       _ = outsider.post_call(Server.availability.check(kim, stay(3, 5)))
       _ = outsider.post_call(Server.reserving.move(seen(bo, kim), stay(8, 9)))
       _ = outsider.post_call(Server.lending.record_return(seen(bo, lee)))
@@ -97,6 +99,35 @@ test "nor can they tell from the history what it was corrected to" with scenario
       _ = outsider.post_call(Server.call_list.record(Seen.of(topic), true, "555-0111"))
       _ = outsider.post_call(Server.lending.record_return(seen(bo, lee)))
       _ = outsider.post_call(Server.lending.undo_return(seen(bo, lee)))
+    }
+  })
+}
+
+test "nor can they tell a standby's phone number, before or after it's booked" with scenarios {
+  set_time_limit(5m)
+  two_worlds.run(play, worlds => {
+    (meg, (ann, _), (bo, bo_id)) = (manager_of(0), invited("ann"), invited("bo"))
+    (kim, lee) = (scenes.stand_by(ann, "Kim", stay(3, 4)), scenes.stand_by(ann, "Lee", stay(8, 9)))
+    meg.send(Server.fleet.add(car.Details { tag: "L1", model: "Camry" }))
+    for id in [kim, lee] {
+      corrections = ["555-0111", "555-0222"].map(phone => {
+        Edit.of(contact(if id == kim { "Kim" } else { "Lee" }), contact("Kay", phone))
+      })
+
+      _ = worlds.secretly_either(
+        owner: ann,
+        outsiders: [bo, anonymous()],
+        () => ann.post_call(Server.customers.correct_standby(id, corrections[0])),
+        () => ann.post_call(Server.customers.correct_standby(id, corrections[1])),
+      )
+    }
+
+    _ = scenes.book(ann, lee)
+    guess = Edit.of(contact("Kay", "555-0111"), contact("Kim"))
+    for id in [kim, lee] {
+      _ = bo.post_call(Server.standby_lookup.one(id))
+      _ = bo.post_call(Server.customers.correct_standby(id, guess))
+      _ = bo.post_call(Server.customers.reassign_standby(scenes.seen_standby(bo, id), bo_id))
     }
   })
 }
