@@ -6,12 +6,15 @@ import server/scenarios { kill, start, wait }
 import ../share/dates { march, stay }
 import ./board
 import ./call_list
+import ./car
+import ./fleet
 import ./lending
 import ./main { play }
 import ./people
 import ./people { id_of, invited }
 import ./reserving
 import ./scenes { contact, lend, loaner, manager_of, record, reserve, seen }
+import ./standing_by
 
 with scenarios
 
@@ -149,5 +152,45 @@ test "a restart keeps the book, and everyone's place in line" {
     expect meg.send(Server.board.overview(0)) == before
     _ = reserve(meg, "Max", stay(3, 4))
     expect scenes.delay(meg, kim, march(3)) == ["Max"]
+  })
+}
+
+test "two bookings of one standby race a reservation for its car, and one gets it" (
+  _seed: sim.Seed,
+) {
+  play(() => {
+    (meg, (ann, _)) = (manager_of(0), invited("ann"))
+    booking =
+      Server.standing_by.book(scenes.seen_standby(ann, scenes.stand_by(ann, "Kim", stay(3, 4))))
+    meg.send(Server.fleet.add(car.Details { tag: "L1", model: "Camry" }))
+    requests = [
+      ann.new_call(booking),
+      meg.new_call(booking),
+      meg.new_call(Server.reserving.reserve(contact("Max"), stay(4, 5))),
+    ]
+
+    replies = simulate(only: [], () => tasks.map_index(requests.size, i => requests[i].send()))
+    is_booked = replies[2].status() != 200
+    expect replies.count(reply => reply.status() == 200) == 1
+    expect replies.count(reply => reply.contains("has already been booked")) == Int(is_booked)
+    expect meg.send(Server.board.overview(0)).entries.map(it => it.customer.name)
+      == [if is_booked { "Kim" } else { "Max" }]
+    expect scenes.standbys(ann) == if is_booked { [] } else { [("Kim", [4])] }
+  })
+}
+
+test "standbys keep their order through a restart, and one is booked once despite a crash" {
+  play(() => {
+    meg = manager_of(0)
+    (kim, _) = (scenes.stand_by(meg, "Kim", stay(3, 4)), scenes.stand_by(meg, "Lee", stay(4, 5)))
+    meg.send(Server.fleet.add(car.Details { tag: "L1", model: "Camry" }))
+    kill()
+    start([])
+    expect scenes.standbys(meg) == [("Kim", []), ("Lee", [4])]
+    same_call = meg.with_header("idempotency-key", "one-booking")
+    booking = Server.standing_by.book(scenes.seen_standby(meg, kim))
+    _ = simulate(() => same_call.post_call(booking))
+    expect same_call.send(booking) == 1001 and scenes.standbys(meg) == [("Lee", [4])]
+    expect meg.send(Server.board.overview(0)).entries.size == 1
   })
 }
