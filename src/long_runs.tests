@@ -4,20 +4,24 @@ import calls { Seen }
 import random
 import sim
 import time { Date }
+import extra/data_table { Query }
 import server/scenarios { move_clock, TestClient }
 import ../share/dates { Stay }
 import ./account { signed_in }
+import ./availability
 import ./board
 import ./call_list { Booking, CallList, Topic }
 import ./customers
 import ./fleet
 import ./lending
 import ./main { play }
-import ./paper_book { Change, PaperBook, Person, Step }
+import ./paper_book { Act, Change, PaperBook, Person, Step }
 import ./people
 import ./people { id_of, invited }
 import ./reservation { News }
-import ./scenes { loaner, manager_of, seen }
+import ./scenes { loaner, manager_of, seen, seen_standby }
+import ./standby_lookup
+import ./standing_by
 
 with scenarios
 
@@ -33,6 +37,11 @@ test "they also agree when cars come and go during calls" (seed: sim.Seed) {
   play(() => compare(seed, (dice, book) => draw_step_around_calls(edit dice, book)))
 }
 
+test "they also agree on the standbys" (seed: sim.Seed) {
+  set_time_limit(4m)
+  play(() => compare(seed, (dice, book) => draw_step_around_standbys(edit dice, book)))
+}
+
 fn compare(seed: sim.Seed, draw: fn(edit random.Rng, PaperBook) -> Step) {
   meg = manager_of(car_count)
   var team = [invited("ann"), invited("bo"), (meg, id_of(meg, "admin"))]
@@ -41,6 +50,10 @@ fn compare(seed: sim.Seed, draw: fn(edit random.Rng, PaperBook) -> Step) {
   for _ in 0..60 {
     (who, step) = (Person.all[dice.below(3)], draw(edit dice, book))
     (user, expected) = (copy team[Int(who)].0, book.after(who, step))
+    if expected is some(next) and not book.slips.is_empty() {
+      check_warning(user, book, step, next)
+    }
+
     named = take_step(user, team, edit open_forms, book, step) catch refusal {
       expect expected is none
       expect if book.disabled.has(who) {
@@ -56,32 +69,35 @@ fn compare(seed: sim.Seed, draw: fn(edit random.Rng, PaperBook) -> Step) {
     next = expected else never
     is_return = step is :change(_, :record_return)
     places = if is_return { book.losers_since(next) } else { next.losers_since(book) }
-    if step is not :next_day { expect named == places.map(name_at) }
+    if step is not :next_day { expect named == places.map(place => next.lines[place].name) }
     if step is :change(place, change) and change is not :begin_call {
-      check_history(meg, place, next.losers_since(book))
+      check_history(meg, next, place, next.losers_since(book))
     }
 
     if step is :set_disabled(person, false) { team[Int(person)].0 = signed_in(person.name) }
     book = next
     check_board(meg, book)
+    if not book.slips.is_empty() { check_standbys(meg, book) }
 
-    var own_calls = List<Topic>()
+    var own_calls = List<Topic>(), own_standbys = List<Int>()
     for person in Person.all {
       if book.disabled.has(person) { continue }
       own = team[Int(person)].0.send(Server.call_list.mine())
       check_calls(own, book, if person is :meg { book.disabled + [person] } else { [person] })
       own_calls += own.calls.map(it => it.topic)
+      own_standbys += own.standbys.map(it => it.entry.id)
     }
 
     everyones = meg.send(Server.call_list.everyones())
     check_calls(everyones, book, Person.all)
     expect everyones.calls.all(call => own_calls.has(call.topic))  // Nobody is forgotten.
+    expect book.ready_slips().all(at => own_standbys.has(id_at(at)))
   }
 }
 
 fn number_at(place: Int) -> Int { 1001 + place }
 
-fn name_at(place: Int) -> Text { "Customer {place}" }
+fn id_at(slip: Int) -> Int { 1 + slip }
 
 fn booking_at(book: PaperBook, place: Int) -> Booking {
   Booking { number: number_at(place), move_count: book.lines[place].moves }
@@ -145,6 +161,52 @@ fn draw_step_around_calls(edit dice: random.Rng, book: PaperBook) -> Step {
   }
 }
 
+// This keeps the book full, and leans toward standbys and toward what frees a car for them.
+fn draw_step_around_standbys(edit dice: random.Rng, book: PaperBook) -> Step {
+  first = book.today.plus_days(dice.below(5)) else never
+  last = first.plus_days(dice.below(3)) else never
+  roll = dice.below(20)
+  if roll < 5 or book.lines.is_empty() {
+    return if book.after(:meg, :reserve(first, last)) is none {
+      :stand_by(first, last)
+    } else {
+      :reserve(first, last)
+    }
+  }
+
+  place = book.lines.size - 1 - dice.below(min(book.lines.size, 4))
+  (ready, car) = (book.ready_slips(), dice.below(car_count))
+  match roll {
+    5 | 6 | 7 => :change(place, :stand_by(first, last))
+    8 | 9 => :change(place, :move_and_stand_by(first, last))
+    10 | 11 | 12 =>
+      :set_status(car, if book.cars[car] is :in_service { :off_road(last) } else { :in_service })
+    13 | 14 | 15 | 16 if not book.slips.is_empty() => {
+      at = if ready.is_empty() or roll == 13 {
+        dice.below(book.slips.size)
+      } else {
+        ready[dice.below(ready.size)]
+      }
+
+      slip = book.slips[at]
+      if slip.line is some(own) and slip.ending is none and dice.below(3) == 0 {
+        return :change(own, :move(slip.first, slip.last))
+      }
+
+      acts: [Act] = [
+        :book,
+        :book,
+        :book_and_stand_by,
+        :withdraw,
+        :no_answer,
+        :give_to(Person.all[dice.below(3)]),
+      ]
+      :act(at, acts[dice.below(acts.size)])
+    }
+    else => draw_step(edit dice, book)
+  }
+}
+
 // Returns the customers whom the server names as losing a day, or after a return as gaining one.
 fn take_step(
   user: TestClient,
@@ -154,8 +216,19 @@ fn take_step(
   step: Step,
 ) -> List<Text> {
   match step {
-    :reserve(first, last) =>
-      _ = scenes.reserve(user, name_at(book.lines.size), Stay { first, last })
+    :reserve(first, last) => _ = scenes.reserve(user, book.new_name(), Stay { first, last })
+    :stand_by(first, last) => _ = scenes.stand_by(user, book.new_name(), Stay { first, last })
+    :act(at, act) => {
+      (id, shown) = (id_at(at), seen_standby(user, id_at(at)))
+      match act {
+        :book | :book_and_stand_by =>
+          _ = user.send(Server.standing_by.book(shown, stands_by: act is :book_and_stand_by))
+        :withdraw => user.send(Server.standing_by.withdraw(shown))
+        :no_answer => user.send(Server.standing_by.record_no_answer(id, ""))
+        :give_to(adviser) =>
+          user.send(Server.customers.reassign_standby(shown, team[Int(adviser)].1))
+      }
+    }
     :set_status(car, status) =>
       return user.send(Server.fleet.set_status(Seen.of(loaner(user, "L{car + 1}")), status))
     :set_disabled(person, is_disabled) =>
@@ -165,6 +238,9 @@ fn take_step(
       number = number_at(place)
       match change {
         :move(first, last) => scenes.move(user, number, Stay { first, last })
+        :move_and_stand_by(first, last) =>
+          scenes.move(user, number, Stay { first, last }, stands_by: true)
+        :stand_by(first, last) => _ = scenes.stand_by_for(user, number, Stay { first, last })
         :cancel => scenes.cancel(user, number)
         :hand_over(car, last) => scenes.hand_over(user, number, "L{car + 1}", last)
         :delay(last) => return delay_as_previewed(user, number, last)
@@ -202,10 +278,10 @@ fn delay_as_previewed(user: TestClient, number: Int, last: Date) -> List<Text> {
 }
 
 // Whichever change to a reservation leaves customers short, its line names them, and nobody else.
-fn check_history(user: TestClient, place: Int, losers: [Int]) {
+fn check_history(user: TestClient, book: PaperBook, place: Int, losers: [Int]) {
   line = copy scenes.record(user, number_at(place)).history[0].summary
   expect line.bytes.count(byte => byte == '(') == losers.size
-  expect losers.all(loser => line.contains("{name_at(loser)} ({number_at(loser)})"))
+  expect losers.all(loser => line.contains("{book.lines[loser].name} ({number_at(loser)})"))
 }
 
 fn check_board(user: TestClient, book: PaperBook) {
@@ -251,4 +327,44 @@ fn check_calls(shown: CallList, book: PaperBook, advisers: [Person]) {
   expect shown.calls.map(it => (it.topic, it.is_told)).sorted_by(it => it.0.booking.number)
     == expected
   expect shown.with_a_car.sorted_by(it => it.number) == with_a_car
+  expect shown.standbys.map(it => it.entry.id)
+    == book.ready_slips().filter(at => advisers.has(book.adviser_of(book.slips[at]))).map(id_at)
+}
+
+fn check_standbys(user: TestClient, book: PaperBook) {
+  shown = user.send(Server.standby_lookup.search(Query { search: "customer", page_size: 100 })).rows
+  expect shown.map(it => (Text(it.customer.name), it.stay.first, it.stay.last, it.ending))
+    == book.slips.map(slip => (slip.name, slip.first, slip.last, slip.ending))
+  expect shown.map(it => it.lacking) == book.lacking_days()
+
+  // All the ready ones could be booked at once.
+  var all_booked = copy book
+  for at in book.ready_slips() { all_booked.write_in(at) }
+  expect all_booked.losers_since(book).is_empty()
+  expect book.ready_slips()
+    .all(at => all_booked.short_days()[all_booked.slips[at].line else never].is_empty())
+}
+
+// A form names just the standbys that its step then costs, apart from one that gets its very dates.
+fn check_warning(user: TestClient, book: PaperBook, step: Step, next: PaperBook) {
+  (place, stay): (Int?, Stay) = match step {
+    :reserve(first, last) => (none, Stay { first, last })
+    :change(own, :move(first, last) | :move_and_stand_by(first, last)) =>
+      (own, Stay { first, last })
+    :change(own, :hand_over(_, last)) => (own, Stay { first: book.today, last })
+    else => return
+  }
+
+  ends_standby = step is :change(_, :move_and_stand_by(_, _) | :hand_over(_, _))
+  shown =
+    user.send(Server.availability.check(place.map(number_at), stay, ends_standby: ends_standby))
+  losers = book.ready_slips().filter(at => {
+    slip = book.slips[at]
+    is_met = place is not none
+      and slip.line == place
+      and (slip.first, slip.last) == (stay.first, stay.last)
+    not is_met and not next.ready_slips().has(at)
+  })
+
+  expect shown.displaced.map(it => it.id) == losers.map(id_at)
 }

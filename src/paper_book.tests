@@ -3,14 +3,17 @@
 // a copy, and hands out each day's keys one by one.
 import time { Date }
 import ../share/dates { march }
+import ../share/ending { Ending }
 import ./car { Status }
 import ./reservation { News }
 
 pub type Person = ann | bo | meg  // Meg is the manager.
 
-// A reservation or a car goes by its place in the book's list.
+// A reservation, a standby or a car goes by its place in the book's list.
 pub type Change =
   | move(first: Date, last: Date)
+  | move_and_stand_by(first: Date, last: Date)
+  | stand_by(first: Date, last: Date)
   | cancel
   | hand_over(car: Int, last: Date)
   | delay(last: Date)
@@ -20,9 +23,13 @@ pub type Change =
   | call(was_reached: Bool)
   | reassign(Person)
 
+pub type Act = book | book_and_stand_by | withdraw | no_answer | give_to(Person)
+
 pub type Step =
   | reserve(first: Date, last: Date)
   | change(place: Int, Change)
+  | stand_by(first: Date, last: Date)
+  | act(slip: Int, Act)
   | set_status(car: Int, Status)
   | set_disabled(Person, Bool)
   | next_day
@@ -33,6 +40,7 @@ pub type Progress = waiting | out(car: Int) | back(car: Int, date: Date) | cance
 pub data Talk { news: News, moves: Int }
 
 pub data Line {
+  name: Text,
   adviser: Person,
   first: Date,
   last: Date,
@@ -42,10 +50,21 @@ pub data Line {
   moves: Int = 0,
 }
 
+// A standby. One that's pinned to a line has that line's adviser, and not the one written here.
+pub data Slip {
+  name: Text,
+  adviser: Person,
+  line: Int?,
+  first: Date,
+  last: Date,
+  ending: Ending? = none,
+}
+
 pub data PaperBook {
   today: Date = march(1),
   cars: List<Status>,
   lines: List<Line> = [],
+  slips: List<Slip> = [],
   disabled: List<Person> = [],
 }
 
@@ -112,8 +131,30 @@ pub fn PaperBook.after(self, who: Person, step: Step) -> PaperBook? {
   if @disabled.has(who) and step is not :next_day { return none }
   var next = copy self
   match step {
-    :reserve(first, last) => next.lines.push(Line { adviser: who, first, last })
-    :change(place, change) => next.lines[place] = try @changed_line(who, place, change)
+    :reserve(first, last) => next.lines.push(Line { name: @new_name(), adviser: who, first, last })
+    :change(place, :move_and_stand_by(first, last)) => {
+      moved = try @after(who, :change(place, :move(first, last)))
+      return moved.after(who, :change(place, :stand_by(@lines[place].first, @lines[place].last)))
+    }
+    :change(place, change) => {
+      next.lines[place] = try @changed_line(who, place, change)
+      for edit slip in next.slips {
+        if slip.line == place and slip.ending is none { slip.ending = slip.ending_at(change) }
+      }
+
+      if change is :stand_by(first, last) {
+        if first < @today or @after(who, :change(place, :move(first, last))) is not none {
+          return none
+        }
+
+        next.slips.push(Slip { name: @lines[place].name, adviser: who, line: place, first, last })
+      }
+    }
+    :stand_by(first, last) => {
+      if @after(who, :reserve(first, last)) is not none { return none }
+      next.slips.push(Slip { name: @new_name(), adviser: who, line: none, first, last })
+    }
+    :act(at, act) => return @after_act(who, at, act)
     :set_status(car, status) => {
       if who != :meg or @lines.any(line => line.progress == :out(car)) { return none }
       next.cars[car] = status
@@ -123,7 +164,12 @@ pub fn PaperBook.after(self, who: Person, step: Step) -> PaperBook? {
       next.disabled.retain(other => other != person)
       if is_disabled { next.disabled.push(person) }
     }
-    :next_day => next.today = @today.plus_days(1) else never
+    :next_day => {
+      next.today = @today.plus_days(1) else never
+      for edit slip in next.slips {
+        if slip.first == @today and slip.ending is none { slip.ending = :lapsed }
+      }
+    }
   }
 
   if step is :change(place, :move(_, _)) and not next.short_days()[place].is_empty() { return none }
@@ -143,6 +189,7 @@ fn PaperBook.changed_line(self, who: Person, place: Int, change: Change) -> Line
       told: none,
       moves: line.moves + 1,
     }
+    (:stand_by(first, last), :waiting) if (first, last) != (line.first, line.last) => line
     (:cancel, :waiting) => Line { ..line, progress: :canceled }
     (:hand_over(car, last), :waiting) if @is_on_lot(car) => Line {
       ..line,
@@ -177,4 +224,97 @@ fn PaperBook.news_to_log(self, place: Int) -> News? {
   if given == @news(place) { return given }
   hides_a_shortage = given is :missed_pickup and line.told is some((:no_car(_), _))
   if line.progress is :waiting and not hides_a_shortage { given } else { none }
+}
+
+// ## Standbys
+
+pub fn PaperBook.new_name(self) -> Text { "Customer {@lines.size}-{@slips.size}" }
+
+pub fn PaperBook.adviser_of(self, slip: Slip) -> Person {
+  if slip.line is some(place) { @lines[place].adviser } else { slip.adviser }
+}
+
+// The days that each slip lacks. A ready one is given the keys that are left over, oldest first.
+pub fn PaperBook.lacking_days(self) -> List<List<Date>> {
+  short = @short_days()
+  var lacking = List<List<Date>>(), set_aside = List<Date>()
+  for slip in @slips {
+    var needed = if slip.ending is none { slip.first.through(slip.last) } else { [] }
+    if slip.line is some(place) {
+      needed.retain(day => not @lines[place].wants(day) or short[place].has(day))
+    }
+
+    missing = needed.filter(day => {
+      @lines.count(line => line.wants(day)) + set_aside.count(it => it == day) >= @keys_on(day)
+    })
+
+    if missing.is_empty() { set_aside += needed }
+    lacking.push(missing)
+  }
+
+  lacking
+}
+
+pub fn PaperBook.ready_slips(self) -> List<Int> {
+  var ready = List<Int>()
+  for at, days in @lacking_days() {
+    if days.is_empty() and @slips[at].ending is none { ready.push(at) }
+  }
+
+  ready
+}
+
+// Writes a slip's dates in the book, without asking whether they'd work.
+pub fn PaperBook.write_in(edit self, at: Int) {
+  Slip { name, adviser, line, first, last, .. } = copy @slips[at]
+  if line is some(place) {
+    @lines[place] = Line {
+      ..@lines[place],
+      first,
+      last,
+      told: none,
+      moves: @lines[place].moves + 1,
+    }
+  } else {
+    @slips[at].line = @lines.size
+    @lines.push(Line { name, adviser, first, last })
+  }
+
+  @slips[at].ending = :booked
+}
+
+fn PaperBook.after_act(self, who: Person, at: Int, act: Act) -> PaperBook? {
+  slip = @slips[at]
+  if who != :meg and who != @adviser_of(slip) { return none }
+  if slip.ending is not none and act is not :give_to(_) { return none }
+  var next = copy self
+  match act {
+    :book | :book_and_stand_by => {
+      if not @ready_slips().has(at) { return none }
+      next.write_in(at)
+      if act is :book_and_stand_by and slip.line is some(place) {
+        return next.after(who, :change(place, :stand_by(@lines[place].first, @lines[place].last)))
+      }
+    }
+    :withdraw => next.slips[at].ending = :withdrawn
+    :no_answer => {}
+    :give_to(adviser) => {
+      if who != :meg or slip.line is not none or @disabled.has(adviser) { return none }
+      next.slips[at].adviser = adviser
+    }
+  }
+
+  next
+}
+
+fn Line.wants(self, day: Date) -> Bool { @progress is :waiting and @first <= day <= @last }
+
+fn Slip.ending_at(self, change: Change) -> Ending? {
+  match change {
+    :cancel => :canceled
+    :hand_over(_, _) => :handed_over
+    :stand_by(_, _) => :replaced
+    :move(first, last) if (first, last) == (@first, @last) => :moved
+    else => none
+  }
 }
