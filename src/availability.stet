@@ -45,7 +45,7 @@ export query check(
 }
 
 fn Displaced.new(db: State, id: Int) -> Displaced {
-  saved = db.standbys.get(id) else panic("the line only has saved standbys")
+  saved = recount.standby_in_line(db, id)
   party = db.party_of(saved)
   Displaced {
     id,

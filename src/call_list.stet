@@ -10,6 +10,7 @@ import ./entry { Entry }
 import ./forecast { Forecast }
 import ./history { HistoryLine }
 import ./people
+import ./readiness { Prospect }
 import ./recount
 import ./reservation { News, Note, Reservation, Told }
 import ./roles { Role }
@@ -94,13 +95,39 @@ spec fn is_call_list(found: [Call], db: State, book: Forecast, user: User, whose
 
 spec fn is_to_call(db: State, book: Forecast, user: User, whose: Whose, number: Int) -> Bool {
   saved = db.reservations.row(number) else return false
-  is_theirs = match whose {
-    :everyones => true
-    :own(disabled) if disabled.has(saved.adviser_id) and user.role >= Role.manager.rank() => true
-    :own(_) => saved.adviser_id == user.id
-  }
+  is_theirs(user, whose, saved.adviser_id)
+    and (needs_a_call(book, number, saved) or is_misinformed(book, number, saved))
+}
 
-  is_theirs and (needs_a_call(book, number, saved) or is_misinformed(book, number, saved))
+spec fn is_theirs(user: User, whose: Whose, adviser_id: Str) -> Bool {
+  match whose {
+    :everyones => true
+    :own(disabled) if disabled.has(adviser_id) and user.role >= Role.manager.rank() => true
+    :own(_) => adviser_id == user.id
+  }
+}
+
+// Whether this has one call for each of those customers' ready standbys, and no other call.
+spec fn has_the_ready(
+  found: [StandbyCall],
+  db: State,
+  book: Forecast,
+  user: User,
+  whose: Whose,
+) -> Bool {
+  found.map(call => call.entry.id)
+    == recount.standbys(db, book)
+      .filter(it => it.lacking.is_empty() and is_their_standby(db, user, whose, it.wish.id))
+      .map(it => it.wish.id)
+}
+
+spec fn is_their_standby(db: State, user: User, whose: Whose, id: Int) -> Bool {
+  match db.standbys.row(id)?.holder {
+    some(:newcomer(party)) => is_theirs(user, whose, party.adviser_id)
+    some(:reservation(number)) =>
+      db.reservations.row(number) is some(own) and is_theirs(user, whose, own.adviser_id)
+    none => false
+  }
 }
 
 // This reads the accounts, so it can't take `db`.
@@ -119,6 +146,16 @@ export query everyones(staff: Staff, db: State, now: Now) -> CallList {
   claim if succeeds {
     is_call_list(
       result.calls,
+      db,
+      recount.of(db, db.calendar.date_at(now)),
+      User.of_staff(staff),
+      :everyones,
+    )
+  }
+
+  claim if succeeds {
+    has_the_ready(
+      result.standbys,
       db,
       recount.of(db, db.calendar.date_at(now)),
       User.of_staff(staff),
@@ -176,6 +213,10 @@ fn list(db: State, user: User, now: Moment, whose: Whose) -> CallList {
     is_call_list(result.calls, db, recount.of(db, db.calendar.date_at(now)), user, whose)
   }
 
+  claim if succeeds {
+    has_the_ready(result.standbys, db, recount.of(db, db.calendar.date_at(now)), user, whose)
+  }
+
   today = db.calendar.date_at(now)
   book = recount.of(db, today)
   openings = availability.openings(db, book)
@@ -228,25 +269,36 @@ fn list(db: State, user: User, now: Moment, whose: Whose) -> CallList {
 }
 
 fn standby_calls(db: State, user: User, book: Forecast, whose: Whose) -> List<StandbyCall> {
+  claim has_the_ready(result, db, book, user, whose)
+
   line = recount.standbys(db, book)
-  var found = List<StandbyCall>()
-  for prospect in line {
-    id = prospect.wish.id
-    saved = db.standbys.get(id) else panic("the line only has saved standbys")
-    if not prospect.is_ready() { continue }
-    if whose is :own(disabled)
-        and not access.is_to_ring(user, db.party_of(saved).adviser_id, disabled) {
-      continue
-    }
+  line
+    .filter(it => it.is_ready() and is_in_list(db, user, whose, it.wish.id))
+    .map(it => StandbyCall(db, user, book, line, it.wish.id))
+}
 
-    found.push(StandbyCall {
-      entry: StandbyEntry(db, user, book, line, id, saved),
-      phone: access.standby_phone(db, user, id, saved) else panic("they may change this standby"),
-      latest: history.of_standby(db, id, saved)[0],
-    })
+fn is_in_list(db: State, user: User, whose: Whose, id: Int) -> Bool {
+  claim result == is_their_standby(db, user, whose, id)
+
+  adviser_id = db.party_of(recount.standby_in_line(db, id)).adviser_id
+  if whose is :own(disabled) { access.is_to_ring(user, adviser_id, disabled) } else { true }
+}
+
+fn StandbyCall.new(
+  db: State,
+  user: User,
+  book: Forecast,
+  line: [Prospect],
+  id: Int,
+) -> StandbyCall {
+  claim result.entry.id == id
+
+  saved = recount.standby_in_line(db, id)
+  StandbyCall {
+    entry: StandbyEntry(db, user, book, line, id, saved),
+    phone: access.standby_phone(db, user, id, saved) else panic("they may change this standby"),
+    latest: history.of_standby(db, id, saved)[0],
   }
-
-  found
 }
 
 fn news_for(shown: Entry, told: Told?, today: Date) -> News? {

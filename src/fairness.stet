@@ -1,5 +1,7 @@
 // What the recount promises to customers. `stet prove` shows these for every fleet and every book.
+import time { DayNumber }
 import ./forecast { ahead_of, Forecast, is_in_order, Request, rivals_of }
+import ./readiness { is_judged, needs_a_spare, Prospect, spares_needed }
 
 // If a reservation has a car on some day, so does every earlier one that wants that day.
 pub proof fn shortages_fall_on_the_newest(
@@ -30,6 +32,36 @@ pub proof fn a_free_day_costs_nobody(book: Forecast, taker: Int, other: Request,
         + 1
       < book.cars_on(day)
   }
+}
+
+// There are cars enough for all the ready standbys at once. On a day when any of them needs a spare
+// car, there's one for each of those, and for every reservation too.
+pub proof fn ready_standbys_all_fit(book: Forecast, line: [Prospect], day: DayNumber) {
+  require is_judged(book, line)
+  claim spares_needed(book, line, day) == 0
+    or book.wanted_on(day) + spares_needed(book, line, day) <= book.cars_on(day)
+
+  if line.size > 0 { ready_standbys_all_fit(book, line[..line.size - 1], day) }
+}
+
+// The `count` oldest standbys lack the same days, whichever younger ones there are.
+pub proof fn younger_standbys_cost_nothing(
+  book: Forecast,
+  line: [Prospect],
+  other: [Prospect],
+  count: Size,
+) {
+  require is_judged(book, line) and is_judged(book, other) and count <= min(line.size, other.size)
+  require every i in 0..count { line[i].wish == other[i].wish }
+  claim every i in 0..count {
+    every day: DayNumber { line[i].lacking.has(day) == other[i].lacking.has(day) }
+  }
+
+  claim every day: Int {
+    spares_needed(book, line[..count], day) == spares_needed(book, other[..count], day)
+  }
+
+  if count > 0 { younger_standbys_cost_nothing(book, line, other, count - 1) }
 }
 
 proof fn first_in_line_are_served(book: Forecast, day: Int, size: Size) {

@@ -6,6 +6,7 @@ import ./car { Status }
 import ./forecast { Forecast, is_in_order, Presence, Request, Span }
 import ./readiness { Prospect, Wish }
 import ./reservation { Reservation }
+import ./standby { Standby }
 import ./state { State }
 
 pub fn request(number: Int, stay: Stay) -> Request {
@@ -48,18 +49,80 @@ pub fn open_reservations(db: State) -> Map<Int, Reservation> {
 
 // The standbys that haven't ended, oldest first, with the days that each of them lacks.
 pub fn standbys(db: State, book: Forecast) -> List<Prospect> {
-  open = db.standbys.all_by(it => it.pickup).from(Date.from_day_number(book.today)).to_map()
-  wishes = open.map((id, saved) => Wish {
-    id,
-    reservation: saved.reservation(),
-    span: request(id, saved.stay).span,
-  })
+  claim has_the_standbys(result, db, book) and readiness.is_judged(book, result)
 
-  readiness.judge(book, wishes.sorted_by(it => it.id))
+  readiness.judge(book, wishes(db, book))
+}
+
+fn wishes(db: State, book: Forecast) -> List<Wish> {
+  claim every it in result { open_wish(db, book, it.id) == it }
+  claim every id: Int {
+    if open_wish(db, book, id) is some(it) { result.has(it) }
+  }
+
+  claim every i in 0..result.size {
+    every j in 0..i { result[j].id < result[i].id }
+  }
+
+  open = open_standbys(db, book.today)
+  var found = List<Wish>()
+  for id, saved in open {
+    invariant every done: Int {
+      if open_wish(db, book, done) is some(it) and not _rest.has(done) { found.has(it) }
+    }
+
+    invariant every it in found { not _rest.has(it.id) }
+    invariant found.all_distinct(it => it.id)
+
+    found.push(Wish { id, reservation: saved.reservation(), span: request(id, saved.stay).span })
+  }
+
+  found.sort_by(it => it.id)
+  found
+}
+
+fn open_standbys(db: State, today: Int) -> Map<Int, Standby> {
+  claim every id: Int {
+    saved = db.standbys.row(id)
+    result.get(id)
+      == if saved is some(it) and it.ending is none and it.stay.first.day_number() >= today {
+        saved
+      } else {
+        none
+      }
+  }
+
+  db.standbys.all_by(it => it.pickup).from(today).to_map()
+}
+
+pub fn standby_in_line(db: State, id: Int) -> Standby {
+  db.standbys.get(id) else panic("the line only has saved standbys")
 }
 
 pub fn is_ready(db: State, today: Date, id: Int) -> Bool {
   standbys(db, of(db, today)).any(it => it.wish.id == id and it.is_ready())
+}
+
+// It has each standby that hasn't ended once, oldest first, and no other.
+pub spec fn has_the_standbys(line: [Prospect], db: State, book: Forecast) -> Bool {
+  has_no_others = every it in line { open_wish(db, book, it.wish.id) == it.wish }
+  has_all = every id: Int {
+    if open_wish(db, book, id) is not none {
+      any it in line { it.wish.id == id }
+    }
+  }
+
+  has_all and has_no_others and every i in 0..line.size {
+    every j in 0..i { line[j].wish.id < line[i].wish.id }
+  }
+}
+
+// What the saved standby with this id asks for, unless it has ended or its pickup day has passed.
+pub spec fn open_wish(db: State, book: Forecast, id: Int) -> Wish? {
+  saved = try db.standbys.row(id)
+  if saved.ending is not none or saved.stay.first.day_number() < book.today { return none }
+  reservation: Int? = if saved.holder is :reservation(number) { number } else { none }
+  Wish { id, reservation, span: request(id, saved.stay).span }
 }
 
 pub spec fn has_the_rows(book: Forecast, db: State) -> Bool {

@@ -23,12 +23,12 @@ pub fn Standby.ending_by(self, today: Date) -> Ending? {
 }
 
 // Both have only the standbys with no saved ending. `pickup` has them all, by their first day.
-pub data StandbyIndexes { pickup: store.Index<Date>, reservation: store.Index<Int> }
+pub data StandbyIndexes { pickup: store.Index<Int>, reservation: store.Index<Int> }
 
 pub StandbyIndexes is store.Indexes<Int, Standby> {
   fn add_keys(edit self, _id: Int, standby: Standby) {
     if standby.ending is not none { return }
-    @pickup.add(standby.stay.first)
+    @pickup.add(standby.stay.first.day_number())
     if standby.holder is :reservation(number) { @reservation.add_unique(number) }
   }
 }

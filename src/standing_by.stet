@@ -77,7 +77,10 @@ export mutation book(
     }
     :reservation(number) => {
       own = access.any_reservation(db, user, number)
-      if own.stage is not :reserved { panic("a standby ends when its reservation stops waiting") }
+      if own.stage is not :reserved or own.stay == saved.stay or db.standby_of(number)?.0 != id {
+        panic("a reservation only has one standby, while it waits for other dates")
+      }
+
       reserving.change_dates(edit db, tx, number, own, saved.stay)
       end(edit db, tx, id, saved, :booked)
       if stands_by { _ = join(edit db, tx, saved.holder, own.stay) }
@@ -116,7 +119,7 @@ fn end(edit db: State, tx: Tx, id: Int, saved: Standby, ending: Ending) {
 
 // A new time zone can bring yesterday back, so this is called before the zone changes.
 pub fn save_lapses(edit db: State, today: Date) {
-  for id in db.standbys.all_by(it => it.pickup).before(today).keys() {
+  for id in db.standbys.all_by(it => it.pickup).before(today.day_number()).keys() {
     _ = db.standbys.update(id, row => { row.ending = row.ending_by(today) })
   }
 }

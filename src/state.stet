@@ -39,6 +39,18 @@ pub type State {
 
 // This reservation's standby and its id, unless its ending has been saved. So it may have lapsed.
 pub fn State.standby_of(self, number: Int) -> (Int, Standby)? {
+  claim if result is some((id, saved)) {
+    @standbys.row(id) == saved and saved.ending is none and saved.holder == :reservation(number)
+  }
+
+  claim every id: Int {
+    if @standbys.row(id) is some(saved)
+        and saved.ending is none
+        and saved.holder == :reservation(number) {
+      result?.0 == id
+    }
+  }
+
   @standbys.find(it => it.reservation, number)
 }
 
@@ -167,12 +179,6 @@ pub State is saved_state.Stored {
     is_recorded = reservations.all_changes(before.reservations, (number, _, _) => {
       history.count_under(number) > before.history.count_under(number)
     })
-      and standbys.all_changes(before.standbys, (id, _, now) => {
-        now?.ending is some(:lapsed)
-          or standby_history.count_under(id) > before.standby_history.count_under(id)
-          or (now?.holder is some(:reservation(number))
-            and history.count_under(number) > before.history.count_under(number))
-      })
 
     kept_record = tx.keeps_rule("every change is in the history", is_recorded)
     proved require kept_record
@@ -200,6 +206,16 @@ pub State is saved_state.Stored {
     )
     kept_final = tx.keeps_rule("a standby keeps its dates, and ends for good", are_final)
     proved require kept_final
+
+    have_lines = standbys.all_changes(before.standbys, (id, _, now) => {
+      now?.ending is some(:lapsed)
+        or standby_history.count_under(id) > before.standby_history.count_under(id)
+        or (now?.holder is some(:reservation(number))
+          and history.count_under(number) > before.history.count_under(number))
+    })
+
+    kept_lines = tx.keeps_rule("every change to a standby is in a history", have_lines)
+    proved require kept_lines
 
     were_ready = standbys.all_changes(before.standbys, (id, was, now) => {
       now?.ending is not some(:booked)

@@ -339,7 +339,7 @@ test "a reservation only has a standby while it waits for other dates" {
 test "every change to a standby is in a history, which is never rewritten" {
   expect broken_from(with_standbys(), "meg", db => {
     _ = db.standbys.update(each(1, 2), row => { row.ending = :withdrawn })
-  }) == "every change is in the history"
+  }) == "every change to a standby is in a history"
 
   expect broken_from(with_standbys(), "meg", db => db.standby_history.remove((1, 0)))
     == "the history is never rewritten"

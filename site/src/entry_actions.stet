@@ -119,6 +119,7 @@ view MoveDialog(entry: Entry, today: Date, seen: Seen<Version>, on.close) {
   }
 
   <FormDialog title="New dates for {entry.customer.name}" on.close={on.close()}>
+    // allow(unchecked-edit): `seen` refuses this if the reservation has changed.
     <form on.submit={await send(form)}>
       <StayFields
         number={entry.number}

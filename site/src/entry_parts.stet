@@ -48,6 +48,7 @@ pub view MoveOffers(entry: Entry, offers: [Offer], today: Date) {
   />
   if @picked is some(stay) {
     <FormDialog title="Move {entry.customer.name} to {stay.label()}?" on.close={@picked = none}>
+      // allow(unchecked-edit): The decision refuses this if the reservation has changed.
       <form on.submit={await move_to(stay, form)}>
         <p>"This gives up {entry.stay.label()}, so agree it with them first."</p>
         <div class="verdict stack tight" role="status">

@@ -28,6 +28,8 @@ view ReserveScreen() at "/reserve" in Shell {
   <hgroup>
     <h1>"Reserve a loaner"</h1><p>"You'll choose the car when the customer picks it up."</p>
   </hgroup>
+
+  // allow(unchecked-edit): this adds a customer, and only suggests today's date.
   <form class="card wide-form" on.submit={await send(form)}>
     <div class="columns">
       <div class="stack">
