@@ -3,7 +3,7 @@
 
 Forty cars are fully reserved for two months, or for as many three-day rounds as the argument says.
 Half of them are then delayed for most of a year, so that half of the reservations go short, and
-each needs a long search for other dates.
+each needs a long search for other dates. Hundreds then go on standby, most for a whole year.
 """
 import datetime
 import json
@@ -90,6 +90,34 @@ def check_large_book():
     # One more late car costs one customer in each round, and its line names them all.
     timed("lending/delay", seen=seen(loans[-1]), last=day(360), note="")
     assert call("lookup/one", number=loans[-1])["history"][0]["summary"].count("Kim (") == ROUNDS
+
+    # New customers wait for the whole year, and some who are short for their dates and two more.
+    contact = {"customer": {"name": "Lee"}, "phone": "555-0100"}
+    for _ in range(10 * ROUNDS):
+        call("standing_by/add", contact=contact, stay={"first": day(0), "last": day(365)})
+
+    for waiting in [it["entry"] for it in board["shortages"]][:: CARS // 10]:
+        first = datetime.date.fromisoformat(waiting["stay"]["first"])
+        stay = {"first": str(first), "last": str(first + datetime.timedelta(STAY_DAYS + 1))}
+        call("standing_by/add_for", seen=seen(waiting["number"]), stay=stay)
+
+    assert not timed("call_list/mine")["standbys"]
+
+    # With the late cars back and ten more, the ten oldest are ready, and every day is full again.
+    for number in loans[: CARS // 2] + loans[-1:]:
+        call("lending/record_return", seen=seen(number))
+
+    for n in range(CARS, CARS + 10):
+        call("fleet/add", details={"tag": f"L{n}", "model": "Camry"})
+
+    ready = [it["entry"] for it in timed("call_list/mine")["standbys"]]
+    assert [it["id"] for it in ready if it["id"] <= 10 * ROUNDS] == list(range(1, 11))
+    check = timed("availability/check", number=None, stay={"first": day(0), "last": day(365)})
+    assert check["displaced"][0]["id"] == 10
+    assert timed("standby_lookup/search", query={"search": "lee", "page_size": 100})["total"] == 10 * ROUNDS
+    timed("standby_lookup/one", id=1)
+    timed("standing_by/book", seen=ready[0]["version"])
+    timed("reserving/move", seen=seen(newer_half[0]), stay={"first": day(364), "last": day(365)})
 
 
 with tempfile.TemporaryDirectory() as folder:
