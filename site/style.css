@@ -30,6 +30,8 @@
 .case[data-standing=reserved] { --tone: var(--success) }
 .trouble { color: var(--tone); font-weight: 600 }
 
+/* This comes and goes as dates are typed, so it mustn't move the form's other buttons. */
+footer > .standby-button { order: -1 }
 .verdict { min-height: 1.5rem }
 .offers { display: flex; flex-wrap: wrap; gap: .5rem }
 .offer { display: grid; gap: 0; justify-items: start; height: auto; padding: .35rem .7rem; font-size: .875rem; line-height: 1.35 }
@@ -66,6 +68,6 @@ nav .count { min-width: 1.15rem; padding-inline: .3rem; border-radius: 1rem; bac
 
 /* A tablet has the top bar, but not the room for all of its words. */
 @media (48rem < width < 68rem) {
-  .shell > header .wide-only { display: none }
+  .shell > header .wide-only, .shell > header nav svg { display: none }
   .stats { grid-template-columns: repeat(4, 1fr) }
 }

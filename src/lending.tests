@@ -165,8 +165,10 @@ test "the hand-over form names the days that lack a car before it's sent" with t
     tab.type("Due back", "2027-03-02")
     expect tab.texts(css(".verdict p")) == ["A loaner is free for 2 days: Mon, Mar 1 – Tue, Mar 2."]
     tab.click("L1 Camry")
+    tab.set_network(each(:ok, :lost_reply(1)))
     tab.click("Record departure")
-    expect record(meg, lee).entry.stay == stay(1, 2)
+    wait(45s)
+    expect record(meg, lee).entry.stay == stay(1, 2) and tab.count(css("dialog")) == 0
   })
 }
 

@@ -113,7 +113,7 @@ test "a standby outlasts a move to other dates, which a booking then has to have
 
 // ## Through the page
 
-const keeps_first_dates = "Put them on standby for Mon, Mar 8 – Tue, Mar 9"
+const keeps_first_dates = "Once moved, put them on standby for Mon, Mar 8 – Tue, Mar 9"
 
 test "each way of moving a customer who has no car offers a standby" with test_tabs {
   set_time_limit(5m)

@@ -98,7 +98,7 @@ test "so does taking an offer, which may also replace the customer's own standby
     tab = ann.open_tab("/")
     tab.click("Later: Tue, Mar 9")
     expect warnings(tab).map(line => line.first_bytes(3)) == ["Hal"]
-    tab.click("Put them on standby for Mon, Mar 8")
+    tab.click("Once moved, put them on standby for Mon, Mar 8")
     expect warnings(tab).map(line => line.first_bytes(3)) == ["Hal", "Kim"]
   })
 }

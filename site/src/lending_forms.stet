@@ -19,7 +19,7 @@ pub view HandOverDialog(entry: Entry, today: Date, seen: Seen<Version>, on.close
       on.submit={
         await Server.lending.hand_over(seen, form)
         toasts.show("The departure is recorded.", kind: :success)
-        on.close()
+        await on.close()
       }
     >
       if entry.stay.first != today {

@@ -78,7 +78,7 @@ view ButtonIfFull(number: Int?, stay: Stay) {
   live found = Server.availability.check(number, stay)
 
   if @found?.full_days.is_empty() == false {
-    <button name="is_standby" value="true">"Put on standby"</button>
+    <button class="standby-button" name="is_standby" value="true">"Put on standby"</button>
   }
 }
 
@@ -91,7 +91,7 @@ pub view GivenUpField(entry: Entry, today: Date, edit is_ticked: Bool) {
   if offers_standby(entry, today) {
     <label>
       <input type="checkbox" name="stands_by" checked={edit @is_ticked}/>
-      "Put them on standby for {entry.stay.label()}"
+      "Once moved, put them on standby for {entry.stay.label()}"
     </label>
   }
 }
