@@ -55,6 +55,7 @@ The standbys:
 - "Today" is the date in the dealership's time zone, which is UTC until a manager chooses one.
 - The offers are the nearest earlier and the nearest later stay of the same length, and the longest part of the customer's own days. Each begins and ends on a day when the department is open, which at first is Monday to Saturday. An adviser may still type in a closed day.
 - An offer holds no car. Two customers may be offered the same dates, and the first to be moved gets them.
+- The form that confirms an offer closes if the offers go, as when a car turns up.
 - A car may be handed over early, if one is spare on the extra days. It isn't handed over for a day that's promised to someone else, even while it's on the lot.
 - The hand-over form names the days that lack a car, from today to the date that's entered. It still lists the keys, since an earlier date may work.
 - A manager who makes a reservation is its adviser, until they give it to someone who can sign in.
@@ -79,10 +80,10 @@ The standbys:
 Standbys:
 
 - A standby has a reservation's details and limits, and is refused for dates that would work. A reservation whose car hasn't left may have one, for dates other than its own. A new one replaces the old.
-- Moving a customer who has no car offers a standby for the dates that they give up, unless the pickup day has passed. So does booking their standby. The box starts unticked. If it's ticked and those dates would work by then, the move is refused too.
+- Moving a customer who has no car offers a standby for the dates that they give up, unless the pickup day has passed. So does booking their standby. The box starts unticked, and goes if a car turns up. If a screen that's behind asks for a standby that's refused, so is the move.
 - Taken oldest first, a standby is ready if on each of its days its reservation already has a car, or there's a spare one that no older ready standby needs. One that isn't ready holds up nobody. Days that a booking would give up aren't spare until then.
 - A ready standby has its own card under "To call", in the same lists as its adviser's other calls, and counts in the badge. An unanswered call leaves the card there. Its form stays open if the card goes, and can be saved until the standby ends.
 - The reserve, move and hand-over forms name each ready standby that would stop being ready, which is only a warning. That includes the customer's own, unless they'd get its very dates.
 - Booking gives a new customer a reservation at the back of the line, with the standby's adviser. From then on the standby shows that reservation's adviser and details. A customer who has a reservation is moved, and keeps their place.
 - A standby ends when it's booked or withdrawn, and lapses once its pickup day has passed, even if a change of time zone brings that day back. A reservation's also ends if that's canceled, handed over, or moved to those very dates.
-- Everyone on the team sees the standbys, oldest first, each with "Ready" or the days that it lacks. A search also finds those that have ended, and says how.
+- Everyone on the team sees the standbys, oldest first, each with "Ready" or the days that it lacks. A search on that screen also finds those that have ended, and says how.

@@ -8,8 +8,9 @@ Open http://127.0.0.1:8081 and sign in with those, as the service manager. Choos
 
 - **Board** has who is left without a car, and a timeline with each day's count.
 - **Today** has the cars to hand over and take back. A delay shows whom it would leave short before it's saved.
-- **Calls** has an adviser's own customers to call, and what to tell them. A manager's also has those of anyone who is disabled.
+- **Calls** has an adviser's own customers to call, and what to tell them, including those whose standby is ready. A manager's also has those of anyone who is disabled.
 - **Reservations** has every reservation and its history.
+- **Standby** has who is waiting for dates that are full. The reserve and move forms offer it when the dates don't work.
 
 NOTES.md has the rules, and the questions that the brief leaves open.
 
@@ -27,6 +28,11 @@ NOTES.md has the rules, and the questions that the brief leaves open.
 - A reservation that has had its car, or been canceled, never waits in line again. A return is never dated ahead, and is only undone on its own date, and for the same car.
 - Every change to a reservation adds to its history, which is never rewritten.
 - A phone number stays filed under its customer's adviser.
+- Only a customer's own adviser or a manager adds or changes their standby, and only a manager gives it to someone else.
+- A new standby is younger than all the others. None is erased or given other dates, and once its ending is saved, that never changes.
+- A standby is only booked while it's ready, and once its pickup day has passed it can only end as lapsed.
+- A reservation is only given a standby while it's waiting, and for other dates. That ends when it's canceled, handed over or moved to those dates.
+- Every change to a standby, apart from a lapse, adds to its history or its reservation's.
 
 It shows these of the recount (src/recount.stet, forecast.stet and fairness.stet):
 
@@ -41,9 +47,19 @@ Dates *work* if the customer would have a car on each day, and nobody else would
 - The check for a free car, which reserving, moving and handing over all use, passes exactly the dates that work.
 - Every offer works. No nearer stay of that length would, and no longer part of the customer's own days. That's among stays that begin and end on open days, from today to a year ahead.
 
+It shows these of the standbys (src/readiness.stet, recount.stet and fairness.stet):
+
+- Each saved standby that hasn't ended or lapsed is judged once, oldest first.
+- It lacks exactly the days on which its reservation has no car, and the older ready standbys leave no spare one. It's ready if it lacks none.
+- There are cars enough for all the ready standbys at once. On a day when any of them needs a spare car, there's one for each of those and for every reservation.
+- The days that a standby lacks are the same whichever younger standbys there are.
+- The check that a new standby gets refuses exactly the dates that work.
+
 And it shows these of what an adviser is sent (src/call_list.stet and access.stet):
 
 - Their call list has, once each, all of their customers who have no car, are overdue, have missed their pickup, or are still waiting and were last told that they had no car. It has nobody else, except that a manager's has the same for each adviser who is disabled. Finding who is disabled is only tested. A manager's list of everyone's calls, if it isn't refused, has the same for all customers.
+- Each of those lists also has, once each, the ready standbys of the same advisers, and no others.
+- Someone who asks for their own calls is sent their own list, however many people are disabled.
 - A waiting customer is on the list, and isn't marked as told, whenever their coming days without a car differ from those of the last call that reached them. One who has no car is marked as told if they're the same.
 - A call that reached the customer is saved with the news that the page sent. That this is the news which the adviser saw is only tested.
 - A saved phone number is read only for the adviser whom it's filed under, or a manager.
@@ -67,22 +83,24 @@ The rest is tested by `stet test --thorough --scripts`. That includes:
 - that the board and the forms ask about the right reservation, and are sent every shortage and offer that's found;
 - what each call is about, which days have come back, and whether an overdue car or a missed pickup has been called about today;
 - that a card stays when a car turns up, when a call can't be logged, and that a move forgets what the customer was told;
-- that a manager who can sign in is always left, to have a disabled adviser's calls;
+- that a manager who can sign in is always left, to have a disabled adviser's calls and standbys;
+- that a ready standby can be booked, and gets its dates, its adviser and its place in line;
+- which standbys a form warns of, the days and the ending that a standby is shown with, and that a lapse outlasts a change of time zone;
 - that no reply or line of the history gives away a phone number or an email address;
 - the search, accounts, and the rest of what the page shows.
 
-src/long_runs.tests takes 256 runs of 60 random steps on both the server and a plain model, src/paper_book.tests. They have to accept the same steps, name the same customers, and agree on the board and on every call list. Four races are each tried in over a hundred orders. The tests also cover who may call each route, stale screens, lost replies, crashes, and a book of 40 cars and 800 reservations. One of them needs Chromium. slow/full_year.sh, which takes a few minutes, books those cars for a year, with 4,800 reservations. The board then takes under half a second.
+src/long_runs.tests takes 384 runs of 60 random steps on both the server and a plain model, src/paper_book.tests. They have to accept the same steps, name the same customers, and agree on the board, the standbys, the warnings and every call list. Five races are each tried in over a hundred orders. The tests also cover who may call each route, stale screens, lost replies, crashes, and a book of 40 cars, 800 reservations and 300 standbys. One of them needs Chromium. slow/full_year.sh, which takes a few minutes, books those cars for a year, with 4,800 reservations and nearly 1,800 standbys. The board and the call list then each take under half a second.
 
 ## Reading the code
 
-src/ is the server, site/ is the page, and share/ is what both use. Start with src/forecast.stet, which is the recount, and then src/state.stet and src/access.stet. src/fairness.stet, src/granting.stet and src/proofs/ hold only proofs. To see the screens with data in them:
+src/ is the server, site/ is the page, and share/ is what both use. Start with src/forecast.stet, which is the recount, and then src/readiness.stet, src/state.stet and src/access.stet. src/fairness.stet, src/granting.stet and src/proofs/ hold only proofs. To see the screens with data in them:
 
     echo 'busy_week().0.open_tab("/").screenshot("board")' | stet eval src/main.stet
 
 The page uses Stet's look, data table, dialogs, toasts, menus, tooltips, combobox and icons. It leaves out three parts that might have fit:
 
 - The timeline isn't a data table, since its bars run across columns, and it has nothing to sort.
-- Reservations can't be dragged with extra/sortable, since nobody may change their place in line.
+- Reservations and standbys can't be dragged with extra/sortable, since nobody may change their place in line.
 - A manager's two call lists aren't tabs, but screens with an address each, since the server refuses one of them to advisers.
 
 ## Putting it online
