@@ -102,3 +102,18 @@ test "so does taking an offer, which may also replace the customer's own standby
     expect warnings(tab).map(line => line.first_bytes(3)) == ["Hal", "Kim"]
   })
 }
+
+test "a hand-over ends the customer's own standby, so its form names that, and a move's doesn't" {
+  play(() => {
+    Team { ann, bo, .. } = full_week()
+    grace = reserve(ann, "Grace", stay(8, 9))
+    _ = (scenes.stand_by_for(ann, grace, stay(3, 5)), record_return(bo, priya))
+    tab = ann.open_tab("/reservations/{grace}")
+    tab.click("Change dates for Grace")
+    enter_dates(tab, 1, 9)
+    expect warnings(tab).is_empty()
+    tab.click("Close")
+    tab.click("Hand over to Grace")
+    expect warnings(tab) == [about_grace]
+  })
+}
