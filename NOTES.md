@@ -2,7 +2,7 @@
 
 ## Open questions about the spec
 
-- **Should a standby for the same dates keep its place?** A new standby replaces a reservation's old one and goes to the back, even if its dates are the same. The form says what it would replace. Instead that could be refused.
+- **May a trade cost a third customer their car?** The ticket doesn't list that among the refusals. It happens when a customer who has no car trades with an older reservation, which then goes ahead of someone else on those days. It's refused, since a move never takes a car from another customer. So a customer who is short on any day can't trade at all, and has to be moved.
 
 ## Rules that must always hold
 
@@ -10,7 +10,7 @@ Who may see and do what:
 
 - A visitor sees only the sign-in form. Nobody gets an account unless a manager invites them.
 - An adviser sees the fleet and the whole book, and reserves cars for their own customers.
-- Only a customer's own adviser or a manager may move, cancel or correct a reservation, hand over its car, or record a delay or a call. Any adviser may record a return, or undo one.
+- Only a customer's own adviser or a manager may move, cancel or correct a reservation, hand over its car, or record a delay or a call. A trade takes the adviser of both, or a manager. Any adviser may record a return, or undo one.
 - Only a customer's own adviser and the managers see the customer's phone number.
 - The history never shows a number from the phone field.
 - Those rules apply to a standby too, and to booking or withdrawing it. A reservation's standby has that reservation's adviser and details.
@@ -25,7 +25,8 @@ The book:
 - Shortages fall on the most recently made reservations first.
 - A new reservation joins the back of the line, and none is ever erased.
 - A departure and a cancellation can't be undone, and nor can a return once its day is over.
-- Reserving, moving or handing over a car never takes a car from another customer.
+- Reserving, moving, trading or handing over a car never takes a car from another customer.
+- A trade moves both customers, or neither, and changes no day's count of cars or of reservations.
 - The dates that are offered have a car on every day, and no nearer ones would.
 - Every change to a reservation is in its history, which is never rewritten.
 
@@ -77,13 +78,20 @@ The standbys:
 - No two cars have the same tag, whatever its capitals. A car is retired, and never deleted.
 - Two of the team may share a name. The history shows the names that they have today.
 
+Trades:
+
+- Two reservations whose cars haven't left may trade dates, from the page of either. Each gets the other's pickup and return days, whatever their lengths.
+- A trade counts as a move of each. So each keeps its number, place in line, adviser and details, and what the customer was told is forgotten. Each history's line has the new dates, and the other's number and the name that they had then.
+- A trade is refused if either customer would have no car on one of their new days, even one that they already lacked, or if anyone else would lose a day. So it is if either pickup day has passed, if either has been canceled or handed over or has changed since the form showed it, or if the two have the same dates or are the same reservation. The refusal says why.
+- The form finds the other reservation by name or number, among those that the user may move, and shows the first 50 matches by pickup day. It neither offers a standby nor warns of one.
+
 Standbys:
 
-- A standby has a reservation's details and limits, and is refused for dates that would work. A reservation whose car hasn't left may have one, for dates other than its own. A new one replaces the old.
+- A standby has a reservation's details and limits, and is refused for dates that would work. A reservation whose car hasn't left may have one, for dates other than its own. A new one for other dates replaces the old. One for the same dates is refused, so the customer keeps their place.
 - Moving a customer who has no car offers a standby for the dates that they give up, unless the pickup day has passed. So does booking their standby. The box starts unticked, and goes if a car turns up. If a screen that's behind asks for a standby that's refused, so is the move.
 - Taken oldest first, a standby is ready if on each of its days its reservation already has a car, or there's a spare one that no older ready standby needs. One that isn't ready holds up nobody. Days that a booking would give up aren't spare until then.
 - A ready standby has its own card under "To call", in the same lists as its adviser's other calls, and counts in the badge. An unanswered call leaves the card there. Its form stays open if the card goes, and can be saved until the standby ends.
 - The reserve, move and hand-over forms name each ready standby that would stop being ready, which is only a warning. That includes the customer's own, unless they'd get its very dates.
 - Booking gives a new customer a reservation at the back of the line, with the standby's adviser. From then on the standby shows that reservation's adviser and details. A customer who has a reservation is moved, and keeps their place.
-- A standby ends when it's booked or withdrawn, and lapses once its pickup day has passed, even if a change of time zone brings that day back. A reservation's also ends if that's canceled, handed over, or moved to those very dates.
+- A standby ends when it's booked or withdrawn, and lapses once its pickup day has passed, even if a change of time zone brings that day back. A reservation's also ends if that's canceled, handed over, or moved to those very dates, as by a trade.
 - Everyone on the team sees the standbys, oldest first, each with "Ready" or the days that it lacks. A search on that screen also finds those that have ended, and says how.
