@@ -3,6 +3,7 @@ import test_tabs { css }
 import server/scenarios { move_clock }
 import ../share/dates { march, stay }
 import ./main { play }
+import ./people { invited }
 import ./scenes { record, reserve, stand_by, stand_by_for, standby, standbys }
 import ./standing_by { full_week, priya, Team }
 
@@ -59,6 +60,30 @@ test "a reservation's standby is only for its own adviser to add, and for other 
     expect stand_by_for(ann, kim, stay(11, 12)) fails e and e.message.contains("no need for a")
     _ = stand_by_for(ann, kim, stay(9, 11))
     expect standbys(ann) == [("Kim", [9])]
+  })
+}
+
+test "a second standby for the same dates is refused, so the customer keeps their place" {
+  play(() => {
+    (_, (ann, _), (bo, _)) = (scenes.manager_of(1), invited("Ann"), invited("Bo"))
+    (own, hal) = (reserve(ann, "Kim", stay(3, 5)), reserve(ann, "Hal", stay(8, 9)))
+    _ = (stand_by_for(ann, own, stay(8, 9)), stand_by(bo, "Ida", stay(8, 9)))
+    before = record(ann, own)
+    expect stand_by_for(ann, own, stay(8, 9)) fails e
+      and e.message == "They're already on standby for those dates, and keep their place."
+    expect record(ann, own) == before
+    scenes.cancel(ann, hal)
+    expect standbys(ann) == [("Kim", []), ("Ida", [8, 9])]
+  })
+}
+
+test "a standby that has ended, or shares only one date, doesn't stop a new one" {
+  play(() => {
+    Team { ann, .. } = kim_is_short()
+    for days in [stay(2, 4), stay(2, 5), stay(3, 5)] { _ = stand_by_for(ann, kim, days) }
+    scenes.withdraw(ann, 3)
+    _ = stand_by_for(ann, kim, stay(3, 5))
+    expect standbys(ann) == [("Kim", [3, 4, 5])]
   })
 }
 

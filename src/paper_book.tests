@@ -143,6 +143,8 @@ pub fn PaperBook.after(self, who: Person, step: Step) -> PaperBook? {
       }
 
       if change is :stand_by(first, last) {
+        present = @slips.first_where(slip => slip.line == place and slip.ending is none)
+        if present?.first == first and present?.last == last { return none }
         if first < @today or @after(who, :change(place, :move(first, last))) is not none {
           return none
         }

@@ -131,11 +131,15 @@ fn open_standby(db: State, user: User, id: Int, today: Date) -> Standby {
   saved
 }
 
-// Saves a new standby, which replaces any that its reservation has, and returns its id.
+// Saves a new standby, and returns its id. It replaces any that its reservation has for other dates.
 pub fn join(edit db: State, tx: Tx, take holder: Holder, stay: Stay) -> Int {
   (id, today) = (db.last_standby + 1, db.calendar.date_at(tx.now))
   made = Standby { holder, stay }
   calendar.check_stay(stay, today)
+  if made.holder is :reservation(number) and db.standby_of(number)?.1.stay == stay {
+    fail calls.invalid("They're already on standby for those dates, and keep their place.")
+  }
+
   availability.check_is_full(db, today, made.reservation() else (db.last_number + 1), stay)
 
   if made.holder is :reservation(number) { end_for(edit db, tx, number, :replaced) }

@@ -100,7 +100,7 @@ pub view GivenUpField(entry: Entry, today: Date, edit is_ticked: Bool) {
 pub view ReplacementNote(entry: Entry) {
   if entry.standby is some(own) {
     <p class="muted">
-      "They're on standby for {own.stay.label()}. A new standby would replace that."
+      "They're on standby for {own.stay.label()}. A standby for other dates would replace that."
     </p>
   }
 }
