@@ -62,20 +62,28 @@ export mutation move(
 
   calendar.check_stay(stay, today)
   change_dates(edit db, tx, number, saved, stay)
-  if db.standby_of(number) is some((_, wish)) and wish.stay == stay {
-    standing_by.end_for(edit db, tx, number, :moved)
-  }
-
+  standing_by.end_if_met(edit db, tx, number, stay)
   if stands_by {
     _ = standing_by.join(edit db, tx, :reservation(number), saved.stay)
   }
 }
 
-// A reservation keeps its number, and so its place in line.
 pub fn change_dates(edit db: State, tx: Tx, number: Int, saved: Reservation, stay: Stay) {
   availability.check_fits(db, db.calendar.date_at(tx.now), number, stay)
+  save_move(edit db, tx, number, saved, stay)
+}
+
+// A reservation keeps its number, and so its place in line. `cause` ends its line in the history.
+pub fn save_move(
+  edit db: State,
+  tx: Tx,
+  number: Int,
+  saved: Reservation,
+  stay: Stay,
+  cause: Str = "",
+) {
   moved = Reservation { ..saved, stay, told: none, move_count: saved.move_count + 1 }
-  history.save(edit db, tx, number, moved, "Moved to {stay.label()}")
+  history.save(edit db, tx, number, moved, "Moved to {stay.label()}{cause}")
 }
 
 export mutation cancel(user: User, edit db: State, edit tx: Tx, seen: Seen<Version>) {

@@ -17,6 +17,7 @@ import ./reset
 import ./standby_lookup
 import ./standing_by
 import ./state { database }
+import ./trading
 
 pub fn config() -> http.Config {
   http.Config {
@@ -40,6 +41,7 @@ pub fn add(edit router: backend.Router) {
   reset.add_routes(edit router)
   standby_lookup.add_routes(edit router)
   standing_by.add_routes(edit router)
+  trading.add_routes(edit router)
   backend.add_sign_out(edit router, database)
   router.background(() => account_mail.send_links(database))
 }

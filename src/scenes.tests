@@ -15,6 +15,7 @@ import ./reserving { Contact }
 import ./standby_entry { StandbyVersion }
 import ./standby_lookup { StandbyRecord }
 import ./standing_by
+import ./trading
 
 // Returns the manager, who has listed the cars L1, L2 and so on.
 pub fn manager_of(car_count: Int) -> TestClient {
@@ -51,6 +52,10 @@ pub fn reserve(user: TestClient, name: Str, stay: Stay) -> Int {
 
 pub fn move(user: TestClient, number: Int, stay: Stay, stands_by: Bool = false) {
   user.send(Server.reserving.move(seen(user, number), stay, stands_by: stands_by))
+}
+
+pub fn trade(user: TestClient, number: Int, other: Int) {
+  user.send(Server.trading.trade(seen(user, number), seen(user, other)))
 }
 
 pub fn cancel(user: TestClient, number: Int) {

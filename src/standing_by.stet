@@ -112,6 +112,13 @@ pub fn end_for(edit db: State, tx: Tx, number: Int, ending: Ending) {
   }
 }
 
+// Ends this reservation's standby, if it's for the very dates that the reservation has been given.
+pub fn end_if_met(edit db: State, tx: Tx, number: Int, stay: Stay) {
+  if db.standby_of(number) is some((_, wish)) and wish.stay == stay {
+    end_for(edit db, tx, number, :moved)
+  }
+}
+
 fn end(edit db: State, tx: Tx, id: Int, saved: Standby, ending: Ending) {
   summary = "Ended the standby for {saved.stay.label()}: {ending.label.lower_ascii()}"
   history.save_standby(edit db, tx, id, Standby { ..saved, ending }, summary)
