@@ -41,6 +41,11 @@ button.offer:hover { box-shadow: 0 0 0 1px var(--ring) }
 .offers > p { flex-basis: 100%; margin: 0; max-width: none; font-size: .8rem }
 .offer small { color: var(--muted-foreground); font-weight: 400 }
 
+.partners [role=listbox] { max-height: 14rem; overflow-y: auto }
+.partners [role=option] { display: grid; gap: 0; padding-block: .3rem; white-space: normal; overflow-wrap: anywhere }
+.new-dates { overflow-wrap: anywhere }
+.new-dates strong { display: inline-block }
+
 .facts > div { display: grid; grid-template-columns: 8rem 1fr; align-items: baseline; margin: 0; padding-block: .4rem }
 .facts dt { color: var(--muted-foreground); font-weight: 400 }
 .facts dd, .history, h1 { overflow-wrap: anywhere }

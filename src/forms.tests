@@ -23,6 +23,7 @@ const forms: [(Str, [Str])] = [
   ("/fleet", ["Change L1", "Change its date"]),
   ("/reservations/1001", ["Edit details"]),
   ("/reservations/1001", ["Change dates for Kim"]),
+  ("/reservations/1001", ["Trade dates"]),
   ("/reservations/1001", ["Change adviser"]),
   ("/standbys/1", ["Edit details"]),
   ("/standbys/1", ["Change adviser"]),

@@ -1,8 +1,9 @@
 // Two customers trading dates, which counts as a move of each.
 import calls { CallError, Seen }
+import text_search
 import time { Date }
 import server/backend { Tx, User }
-import ../share/dates
+import ../share/dates { Stay }
 import ./access
 import ./entry { Version }
 import ./forecast { Request }
@@ -11,6 +12,29 @@ import ./reservation { Reservation }
 import ./reserving
 import ./standing_by
 import ./state { State }
+
+// A reservation that the form lists.
+pub data Partner { number: Int, name: Text, stay: Stay }
+
+const max_listed = 50  // Typing more finds the rest.
+
+// The other waiting reservations that the user may move, by their pickup day.
+export query partners(user: User, db: State, number: Int, search: Text) -> List<Partner> {
+  var found = List<Partner>()
+  for other_number, other in recount.open_reservations(db) {
+    label: Text = "{other.customer.name} #{other_number}"
+    if other_number != number
+        and other.stage is :reserved
+        and access.may_change(user, other.adviser_id)
+        and search.words().all(word => text_search.contains(label, word)) {
+      found.push(Partner { number: other_number, name: other.customer.name, stay: other.stay })
+    }
+  }
+
+  found.sort_by(it => (it.stay.first, it.number))
+  found.truncate(max_listed)
+  found
+}
 
 // Each gets the other's pickup and return days.
 export mutation trade(

@@ -9,6 +9,7 @@ import ./customer_forms { CorrectButton, ReassignButton }
 import ./entry_actions { CancelButton, EntryActions }
 import ./entry_parts { MoveOffers, PhoneLink, StandingBadge }
 import ./layout { Shell }
+import ./trade_form { TradeButton }
 import ./wording
 
 view ReservationScreen(number: Int) at "/reservations/{number}" in Shell {
@@ -24,6 +25,7 @@ view ReservationScreen(number: Int) at "/reservations/{number}" in Shell {
     </hgroup>
     <div class="row">
       if @entry.standing.is_waiting() and @entry.may_change { <CancelButton entry={@entry}/> }
+      <TradeButton entry={@entry}/>
       <EntryActions entry={@entry} today={@record.today}/>
     </div>
   </header>
