@@ -42,6 +42,11 @@ test "they also agree on the standbys" (seed: sim.Seed) {
   play(() => compare(seed, (dice, book) => draw_step_around_standbys(edit dice, book)))
 }
 
+test "they also agree on trades" (seed: sim.Seed) {
+  set_time_limit(4m)
+  play(() => compare(seed, (dice, book) => draw_step_around_trades(edit dice, book)))
+}
+
 fn compare(seed: sim.Seed, draw: fn(edit random.Rng, PaperBook) -> Step) {
   meg = manager_of(car_count)
   var team = [invited("ann"), invited("bo"), (meg, id_of(meg, "admin"))]
@@ -207,6 +212,15 @@ fn draw_step_around_standbys(edit dice: random.Rng, book: PaperBook) -> Step {
   }
 }
 
+// This leans toward trades, and toward the shortages and standbys that they have to allow for.
+fn draw_step_around_trades(edit dice: random.Rng, book: PaperBook) -> Step {
+  if book.lines.size < 3 or dice.below(2) == 0 { return draw_step_around_standbys(edit dice, book) }
+  place = book.lines.size - 1 - dice.below(min(book.lines.size, 6))
+  other = book.lines.size - 1 - dice.below(min(book.lines.size, 6))
+  if dice.below(5) > 0 or book.lines[other].first < book.today { return :trade(place, other) }
+  :change(place, :stand_by(book.lines[other].first, book.lines[other].last))
+}
+
 // Returns the customers whom the server names as losing a day, or after a return as gaining one.
 fn take_step(
   user: TestClient,
@@ -218,6 +232,7 @@ fn take_step(
   match step {
     :reserve(first, last) => _ = scenes.reserve(user, book.new_name(), Stay { first, last })
     :stand_by(first, last) => _ = scenes.stand_by(user, book.new_name(), Stay { first, last })
+    :trade(place, other) => scenes.trade(user, number_at(place), number_at(other))
     :act(at, act) => {
       (id, shown) = (id_at(at), seen_standby(user, id_at(at)))
       match act {

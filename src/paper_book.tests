@@ -28,6 +28,7 @@ pub type Act = book | book_and_stand_by | withdraw | no_answer | give_to(Person)
 pub type Step =
   | reserve(first: Date, last: Date)
   | change(place: Int, Change)
+  | trade(place: Int, other: Int)
   | stand_by(first: Date, last: Date)
   | act(slip: Int, Act)
   | set_status(car: Int, Status)
@@ -156,6 +157,7 @@ pub fn PaperBook.after(self, who: Person, step: Step) -> PaperBook? {
       if @after(who, :reserve(first, last)) is not none { return none }
       next.slips.push(Slip { name: @new_name(), adviser: who, line: none, first, last })
     }
+    :trade(place, other) => return @after_trade(who, place, other)
     :act(at, act) => return @after_act(who, at, act)
     :set_status(car, status) => {
       if who != :meg or @lines.any(line => line.progress == :out(car)) { return none }
@@ -177,6 +179,22 @@ pub fn PaperBook.after(self, who: Person, step: Step) -> PaperBook? {
   if step is :change(place, :move(_, _)) and not next.short_days()[place].is_empty() { return none }
   takes_days = step is :reserve(_, _) | :change(_, :move(_, _) | :hand_over(_, _))
   if takes_days and not next.losers_since(self).is_empty() { none } else { next }
+}
+
+// Both lines are rewritten as moves before any keys are counted.
+fn PaperBook.after_trade(self, who: Person, place: Int, other: Int) -> PaperBook? {
+  var next = copy self
+  for (taker, giver) in [(place, other), (other, place)] {
+    if @lines[giver].first < @today { return none }
+    moving = Change.move(@lines[giver].first, @lines[giver].last)
+    next.lines[taker] = try @changed_line(who, taker, moving)
+    for edit slip in next.slips {
+      if slip.line == taker and slip.ending is none { slip.ending = slip.ending_at(moving) }
+    }
+  }
+
+  have_cars = [place, other].all(it => next.short_days()[it].is_empty())
+  if have_cars and next.losers_since(self).is_empty() { next } else { none }
 }
 
 fn PaperBook.changed_line(self, who: Person, place: Int, change: Change) -> Line? {

@@ -15,6 +15,7 @@ import ./people { id_of, invited }
 import ./reserving
 import ./scenes { contact, lend, loaner, manager_of, record, reserve, seen }
 import ./standing_by
+import ./trading
 
 with scenarios
 
@@ -192,5 +193,41 @@ test "standbys keep their order through a restart, and one is booked once despit
     _ = simulate(() => same_call.post_call(booking))
     expect same_call.send(booking) == 1001 and scenes.standbys(meg) == [("Lee", [4])]
     expect meg.send(Server.board.overview(0)).entries.size == 1
+  })
+}
+
+test "two trades and a move race for one customer, and just one is made, whole" (_seed: sim.Seed) {
+  play(() => {
+    (meg, (ann, _)) = (manager_of(1), invited("ann"))
+    (kim, hal) = (reserve(ann, "Kim", stay(3, 5)), reserve(ann, "Hal", stay(8, 9)))
+    ida = reserve(ann, "Ida", stay(10, 10))
+    requests = [
+      ann.new_call(Server.trading.trade(seen(ann, kim), seen(ann, hal))),
+      meg.new_call(Server.trading.trade(seen(meg, hal), seen(meg, ida))),
+      meg.new_call(Server.reserving.move(seen(meg, hal), stay(15, 16))),
+    ]
+
+    replies = simulate(only: [], () => tasks.map_index(requests.size, i => requests[i].send()))
+    expect replies.count(reply => reply.contains("Someone has just changed")) == 2
+    winner = replies.find_where(reply => reply.status() == 200) else panic("one is accepted")
+    expect [kim, hal, ida].map(number => record(meg, number).entry.stay) == match winner {
+      0 => [stay(8, 9), stay(3, 5), stay(10, 10)]
+      1 => [stay(3, 5), stay(10, 10), stay(8, 9)]
+      else => [stay(3, 5), stay(15, 16), stay(10, 10)]
+    }
+  })
+}
+
+test "a crash leaves a trade whole or not begun, and sending it again doesn't trade back" {
+  play(() => {
+    meg = manager_of(1)
+    numbers = [reserve(meg, "Kim", stay(3, 5)), reserve(meg, "Hal", stay(8, 9))]
+    same_call = meg.with_header("idempotency-key", "one-trade")
+    trade = Server.trading.trade(seen(meg, numbers[0]), seen(meg, numbers[1]))
+    _ = simulate(() => same_call.post_call(trade))
+    expect numbers.map(number => record(meg, number).entry.stay.first.day).sorted() == [3, 8]
+    same_call.send(trade)
+    expect numbers.map(number => record(meg, number).entry.stay) == [stay(8, 9), stay(3, 5)]
+    expect numbers.all(number => record(meg, number).history.size == 2)
   })
 }
