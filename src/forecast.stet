@@ -40,6 +40,43 @@ pub fn Forecast.after_taking(self, taken: Request) -> Forecast {
   Forecast(@today, @cars, @requests.filter(it => it.number != taken.number) + [taken])
 }
 
+// The book once these two reservations have each other's days.
+pub fn Forecast.after_trading(self, one: Request, other: Request) -> Forecast {
+  proved require @requests.has(one) and @requests.has(other) and one.number != other.number
+  claim result.is_trade_of(self, one, other)
+
+  halfway = @after_taking(Request { number: one.number, span: other.span })
+  prove halfway.requests.has(other)
+  traded = halfway.after_taking(Request { number: other.number, span: one.span })
+  prove every day: Int { traded.wanted_on(day) == @wanted_on(day) } by {
+    one_request_is_apart(self, one, day)
+    prove halfway.wanted_on(day) == rivals_of(@requests, one.number, day) + Int(other.span.has(day))
+    one_request_is_apart(halfway, other, day)
+    prove traded.wanted_on(day)
+      == rivals_of(halfway.requests, other.number, day) + Int(one.span.has(day))
+  }
+
+  traded
+}
+
+pub spec fn Forecast.is_trade_of(self, earlier: Forecast, one: Request, other: Request) -> Bool {
+  has_the_requests = every it: Request {
+    @requests.has(it)
+      == if it.number == one.number {
+        it.span == other.span
+      } else if it.number == other.number {
+        it.span == one.span
+      } else {
+        earlier.requests.has(it)
+      }
+  }
+
+  has_the_requests
+    and @today == earlier.today
+    and @cars == earlier.cars
+    and every day: Int { @wanted_on(day) == earlier.wanted_on(day) }
+}
+
 pub spec fn is_in_order(requests: [Request]) -> Bool {
   every i in 0..requests.size {
     every j in 0..i { requests[j].number < requests[i].number }

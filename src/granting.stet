@@ -135,7 +135,7 @@ proof fn the_taker_or_someone_else(requests: [Request], taker: Int, number: Int,
       + requests.count(it => it.number == taker and it.span.has(day))
 }
 
-proof fn fewer_count_less(fewer: [Request], all: [Request], is_counted: fn(Request) -> Bool) {
+pub proof fn fewer_count_less(fewer: [Request], all: [Request], is_counted: fn(Request) -> Bool) {
   require fewer.all_distinct(it => it.number) and every it in fewer {
     if is_counted(it) { all.has(it) }
   }

@@ -138,7 +138,8 @@ fn open_standby(db: State, user: User, id: Int, today: Date) -> Standby {
   saved
 }
 
-// Saves a new standby, and returns its id. It replaces any that its reservation has for other dates.
+// Saves a new standby, and returns its id. It replaces any that its reservation has for other
+// dates.
 pub fn join(edit db: State, tx: Tx, take holder: Holder, stay: Stay) -> Int {
   (id, today) = (db.last_standby + 1, db.calendar.date_at(tx.now))
   made = Standby { holder, stay }

@@ -335,6 +335,12 @@ fn leaves_nobody_short(before: State, after: State, today: Date) -> Bool {
     if granting.is_grant(before, after, recount.of(before, today), number) { result }
   }
 
+  claim if recount.of(after, today) returns recounted {
+    result == every it in recounted.requests {
+      not recounted.is_newly_short(it.number, recount.of(before, today))
+    }
+  }
+
   (earlier, later) = (recount.of(before, today), recount.of(after, today))
   worse_off = later.worse_off_than(earlier)
   prove every number: Int {

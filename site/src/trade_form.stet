@@ -40,7 +40,9 @@ view TradeDialog(entry: Entry, seen: Seen<Version>, on.close) {
           mode={:always_open}
           text={@search}
           options={@found else []}
-          no_options={if @found is none { "" } else { "No reservation that you may move matches that." }}
+          no_options={
+            if @found is none { "" } else { "No reservation that you may move matches that." }
+          }
           on.input={(@search, @picked) = (value, none)}
           on.pick={pick(value)}
         >

@@ -72,3 +72,8 @@ proof fn each_place_is_held(book: Forecast, day: Int, place: Size, newest: Int) 
     prove ahead_of(book.requests, newest, day) == place
   }
 }
+
+proof fn one_request_is_apart(book: Forecast, own: Request, day: Int) {
+  require book.requests.has(own)
+  claim book.wanted_on(day) == rivals_of(book.requests, own.number, day) + Int(own.span.has(day))
+}
