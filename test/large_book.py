@@ -119,6 +119,14 @@ def check_large_book():
     timed("standing_by/book", seen=ready[0]["version"])
     timed("reserving/move", seen=seen(newer_half[0]), stay={"first": day(364), "last": day(365)})
 
+    # The trade form lists only the first matches, but a number finds the very last reservation.
+    first, last = newer_half[1], newer_half[-1]
+    assert len(timed("trading/partners", number=first, search="kim")) == 50
+    assert [it["number"] for it in timed("trading/partners", number=first, search=str(last))] == [last]
+    stays = [timed("lookup/one", number=number)["entry"]["stay"] for number in (first, last)]
+    timed("trading/trade", seen=seen(first), other_seen=seen(last))
+    assert [call("lookup/one", number=number)["entry"]["stay"] for number in (last, first)] == stays
+
 
 with tempfile.TemporaryDirectory() as folder:
     settings = {"DATA": f"{folder}/data", "ADMIN_EMAIL": "meg@example.com", "ADMIN_PASSWORD": "a-long-password"}
