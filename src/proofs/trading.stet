@@ -12,6 +12,7 @@ spec fn is_trade(before: State, after: State, number: Int, other: Int) -> Bool {
 
   is_the_only_change
     and number != other
+    and identical(after.phones, before.phones)
     and has_taken_dates(before, after, number, other)
     and has_taken_dates(before, after, other, number)
 }
