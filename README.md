@@ -9,7 +9,7 @@ Open http://127.0.0.1:8081 and sign in with those, as the service manager. Choos
 - **Board** has who is left without a car, and a timeline with each day's count.
 - **Today** has the cars to hand over and take back. A delay shows whom it would leave short before it's saved.
 - **Calls** has an adviser's own customers to call, and what to tell them, including those whose standby is ready. A manager's also has those of anyone who is disabled.
-- **Reservations** has every reservation and its history.
+- **Reservations** has every reservation and its history. On a reservation's page, "Trade dates" swaps its dates with another's in one step.
 - **Standby** has who is waiting for dates that are full. The reserve and move forms offer it when the dates don't work.
 
 NOTES.md has the rules, and the questions that the brief leaves open.
@@ -24,7 +24,7 @@ NOTES.md has the rules, and the questions that the brief leaves open.
 - Only a manager changes the fleet or the settings, or gives a customer to someone else.
 - A reservation that has a car out keeps that car until its return is recorded. Meanwhile the car can't be lent to anyone else, retired or taken off the road.
 - A new reservation gets a higher number than any that was given out before, and none is erased.
-- Reserving, moving or handing over leaves nobody short on a coming day when they weren't before.
+- Reserving, moving, trading or handing over leaves nobody short on a coming day when they weren't before.
 - A reservation that has had its car, or been canceled, never waits in line again. A return is never dated ahead, and is only undone on its own date, and for the same car.
 - Every change to a reservation adds to its history, which is never rewritten.
 - A phone number stays filed under its customer's adviser.
@@ -46,6 +46,13 @@ Dates *work* if the customer would have a car on each day, and nobody else would
 
 - The check for a free car, which reserving, moving and handing over all use, passes exactly the dates that work.
 - Every offer works. No nearer stay of that length would, and no longer part of the customer's own days. That's among stays that begin and end on open days, from today to a year ahead.
+
+It shows these of a trade (src/trading.stet):
+
+- Both customers are moved, or neither is. Each gets the other's dates, keeps their number, adviser and details, and has more in their history. No car or other reservation changes, and a refusal changes nothing.
+- It changes no day's count of cars or of waiting reservations.
+- Afterward both have a car on each of their coming days. The check for cars refuses exactly the trades after which one of them wouldn't, or someone else would be newly short.
+- It ends a standby for the very dates that its reservation gets, and changes no other.
 
 It shows these of the standbys (src/readiness.stet, recount.stet and fairness.stet):
 
@@ -85,11 +92,13 @@ The rest is tested by `stet test --thorough --scripts`. That includes:
 - that a card stays when a car turns up, when a call can't be logged, and that a move forgets what the customer was told;
 - that a manager who can sign in is always left, to have a disabled adviser's calls and standbys;
 - that a ready standby can be booked, and gets its dates, its adviser and its place in line;
+- that a trade is refused for a past pickup day, the same dates or a stale form, what a refusal says, and which reservations the form lists;
+- that a second standby for the same dates is refused;
 - which standbys a form warns of, the days and the ending that a standby is shown with, and that a lapse outlasts a change of time zone;
 - that no reply or line of the history gives away a phone number or an email address;
 - the search, accounts, and the rest of what the page shows.
 
-src/long_runs.tests takes 384 runs of 60 random steps on both the server and a plain model, src/paper_book.tests. They have to accept the same steps, name the same customers, and agree on the board, the standbys, the warnings and every call list. Five races are each tried in over a hundred orders. The tests also cover who may call each route, stale screens, lost replies, crashes, and a book of 40 cars, 800 reservations and 300 standbys. One of them needs Chromium. slow/full_year.sh, which takes a few minutes, books those cars for a year, with 4,800 reservations and nearly 1,800 standbys. The board and the call list then each take under half a second.
+src/long_runs.tests takes 512 runs of 60 random steps on both the server and a plain model, src/paper_book.tests. They have to accept the same steps, name the same customers, and agree on the board, the standbys, the warnings and every call list. Six races are each tried in over a hundred orders. The tests also cover who may call each route, stale screens, lost replies, crashes, and a book of 40 cars, 800 reservations and 300 standbys. One of them needs Chromium. slow/full_year.sh, which takes a few minutes, books those cars for a year, with 4,800 reservations and nearly 1,800 standbys. The board and the call list then each take under half a second.
 
 ## Reading the code
 
