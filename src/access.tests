@@ -74,6 +74,13 @@ test "a colleague can't tell what a customer's phone number is" with scenarios {
       Server.customers.correct(1001, Edit.of(contact("Kim", "555-0111"), contact("Kim")))
     )
     _ = bo.post_call(Server.customers.reassign(seen(bo, 1001), bo_id))
+
+    // The test can't make up these requests by itself.
+    lee = scenes.lend(bo, "Lee", "L1", stay(1, 2))
+    for outsider in [bo, anonymous()] {
+      _ = outsider.post_call(Server.lending.record_return(seen(bo, lee)))
+      _ = outsider.post_call(Server.lending.undo_return(seen(bo, lee)))
+    }
   })
 }
 
