@@ -26,30 +26,29 @@ NOTES.md has the rules, and the questions that the brief leaves open.
 - A new reservation gets a higher number than any that was given out before, and none is erased.
 - Reserving, moving, trading or handing over leaves nobody short on a coming day when they weren't before.
 - A reservation that has had its car, or been canceled, never waits in line again. A return is never dated ahead, and is only undone on its own date, and for the same car.
-- Every change to a reservation adds to its history, which is never rewritten.
 - A phone number stays filed under its customer's adviser.
 - Only a customer's own adviser or a manager adds or changes their standby, and only a manager gives it to someone else.
 - A new standby is younger than all the others. None is erased or given other dates, and once its ending is saved, that never changes.
 - A standby is only booked while it's ready, and once its pickup day has passed it can only end as lapsed.
 - A reservation is only given a standby while it's waiting, and for other dates. That ends when it's canceled, handed over or moved to those dates.
-- Every change to a standby, apart from a lapse, adds to its history or its reservation's.
+- Every change to a reservation or a standby adds a line to a history, which is never rewritten. A standby's lapse has no line. That a change of phone number gets one is only tested.
 
 It shows these of the recount (src/recount.stet, forecast.stet and fairness.stet):
 
 - It counts each saved car once, and each waiting reservation once, in the order that they were made.
-- A car on the lot is counted on every day. One that's out isn't counted until the day after it's due, and an overdue or retired one isn't counted on any day.
+- A car on the lot is counted on every day. One that's out or off the road isn't counted until the day after it's due back. One that's overdue, retired or has no date isn't counted on any day.
 - If a reservation has a car on some day, so does every earlier one that wants that day. The coming days on which it has none are exactly those that the recount lists.
 - No day promises more cars than it has, and nobody goes without while one is spare.
 - Comparing two recounts, as a delay does, finds exactly the reservations that are short on a coming day when they weren't before.
 
 Dates *work* if the customer would have a car on each day, and nobody else would lose one (`could_grant` in src/forecast.stet). It shows these of them (src/availability.stet and offers.stet):
 
-- The check for a free car, which reserving, moving and handing over all use, passes exactly the dates that work.
-- Every offer works. No nearer stay of that length would, and no longer part of the customer's own days. That's among stays that begin and end on open days, from today to a year ahead.
+- The check for a free car passes exactly the dates that work. The check for a new standby passes exactly those that don't. That each route makes its check is only tested.
+- Every offer works. The earlier and the later offer are the nearest of the same length, and "Part of the stay" is the longest part. That's among stays that begin and end on open days, from today to a year ahead.
 
 It shows these of a trade (src/trading.stet):
 
-- Both customers are moved, or neither is. Each gets the other's dates, keeps their number, adviser and details, and has more in their history. No car or other reservation changes, and a refusal changes nothing.
+- Both customers are moved, or neither is. Each gets the other's dates and a line in their history, and keeps their number, adviser and details. No car or other reservation changes, and a refusal changes nothing.
 - It changes no day's count of cars or of waiting reservations.
 - Afterward both have a car on each of their coming days. The check for cars refuses exactly the trades after which one of them wouldn't, or someone else would be newly short.
 - It ends a standby for the very dates that its reservation gets, and changes no other.
@@ -57,18 +56,16 @@ It shows these of a trade (src/trading.stet):
 It shows these of the standbys (src/readiness.stet, recount.stet and fairness.stet):
 
 - Each saved standby that hasn't ended or lapsed is judged once, oldest first.
-- It lacks exactly the days on which its reservation has no car, and the older ready standbys leave no spare one. It's ready if it lacks none.
+- A standby lacks a day exactly when the customer doesn't already have a car for it, and the older ready standbys leave none to spare. It's ready if it lacks no day.
 - There are cars enough for all the ready standbys at once. On a day when any of them needs a spare car, there's one for each of those and for every reservation.
 - The days that a standby lacks are the same whichever younger standbys there are.
-- The check that a new standby gets refuses exactly the dates that work.
 
 And it shows these of what an adviser is sent (src/call_list.stet and access.stet):
 
-- Their call list has, once each, all of their customers who have no car, are overdue, have missed their pickup, or are still waiting and were last told that they had no car. It has nobody else, except that a manager's has the same for each adviser who is disabled. Finding who is disabled is only tested. A manager's list of everyone's calls, if it isn't refused, has the same for all customers.
-- Each of those lists also has, once each, the ready standbys of the same advisers, and no others.
-- Someone who asks for their own calls is sent their own list, however many people are disabled.
-- A waiting customer is on the list, and isn't marked as told, whenever their coming days without a car differ from those of the last call that reached them. One who has no car is marked as told if they're the same.
-- A call that reached the customer is saved with the news that the page sent. That this is the news which the adviser saw is only tested.
+- Their call list has each of their customers who has no car, is overdue, has missed their pickup, or is still waiting and was last told that they had no car. It also has their ready standbys. Each is listed once, and nothing else is.
+- A manager's list adds the calls of each adviser who is disabled, and "Everyone's calls" has every adviser's. Finding who is disabled is only tested, and so is that a request for a list isn't refused.
+- A waiting customer is on the list, and isn't marked as told, whenever their coming days without a car differ from what the book says they were told. One who has no car is marked as told if the days are the same.
+- A call that reached the customer saves what they were told, as the page sent it. It's only tested that this is what the adviser saw, that an unanswered call doesn't count as telling them, and that a move forgets it.
 - A saved phone number is read only for the adviser whom it's filed under, or a manager.
 
 Of the timeline (site/src/timeline.stet), it shows that a car that's out is marked on each day until it's due, or on all of them if it's overdue, and that a day with no car is never marked as reserved. Drawing the marks as bars is only tested.
@@ -89,7 +86,7 @@ The rest is tested by `stet test --thorough --scripts`. That includes:
 - which two recounts a delay, its preview or a return compares, and the names that it then shows;
 - that the board and the forms ask about the right reservation, and are sent every shortage and offer that's found;
 - what each call is about, which days have come back, and whether an overdue car or a missed pickup has been called about today;
-- that a card stays when a car turns up, when a call can't be logged, and that a move forgets what the customer was told;
+- that a card stays when a car turns up, and when a call can't be logged;
 - that a manager who can sign in is always left, to have a disabled adviser's calls and standbys;
 - that a ready standby can be booked, and gets its dates, its adviser and its place in line;
 - that a trade is refused for a past pickup day, the same dates or a stale form, what a refusal says, and which reservations the form lists;
