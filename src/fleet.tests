@@ -1,10 +1,10 @@
 import test_tabs { css }
-import server/scenarios { wait }
-import ../share/dates { march }
+import server/scenarios { move_clock, wait }
+import ../share/dates { march, stay }
 import ./fleet
 import ./main { play }
 import ./people { invited }
-import ./scenes { loaner, manager_of, set_car_status }
+import ./scenes { loaner, manager_of, reserve, set_car_status }
 
 with scenarios
 
@@ -58,6 +58,21 @@ test "the form for a car that's off the road begins with its date" with test_tab
     tab.click("Change L1")
     tab.click("Change its date")
     expect tab.value("Last day off the road") == "2027-03-09"
+  })
+}
+
+test "that form names those whom a car that's past its date leaves short" with test_tabs {
+  play(() => {
+    meg = manager_of(1)
+    set_car_status(meg, "L1", :off_road(march(1)))
+    _ = (reserve(meg, "Kim", stay(3, 5)), reserve(meg, "Hal", stay(8, 9)))
+    move_clock(24h)
+    tab = meg.open_tab("/fleet")
+    tab.click("Change L1")
+    tab.click("Change its date")
+    tab.type("Last day off the road", "2027-03-04")
+    tab.click("Take it off")
+    expect tab.is_visible("L1 is off the road. That leaves Kim without a car.")
   })
 }
 

@@ -1,5 +1,5 @@
-import test_tabs { css }
-import server/scenarios { wait }
+import test_tabs { BrowserTab, css }
+import server/scenarios { move_clock, wait }
 import ../share/dates { march, stay }
 import ./main { play }
 import ./people { invited }
@@ -180,5 +180,54 @@ test "an open hand-over form follows a move that someone else makes" with test_t
     scenes.move(meg, 1001, stay(1, 4))
     wait(5s)
     expect tab.value("Due back") == "2027-03-04"
+  })
+}
+
+// What the open delay form says of this day in March.
+fn verdict_on(tab: BrowserTab, day: Int) -> List<Text> {
+  tab.type("Now due back", "{march(day)}")
+  tab.texts(css(".verdict :is(.success, li)"))
+}
+
+test "an overdue car's form, message and line name those whom it leaves short" with test_tabs {
+  play(() => {
+    (_, (ann, _), (bo, _)) = (manager_of(1), invited("Ann"), invited("Bo"))
+    priya = scenes.lend(bo, "Priya", "L1", stay(1, 1))
+    _ = (reserve(ann, "Kim", stay(3, 5)), reserve(ann, "Hal", stay(8, 9)))
+    move_clock(24h)
+    tab = bo.open_tab("/reservations/{priya}")
+    tab.click("Delay for Priya")
+    expect verdict_on(tab, 2) == ["Nobody loses a car."]
+    expect verdict_on(tab, 3) == ["Kim Wed, Mar 3 · Ann"]
+    expect verdict_on(tab, 10)
+      == ["Kim Wed, Mar 3 – Fri, Mar 5 · Ann", "Hal Mon, Mar 8 – Tue, Mar 9 · Ann"]
+
+    tab.click("Record delay")
+    expect tab.is_visible("The new date is recorded. That leaves Kim and Hal without a car.")
+    expect tab.texts(css(".history p"))[0]
+      == "Now due back Wed, Mar 10, instead of Mon, Mar 1. That left Kim (1002), Hal (1003) short"
+  })
+}
+
+test "an overdue car isn't blamed for someone who would have had none anyway" with test_tabs {
+  play(() => {
+    (meg, (ann, _), (bo, _)) = (manager_of(2), invited("Ann"), invited("Bo"))
+    priya = scenes.lend(bo, "Priya", "L1", stay(1, 1))
+    _ = (reserve(ann, "Kim", stay(2, 5)), reserve(ann, "Hal", stay(2, 5)))
+    set_car_status(meg, "L2", :off_road(none))
+    move_clock(24h)
+    tab = bo.open_tab("/reservations/{priya}")
+    tab.click("Delay for Priya")
+    expect verdict_on(tab, 2) == ["Kim Tue, Mar 2 · Ann"]
+    expect verdict_on(tab, 4) == ["Kim Tue, Mar 2 – Thu, Mar 4 · Ann"]
+    tab.click("Record delay")
+    expect tab.is_visible("The new date is recorded. That leaves Kim without a car.")
+    expect tab.texts(css(".history p"))[0]
+      == "Now due back Thu, Mar 4, instead of Mon, Mar 1. That left Kim (1002) short"
+
+    // It's no longer overdue, so the form compares with the date that it has.
+    tab.click("Delay for Priya")
+    expect verdict_on(tab, 3) == ["Nobody loses a car."]
+    expect verdict_on(tab, 5) == ["Kim Tue, Mar 2 – Fri, Mar 5 · Ann"]
   })
 }
