@@ -186,6 +186,16 @@ pub spec fn Forecast.is_newly_short(self, number: Int, earlier: Forecast) -> Boo
   }
 }
 
+// Whether a car that's overdue, and so isn't counted, costs this reservation a day by staying away
+// until `last`. It does if they're the very next in line on one of those days.
+pub spec fn Forecast.waits_for_late_car(self, request: Request, last: Int) -> Bool {
+  any day: DayNumber {
+    @today <= day <= last
+      and request.span.has(day)
+      and ahead_of(@requests, request.number, day) == @cars_on(day)
+  }
+}
+
 // The reservations that are short on some day when they weren't in `earlier`.
 pub fn Forecast.worse_off_than(self, earlier: Forecast) -> List<Request> {
   claim result == @requests.filter(request => @is_newly_short(request.number, earlier))

@@ -72,6 +72,17 @@ export query cost_of_delay(
   number: Int,
   last: Date,
 ) -> List<Entry> {
+  // For an overdue car, it has everyone whom the lateness leaves without a car, and nobody else.
+  spec present = recount.of(db, db.calendar.date_at(now))
+  claim if succeeds
+      and db.reservations.row(number) is some(loan)
+      and loan.stay.last.day_number() < present.today {
+    result.map(it => it.number)
+      == present.requests
+        .filter(it => present.waits_for_late_car(it, last.day_number()))
+        .map(it => it.number)
+  }
+
   (saved, today) = (access.any_reservation(db, user, number), db.calendar.date_at(now))
   if saved.stage is not :out(_) { fail calls.invalid(saved.stage.explanation()) }
   calendar.check_upcoming(last, today, "last")

@@ -47,6 +47,11 @@ test "they also agree on trades" (seed: sim.Seed) {
   play(() => compare(seed, (dice, book) => draw_step_around_trades(edit dice, book)))
 }
 
+test "they also agree on whom a late car leaves short" (seed: sim.Seed) {
+  set_time_limit(4m)
+  play(() => compare(seed, (dice, book) => draw_step_around_late_cars(edit dice, book)))
+}
+
 fn compare(seed: sim.Seed, draw: fn(edit random.Rng, PaperBook) -> Step) {
   meg = manager_of(car_count)
   var team = [invited("ann"), invited("bo"), (meg, id_of(meg, "admin"))]
@@ -73,10 +78,11 @@ fn compare(seed: sim.Seed, draw: fn(edit random.Rng, PaperBook) -> Step) {
     expect expected is not none
     next = expected else never
     is_return = step is :change(_, :record_return)
-    places = if is_return { book.losers_since(next) } else { next.losers_since(book) }
+    losers = next.losers_since(book.counted_from(step))
+    places = if is_return { book.losers_since(next) } else { losers }
     if step is not :next_day { expect named == places.map(place => next.lines[place].name) }
     if step is :change(place, change) and change is not :begin_call {
-      check_history(meg, next, place, next.losers_since(book))
+      check_history(meg, next, place, losers)
     }
 
     if step is :set_disabled(person, false) { team[Int(person)].0 = signed_in(person.name) }
@@ -219,6 +225,24 @@ fn draw_step_around_trades(edit dice: random.Rng, book: PaperBook) -> Step {
   other = book.lines.size - 1 - dice.below(min(book.lines.size, 6))
   if dice.below(5) > 0 or book.lines[other].first < book.today { return :trade(place, other) }
   :change(place, :stand_by(book.lines[other].first, book.lines[other].last))
+}
+
+// This keeps cars out and the days behind them full, and leans toward new dates and returns.
+fn draw_step_around_late_cars(edit dice: random.Rng, book: PaperBook) -> Step {
+  first = book.today.plus_days(dice.below(5)) else never
+  (last, car) = (first.plus_days(dice.below(4)) else never, dice.below(car_count))
+  loan = book.lines.find_where(line => line.progress == :out(car))
+  waiting = book.lines.find_last_where(line => line.progress is :waiting)
+  match (dice.below(12), loan, waiting) {
+    (0 | 1, _, _) => :next_day
+    (2 | 3 | 4, some(place), _) => :change(place, :delay(first))
+    (5, some(place), _) => :change(place, :record_return)
+    (2 | 3 | 4, none, some(place)) => :change(place, :hand_over(car, book.today))
+    (5 | 6, none, _) =>
+      :set_status(car, if dice.below(2) == 0 { :off_road(first) } else { :in_service })
+    (7, _, _) => draw_step(edit dice, book)
+    else => :reserve(first, last)
+  }
 }
 
 // Returns the customers whom the server names as losing a day, or after a return as gaining one.

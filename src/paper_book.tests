@@ -108,6 +108,24 @@ pub fn PaperBook.losers_since(self, earlier: PaperBook) -> List<Int> {
   places
 }
 
+// The book that a step's cost is counted from. A new date for an overdue car is counted from the
+// book as it would be had the car come back on time.
+pub fn PaperBook.counted_from(self, step: Step) -> PaperBook {
+  var book = copy self
+  match step {
+    :change(place, :delay(_)) => if @lines[place].progress is :out(car)
+        and @lines[place].last < @today {
+      book.lines[place].progress = :back(car, @lines[place].last)
+    }
+    :set_status(car, :off_road(_)) => if @cars[car] is :off_road(some(due)) and due < @today {
+      book.cars[car] = :in_service
+    }
+    else => {}
+  }
+
+  book
+}
+
 pub fn PaperBook.news(self, place: Int) -> News? {
   (line, short) = (@lines[place], @short_days()[place])
   if line.progress is :out(_) and line.last < @today { return :overdue }
