@@ -20,6 +20,7 @@ Who may see and do what:
 The book:
 
 - A car that's out counts as out until its return is recorded, however overdue it is.
+- Recording an overdue car's new date names everyone whom its lateness leaves without a car, and nobody else.
 - A car is never out with two customers, or out while it's off the road or retired.
 - No day promises more cars than there are, and nobody goes without while a car is spare.
 - Shortages fall on the most recently made reservations first.
@@ -74,7 +75,9 @@ The standbys:
 - A phone number's link dials its first number, without any extension. If it isn't clear which digits those are, it's plain text.
 - Every adviser can read a reservation's history, with the notes on its delays and calls. What's typed in a note or another field is shown as typed, even if it's a phone number.
 - A correction's line gives the old and new name, vehicle and repair order, for whichever changed. Of the phone it says only that the number changed.
-- The line of a delay, or of an undone return, names each customer whom it left short on a new day, with their reservation's number and the name that they had then.
+- A delay's form, message and line name each customer whom it leaves short on a new day. If the car is overdue, they name each who has no car on some coming day with the new date, and would have one that day had it come back on time. The form gives all the days that each would lack.
+- The message for a new date of a car that's off the road, and past its expected date, names customers as for an overdue car.
+- The line of a delay, or of an undone return, gives each customer whom it left short with their reservation's number and the name that they had then.
 - No two cars have the same tag, whatever its capitals. A car is retired, and never deleted.
 - Two of the team may share a name. The history shows the names that they have today.
 

@@ -40,6 +40,7 @@ It shows these of the recount (src/recount.stet, forecast.stet and fairness.stet
 - If a reservation has a car on some day, so does every earlier one that wants that day. The coming days on which it has none are exactly those that the recount lists.
 - No day promises more cars than it has, and nobody goes without while one is spare.
 - Comparing two recounts, as a delay does, finds exactly the reservations that are short on a coming day when they weren't before.
+- For an overdue car, the delay form is sent exactly the reservations that are next in line for a car on some day from today to the new date (src/lending.stet). Those are the ones that would have had it. That the message and the history name the same customers is only tested.
 
 Dates *work* if the customer would have a car on each day, and nobody else would lose one (`could_grant` in src/forecast.stet). It shows these of them (src/availability.stet and offers.stet):
 
@@ -83,7 +84,7 @@ The rest is tested by `stet test --thorough --scripts`. That includes:
 - today's date, and which weekday a date is;
 - that allowed changes are accepted, and save what was asked for;
 - that a line of the history names the right person, and says what they did;
-- which two recounts a delay, its preview or a return compares, and the names that it then shows;
+- which two recounts a delay, a return, a change to the fleet or the form for a car that isn't overdue compares, and the names that are then shown;
 - that the board and the forms ask about the right reservation, and are sent every shortage and offer that's found;
 - what each call is about, which days have come back, and whether an overdue car or a missed pickup has been called about today;
 - that a card stays when a car turns up, and when a call can't be logged;
@@ -95,7 +96,7 @@ The rest is tested by `stet test --thorough --scripts`. That includes:
 - that no reply or line of the history gives away a phone number or an email address;
 - the search, accounts, and the rest of what the page shows.
 
-src/long_runs.tests takes 512 runs of 60 random steps on both the server and a plain model, src/paper_book.tests. They have to accept the same steps, name the same customers, and agree on the board, the standbys, the warnings and every call list. Six races are each tried in over a hundred orders. The tests also cover who may call each route, stale screens, lost replies, crashes, and a book of 40 cars, 800 reservations and 300 standbys. One of them needs Chromium. slow/full_year.sh, which takes a few minutes, books those cars for a year, with 4,800 reservations and nearly 1,800 standbys. The board and the call list then each take under half a second.
+src/long_runs.tests takes 640 runs of 60 random steps on both the server and a plain model, src/paper_book.tests. They have to accept the same steps, name the same customers, and agree on the board, the standbys, the warnings and every call list. Six races are each tried in over a hundred orders. The tests also cover who may call each route, stale screens, lost replies, crashes, and a book of 40 cars, 800 reservations and 300 standbys. One of them needs Chromium. slow/full_year.sh, which takes a few minutes, books those cars for a year, with 4,800 reservations and nearly 1,800 standbys. The board and the call list then each take under half a second.
 
 ## Reading the code
 

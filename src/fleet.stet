@@ -52,7 +52,11 @@ export mutation set_status(
 
   seen.check_unchanged(Loaner(db, id, saved))
   if status is :off_road(some(date)) { calendar.check_upcoming(date, today, "through") }
-  earlier = recount.of(db, today)
+  var earlier = recount.of(db, today)
+  if saved.status is :off_road(some(due)) and status is :off_road(_) {
+    earlier = earlier.if_on_time(due.day_number())
+  }
+
   db.cars.put(id, Car { ..saved, status })
   recount.customer_names(db, recount.of(db, today).worse_off_than(earlier))
 }

@@ -40,6 +40,26 @@ pub fn Forecast.after_taking(self, taken: Request) -> Forecast {
   Forecast(@today, @cars, @requests.filter(it => it.number != taken.number) + [taken])
 }
 
+// The book once a car that's due on `due` is somewhere else. Cars that are due on the same day are
+// all alike.
+pub fn Forecast.with_car(self, due: DayNumber, elsewhere: Presence) -> Forecast {
+  claim result.today == @today and result.requests == @requests
+  claim every day: Int {
+    result.cars_on(day) + Int(Presence.away(due).is_expected(day, @today))
+      == @cars_on(day) + Int(elsewhere.is_expected(day, @today))
+  }
+
+  var book = copy self
+  book.cars[@cars.find(:away(due)) else panic("no car is due that day")] = elsewhere
+  book
+}
+
+// What a new date for a car that's due on `due` is compared with. An overdue car is already missing
+// from every day, so next to this book no date would seem to cost anything.
+pub fn Forecast.if_on_time(self, due: DayNumber) -> Forecast {
+  if due < @today { @with_car(due, :on_lot) } else { self }
+}
+
 // The book once these two reservations have each other's days.
 pub fn Forecast.after_trading(self, one: Request, other: Request) -> Forecast {
   proved require @requests.has(one) and @requests.has(other) and one.number != other.number

@@ -8,6 +8,7 @@ import ./availability
 import ./calendar
 import ./entry { Entry, Version }
 import ./fleet
+import ./forecast { Forecast, Request }
 import ./history
 import ./recount
 import ./reservation { Note, Reservation, Return }
@@ -59,9 +60,10 @@ export mutation delay(
     fail calls.invalid("The car is already due back that day.", field: "last")
   }
 
+  earlier = recount.of(db, today).if_on_time(saved.stay.last.day_number())
   delayed = Reservation { ..saved, stay: saved.stay.ending(last) }
   summary = "Now due back {dates.label(last)}, instead of {dates.label(saved.stay.last)}"
-  save_with_its_cost(edit db, tx, number, delayed, summary, note)
+  save_with_its_cost(edit db, tx, earlier, number, delayed, summary, note)
 }
 
 // The reservations that would lose a day if this one's car came back on `last`, as they'd be then.
@@ -73,27 +75,23 @@ export query cost_of_delay(
   last: Date,
 ) -> List<Entry> {
   // For an overdue car, it has everyone whom the lateness leaves without a car, and nobody else.
-  spec present = recount.of(db, db.calendar.date_at(now))
-  claim if succeeds
-      and db.reservations.row(number) is some(loan)
-      and loan.stay.last.day_number() < present.today {
-    result.map(it => it.number)
-      == present.requests
-        .filter(it => present.waits_for_late_car(it, last.day_number()))
-        .map(it => it.number)
+  claim if succeeds and recount.of(db, db.calendar.date_at(now)) returns present {
+    if db.reservations.row(number) is some(loan) and loan.stay.last.day_number() < present.today {
+      result.map(it => it.number)
+        == present.requests
+          .filter(it => present.waits_for_late_car(it, last.day_number()))
+          .map(it => it.number)
+    }
   }
 
   (saved, today) = (access.any_reservation(db, user, number), db.calendar.date_at(now))
   if saved.stage is not :out(_) { fail calls.invalid(saved.stage.explanation()) }
   calendar.check_upcoming(last, today, "last")
 
-  // To a forecast, cars that are due on the same day are all alike.
-  book = recount.of(db, today)
-  place = book.cars.find(:away(saved.stay.last.day_number())) else panic("its car is away")
-  var delayed = copy book
-  delayed.cars[place] = :away(last.day_number())
-  delayed.worse_off_than(book)
-    .map(it => Entry(db, user, delayed, it.number, access.any_reservation(db, user, it.number)))
+  (book, due) = (recount.of(db, today), saved.stay.last.day_number())
+  delayed = book.with_car(due, :away(last.day_number()))
+  proof forecast.lateness_costs_the_next_in_line(book, due, last.day_number())
+  entries_of(db, user, delayed, delayed.worse_off_than(book.if_on_time(due)))
 }
 
 // Whoever is handed the keys may record this. It returns the names of the customers who gain a day.
@@ -133,23 +131,24 @@ export mutation undo_return(
     fail calls.invalid("That car has left the lot since, so its return can't be undone.")
   }
 
+  earlier = recount.of(db, today)
   out_again = Reservation { ..saved, stage: :out(back.car_id) }
-  save_with_its_cost(edit db, tx, number, out_again, "Undid the return")
+  save_with_its_cost(edit db, tx, earlier, number, out_again, "Undid the return")
 }
 
-// Saves a change that may leave customers short. Its line names them, and it returns their names.
+// Saves a change that may leave customers short on days when they aren't in `earlier`. Its line
+// names them, and it returns their names.
 fn save_with_its_cost(
   edit db: State,
   tx: Tx,
+  earlier: Forecast,
   number: Int,
   take changed: Reservation,
   summary: Str,
   note: Note = "",
 ) -> List<Text> {
-  today = db.calendar.date_at(tx.now)
-  earlier = recount.of(db, today)
   db.reservations.put(number, changed)
-  losers = recount.of(db, today).worse_off_than(earlier)
+  losers = recount.of(db, db.calendar.date_at(tx.now)).worse_off_than(earlier)
   named = losers.filter_map(it => {
     db.reservations.get(it.number).map(loser => Text("{loser.customer.name} ({it.number})"))
   })
@@ -157,4 +156,10 @@ fn save_with_its_cost(
   cost: Text = if named.is_empty() { "" } else { ". That left {named.join(", ")} short" }
   history.add_line(edit db, tx, number, "{summary}{cost}", note)
   recount.customer_names(db, losers)
+}
+
+fn entries_of(db: State, user: User, book: Forecast, requests: [Request]) -> List<Entry> {
+  claim if succeeds { result.map(it => it.number) == requests.map(it => it.number) }
+
+  requests.map(it => Entry(db, user, book, it.number, access.any_reservation(db, user, it.number)))
 }

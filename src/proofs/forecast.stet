@@ -77,3 +77,17 @@ proof fn one_request_is_apart(book: Forecast, own: Request, day: Int) {
   require book.requests.has(own)
   claim book.wanted_on(day) == rivals_of(book.requests, own.number, day) + Int(own.span.has(day))
 }
+
+pub proof fn lateness_costs_the_next_in_line(book: Forecast, due: DayNumber, last: DayNumber) {
+  require book.cars.has(:away(due)) and book.today <= last
+  claim if due < book.today {
+    book.with_car(due, :away(last)).worse_off_than(book.if_on_time(due))
+      == book.requests.filter(it => book.waits_for_late_car(it, last))
+  }
+
+  if due >= book.today { return }
+  (delayed, on_time) = (book.with_car(due, :away(last)), book.if_on_time(due))
+  prove every it in book.requests {
+    delayed.is_newly_short(it.number, on_time) == book.waits_for_late_car(it, last)
+  }
+}
