@@ -9,6 +9,7 @@
 Who may see and do what:
 
 - A visitor sees only the sign-in form. Nobody gets an account unless a manager invites them.
+- Nobody joins by an invitation whose sender has since been disabled or demoted.
 - An adviser sees the fleet and the whole book, and reserves cars for their own customers.
 - Only a customer's own adviser or a manager may move, cancel or correct a reservation, hand over its car, or record a delay or a call. A trade takes the adviser of both, or a manager. Any adviser may record a return, or undo one.
 - Only a customer's own adviser and the managers see the customer's phone number.
@@ -79,6 +80,8 @@ The standbys:
 - The message for a new date of a car that's off the road, and past its expected date, names customers as for an overdue car.
 - The line of a delay, or of an undone return, gives each customer whom it left short with their reservation's number and the name that they had then.
 - No two cars have the same tag, whatever its capitals. A car is retired, and never deleted.
+- Disabling or demoting a manager ends each open invitation that they were the last to send, for either role, as withdrawing it does. The message says whose. Restoring the manager brings none back, and anyone who has joined stays.
+- An invitation from before the book recorded senders ends when any manager is next disabled or demoted, even one who is only invited.
 - Two of the team may share a name. The history shows the names that they have today.
 
 Trades:

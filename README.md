@@ -4,7 +4,7 @@ A service department's book of loaner cars. When a repair runs late, it names th
 
     ADMIN_EMAIL=you@example.com ADMIN_PASSWORD=a-long-password stet run --watch
 
-Open http://127.0.0.1:8081 and sign in with those, as the service manager. Choose your time zone, list the cars under Fleet, and invite the advisers from Team, in the menu under your name. `stet run` prints each invitation in place of mailing it, and needs Node 22.15 or later. Nobody can join uninvited, and any manager can demote or disable another.
+Open http://127.0.0.1:8081 and sign in with those, as the service manager. Choose your time zone, list the cars under Fleet, and invite the advisers from Team, in the menu under your name. `stet run` prints each invitation in place of mailing it, and needs Node 22.15 or later. Nobody can join uninvited, and any manager can demote or disable another, which ends that one's open invitations.
 
 - **Board** has who is left without a car, and a timeline with each day's count.
 - **Today** has the cars to hand over and take back. A delay shows whom it would leave short before it's saved.
@@ -75,7 +75,7 @@ The proofs take the word of Stet's store and sign-in, and say nothing of a reque
 
 ### Checked on every save
 
-Each rule in the first list is also checked as a change is saved. Two more are only checked then: that an adviser changes nobody else's name, and no phone number that's filed under someone else.
+Each rule in the first list is also checked as a change is saved. Three more are only checked then: that an adviser changes nobody else's name, that they change no phone number that's filed under someone else, and that an open invitation's recorded sender is a manager who can sign in.
 
 ### Only tested
 
@@ -89,6 +89,7 @@ The rest is tested by `stet test --thorough --scripts`. That includes:
 - what each call is about, which days have come back, and whether an overdue car or a missed pickup has been called about today;
 - that a card stays when a car turns up, and when a call can't be logged;
 - that a manager who can sign in is always left, to have a disabled adviser's calls and standbys;
+- that an invitation's sender is recorded, which invitations end when a manager is disabled or demoted, and that their links are then refused;
 - that a ready standby can be booked, and gets its dates, its adviser and its place in line;
 - that a trade is refused for a past pickup day, the same dates or a stale form, what a refusal says, and which reservations the form lists;
 - that a second standby for the same dates is refused;
@@ -96,7 +97,7 @@ The rest is tested by `stet test --thorough --scripts`. That includes:
 - that no reply or line of the history gives away a phone number or an email address;
 - the search, accounts, and the rest of what the page shows.
 
-src/long_runs.tests takes 640 runs of 60 random steps on both the server and a plain model, src/paper_book.tests. They have to accept the same steps, name the same customers, and agree on the board, the standbys, the warnings and every call list. Six races are each tried in over a hundred orders. The tests also cover who may call each route, stale screens, lost replies, crashes, and a book of 40 cars, 800 reservations and 300 standbys. One of them needs Chromium. slow/full_year.sh, which takes a few minutes, books those cars for a year, with 4,800 reservations and nearly 1,800 standbys. The board and the call list then each take under half a second.
+src/long_runs.tests takes 640 runs of 60 random steps on both the server and a plain model, src/paper_book.tests. They have to accept the same steps, name the same customers, and agree on the board, the standbys, the warnings and every call list. src/invitations.tests compares the team with a plain list in the same way. Seven races are each tried in over a hundred orders. The tests also cover who may call each route, stale screens, lost replies, crashes, and a book of 40 cars, 800 reservations and 300 standbys. One of them needs Chromium. slow/full_year.sh, which takes a few minutes, books those cars for a year, with 4,800 reservations and nearly 1,800 standbys. The board and the call list then each take under half a second.
 
 ## Reading the code
 

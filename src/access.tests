@@ -147,7 +147,7 @@ fn set_up_users(name: Str) -> Customer {
   ((adviser, _), (signed_out, _)) = (invited(name), invited("old-{name}"))
   (manager, (leaver, leaver_id)) = (signed_in("admin"), invited("left-{name}", :manager))
   expect signed_out.post("/_calls/sign_out", "").status() == 204
-  manager.send(Server.people.set_disabled(leaver_id, true))
+  _ = manager.send(Server.people.set_disabled(leaver_id, true))
 
   // The test repeats its requests, so it needs cars to spare, and a reservation at each stage.
   for n in 1..=12 {

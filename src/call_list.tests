@@ -52,7 +52,7 @@ test "a list stays one's own, however many people are disabled" {
     _ = (reserve(ann, "Kim", stay(3, 3)), reserve(bo, "Lee", stay(4, 4)))
     set_car_status(meg, "L1", :off_road(none))
     for n in 1..=5 {
-      meg.send(Server.people.set_disabled(invited("leaver{n}").1, true))
+      _ = meg.send(Server.people.set_disabled(invited("leaver{n}").1, true))
       expect still_to_call(ann) == [("Kim", :no_car([march(3)]))] and still_to_call(meg).is_empty()
     }
   })
@@ -64,7 +64,7 @@ test "every manager has the calls of anyone who is disabled, even another manage
     ((bo, _), (cy, cy_id)) = (invited("bo", :manager), invited("cy", :manager))
     _ = (reserve(cy, "Kim", stay(3, 3)), reserve(ann, "Lee", stay(4, 4)))
     set_car_status(meg, "L1", :off_road(none))
-    meg.send(Server.people.set_disabled(cy_id, true))
+    _ = meg.send(Server.people.set_disabled(cy_id, true))
     for manager in [meg, bo] {
       expect still_to_call(manager) == [("Kim", :no_car([march(3)]))]
     }

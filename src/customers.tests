@@ -84,7 +84,7 @@ test "a manager gives a customer to another adviser, with their phone number" wi
 test "a customer can't be given to someone who has left, or hasn't yet joined" {
   play(() => {
     (meg, (_, leaver_id)) = (manager_of(1), invited("ann"))
-    meg.send(Server.people.set_disabled(leaver_id, true))
+    _ = meg.send(Server.people.set_disabled(leaver_id, true))
     meg.send(Server.people.invite("bo", "bo@example.com", :adviser))
     invitee = meg.send(Server.people.list()).first_where(it => it.is_invited) else never
     kim = reserve(meg, "Kim", stay(3, 4))

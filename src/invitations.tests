@@ -3,7 +3,7 @@ import random
 import sim
 import tasks
 import test_tabs { css }
-import server/scenarios { TestClient, anonymous, checkpoint, kill, start }
+import server/scenarios { TestClient, anonymous, checkpoint, kill, run_command, start }
 import ./account { mailed_code, signed_in }
 import ./main { play }
 import ./people
@@ -64,6 +64,29 @@ test "demoting one ends those that they sent last, even after a restart" with te
     tab.click("Make an adviser")
     expect not joins(sam) and joins(tia)
     expect tab.is_visible("Sam's invitation has ended.")
+  })
+}
+
+test "an older book's invitations end when any manager is removed, but not an adviser" {
+  play(() => {
+    (meg, (bo, bo_id), (_, ann_id)) = (signed_in("admin"), invited("Bo", :manager), invited("Ann"))
+    (sam, tia, _) = (invite(meg, "Sam", :manager), invite(bo, "Tia"), invite(bo, "Uma"))
+    kill()
+    expect run_command("", program: "forget_inviters").exit_code == 0
+    start([])
+    uma = invite(meg, "Uma")
+    for harmless in [
+      Server.people.set_role(ann_id, :adviser),
+      Server.people.set_disabled(ann_id, true),
+      Server.people.set_role(bo_id, :manager),
+      Server.people.set_disabled(bo_id, false),
+    ] {
+      expect meg.send(harmless).is_empty()
+    }
+
+    removal = each(Server.people.set_disabled(bo_id, true), Server.people.set_role(bo_id, :adviser))
+    expect meg.send(removal) == ["Sam", "Tia"]
+    expect not joins(sam) and not joins(tia) and joins(uma)
   })
 }
 
@@ -160,6 +183,7 @@ fn take_team_step(
   edit links: List<(Text, Text)>,
 ) {
   var person = copy (team.first_where(it => it.name == name) else Teammate { name, role: :adviser })
+  var ended = List<Text>()
   team.retain(it => it.name != name)
   match step {
     :invite(role) => {
@@ -176,11 +200,11 @@ fn take_team_step(
     }
     :withdraw => return user.send(Server.people.withdraw(id_of(user, name)))
     :set_role(role) => {
-      _ = user.post_call(Server.people.set_role(id_of(user, name), role))
+      ended = user.send(Server.people.set_role(id_of(user, name), role))
       person.role = role
     }
     :set_disabled(is_disabled) => {
-      _ = user.post_call(Server.people.set_disabled(id_of(user, name), is_disabled))
+      ended = user.send(Server.people.set_disabled(id_of(user, name), is_disabled))
       person.is_disabled = is_disabled
       if is_disabled { person.link = none }
     }
@@ -190,6 +214,9 @@ fn take_team_step(
     }
   }
 
-  if person.is_disabled or person.role is :adviser { team.retain(it => it.sender != name) }
+  is_removed = person.is_disabled or person.role is :adviser
+  expect ended.sorted()
+    == team.filter(it => is_removed and it.sender == name).map(it => it.name).sorted()
+  if is_removed { team.retain(it => it.sender != name) }
   team.push(person)
 }

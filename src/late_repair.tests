@@ -294,7 +294,7 @@ test "a disabled adviser's customer is in the manager's own list, until someone 
     Team { meg, bo, .. } = late_repair()
     (tab, ann_id) = (meg.open_tab("/calls"), id_of(meg, "Ann"))
     expect tab.is_visible("There's nobody to call.")
-    meg.send(Server.people.set_disabled(ann_id, true))
+    _ = meg.send(Server.people.set_disabled(ann_id, true))
     expect cards(tab, "to-call") == ["Grace", "No car on Tue, Mar 2 – Sat, Mar 6"]
     expect tab.texts(css(".case-heading small")) == ["Tue, Mar 2 – Sat, Mar 6 · Ann"]
     expect tab.texts(css("nav .count")) == ["1"]
@@ -304,7 +304,7 @@ test "a disabled adviser's customer is in the manager's own list, until someone 
     expect cards(tab, "told") == ["Grace", "No car on Tue, Mar 2 – Sat, Mar 6"]
     expect tab.count(css("nav .count")) == 0 and record(meg, grace).entry.adviser == "Ann"
     if each(true, false) {
-      meg.send(Server.people.set_disabled(ann_id, false))
+      _ = meg.send(Server.people.set_disabled(ann_id, false))
     } else {
       meg.send(Server.customers.reassign(scenes.seen(meg, grace), id_of(meg, "Bo")))
     }

@@ -271,7 +271,7 @@ fn take_step(
     :set_status(car, status) =>
       return user.send(Server.fleet.set_status(Seen.of(loaner(user, "L{car + 1}")), status))
     :set_disabled(person, is_disabled) =>
-      user.send(Server.people.set_disabled(team[Int(person)].1, is_disabled))
+      _ = user.send(Server.people.set_disabled(team[Int(person)].1, is_disabled))
     :next_day => move_clock(24h)
     :change(place, change) => {
       number = number_at(place)

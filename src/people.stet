@@ -69,30 +69,70 @@ Invitation is backend.Change {
     member = password_reset.invite(edit tx, @email, members.as_staff(staff), database)
     members.set_role(edit tx, member.id, @role.rank(), members.as_staff(staff), database)
     db.names.put(member.id, @name)
+    db.inviters.put(member.id, staff.id)
   }
 }
 
-// Removes someone who hasn't accepted, which ends their link and frees their address.
 export mutation withdraw(staff: Staff, edit db: State, edit tx: Tx, id: Text) {
-  members.withdraw_invitation(edit tx, id, members.as_staff(staff), database)
-  db.names.remove(id)
+  end_invitation(staff, edit db, edit tx, id)
 }
 
-export mutation set_role(staff: Staff, edit _db: State, edit tx: Tx, id: Text, role: Role) {
+// Returns the names of those whose invitations this ends.
+export mutation set_role(
+  staff: Staff,
+  edit db: State,
+  edit tx: Tx,
+  id: Text,
+  role: Role,
+) -> List<Text> {
+  is_demoted = is_manager(tx, id) and role is not :manager
   members.set_role(edit tx, id, role.rank(), members.as_staff(staff), database)
+  if is_demoted { end_invitations_from(staff, edit db, edit tx, id) } else { [] }
 }
 
-// For someone who has left. They're signed out and can't sign in, and their rows stay.
+// For someone who has left. They're signed out and can't sign in, and their rows stay. Returns the
+// names of those whose invitations this ends.
 export mutation set_disabled(
   staff: Staff,
-  edit _db: State,
+  edit db: State,
   edit tx: Tx,
   id: Text,
   is_disabled: Bool,
-) {
+) -> List<Text> {
   if is_disabled {
     members.disable(edit tx, id, members.as_staff(staff), database)
   } else {
     members.enable(edit tx, id, members.as_staff(staff), database)
   }
+
+  if is_disabled and is_manager(tx, id) {
+    end_invitations_from(staff, edit db, edit tx, id)
+  } else {
+    []
+  }
+}
+
+fn is_manager(tx: Tx, id: Str) -> Bool {
+  tx.members.get(id) is some(member) and roles.is_manager(member.role)
+}
+
+// A manager who has been removed could otherwise come back by an address of their own. If an
+// invitation's sender isn't known, it may have been them.
+fn end_invitations_from(staff: Staff, edit db: State, edit tx: Tx, manager_id: Str) -> List<Text> {
+  var names = List<Text>()
+  for member in tx.members.list().items {
+    if not member.invited { continue }
+    if db.inviters.get(member.id) is some(sender_id) and sender_id != manager_id { continue }
+    names.push(account.name_of(db, member.id))
+    end_invitation(staff, edit db, edit tx, member.id)
+  }
+
+  names
+}
+
+// Removes someone who hasn't accepted, which ends their link and frees their address.
+fn end_invitation(staff: Staff, edit db: State, edit tx: Tx, id: Str) {
+  members.withdraw_invitation(edit tx, id, members.as_staff(staff), database)
+  db.names.remove(id)
+  db.inviters.remove(id)
 }

@@ -71,7 +71,7 @@ test "a colleague only sees a standby, and a manager calls for an adviser who is
     expect scenes.withdraw(bo, grace) fails e and e.message == refusal
     expect bo.send(Server.standing_by.record_no_answer(grace, "")) fails e and e.message == refusal
 
-    meg.send(Server.people.set_disabled(id_of(meg, "Ann"), true))
+    _ = meg.send(Server.people.set_disabled(id_of(meg, "Ann"), true))
     tab = meg.open_tab("/calls")
     tab.click("Log unanswered call to Grace")
     tab.type("Note for the team", "Left a message")

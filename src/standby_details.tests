@@ -62,7 +62,7 @@ test "a colleague can't correct a standby or take it, and it only goes to someon
     giving = Server.customers.reassign_standby(seen_standby(bo, grace), bo_id)
     for adviser in [ann, bo] { expect adviser.send(giving) fails e and e.kind is :forbidden }
 
-    meg.send(Server.people.set_disabled(bo_id, true))
+    _ = meg.send(Server.people.set_disabled(bo_id, true))
     expect meg.send(giving) fails e and e.message == "Choose someone who can sign in."
     _ = (record_return(ann, priya), scenes.book(ann, grace))
     expect ann.send(Server.customers.correct_standby(grace, change)) fails e

@@ -35,6 +35,9 @@ pub type State {
   pub standby_phones: store.Table<Int, Private<Phone>> = store.Table(),
   pub standby_history: store.Table<(Int, Int), Event> = store.Table(),
   pub last_standby: Int = 0,
+  // The manager who last sent each open invitation, by the id of whoever is invited. An invitation
+  // that's older than this table has no row.
+  pub inviters: store.Table<Text, Text> = store.Table(),
 }
 
 // This reservation's standby and its id, unless its ending has been saved. So it may have lapsed.
@@ -98,6 +101,7 @@ pub State is saved_state.Stored {
       standby_phones,
       standby_history,
       last_standby,
+      inviters,
     } = after
 
     is_manager = roles.is_manager(tx.role)
@@ -143,6 +147,12 @@ pub State is saved_state.Stored {
     own_phones = phones.all_old_rows(before.phones, phone => phone.owner == tx.user_id)
       and standby_phones.all_old_rows(before.standby_phones, phone => phone.owner == tx.user_id)
     tx.guard_rule("only its adviser or a manager changes a phone number", own_phones or is_manager)
+
+    are_from_managers = inviters.all().values().all(id => {
+      tx.members.get(id) is some(sender) and roles.is_manager(sender.role) and not sender.disabled
+    })
+
+    tx.guard_rule("an open invitation is from a manager who can sign in", are_from_managers)
 
     // ## The book
 

@@ -106,6 +106,11 @@ test "a phone number stays with the customer's adviser" {
     == "a phone number belongs to the customer's adviser"
 }
 
+test "an open invitation is from a manager who can sign in" {
+  expect broken_by("meg", db => db.inviters.put("sam", "someone-who-left"))
+    == "an open invitation is from a manager who can sign in"
+}
+
 test "a car is out until its return is recorded" {
   stage = each(Stage.reserved, Stage.canceled, Stage.out("B"))
   expect broken_by_edit("meg", 1001, row => { row.stage = stage })

@@ -1,6 +1,7 @@
 // The managers' list of accounts. For anyone else the query is refused, and they get the error
 // page.
 import icons { Icon }
+import locale
 import extra/data_table
 import widgets/menus
 import widgets/toasts
@@ -47,15 +48,15 @@ view PersonMenu(person: Person) {
   <menus.Menu class="ghost icon small" aria-label="Change {person.name}">
     view label() { <Icon name={icons.ellipsis}/> }
     if person.role is :manager {
-      <menus.MenuItem on.click={await Server.people.set_role(person.id, :adviser)}>
+      <menus.MenuItem on.click={announce_ended(await Server.people.set_role(person.id, :adviser))}>
         "Make an adviser"
       </menus.MenuItem>
     } else {
-      <menus.MenuItem on.click={await Server.people.set_role(person.id, :manager)}>
+      <menus.MenuItem on.click={_ = await Server.people.set_role(person.id, :manager)}>
         "Make a manager"
       </menus.MenuItem>
     }
-    <menus.MenuItem on.click={await Server.people.set_disabled(person.id, not person.is_disabled)}>
+    <menus.MenuItem on.click={announce_ended(await Server.people.set_disabled(person.id, not person.is_disabled))}>
       if person.is_disabled { "Enable" } else { "Disable" }
     </menus.MenuItem>
     if person.is_invited {
@@ -64,6 +65,14 @@ view PersonMenu(person: Person) {
       </menus.MenuItem>
     }
   </menus.Menu>
+}
+
+// The toast stays until it's dismissed, since some of them may need inviting again.
+fn announce_ended(invited: [Text]) {
+  if invited.is_empty() { return }
+  whose = locale.list(invited.map(name => Text("{name}'s")))
+  news = if invited.size == 1 { "invitation has ended" } else { "invitations have ended" }
+  toasts.show("{whose} {news}.", kind: :warning, duration: 0s)
 }
 
 view InviteDialog(on.close) {
