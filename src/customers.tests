@@ -99,8 +99,33 @@ test "a customer can't be given to someone who has left, or hasn't yet joined" {
 test "a phone link doesn't dial an extension as part of the number" with test_tabs {
   play(() => {
     meg = manager_of(1)
-    kim = meg.send(Server.reserving.reserve(contact("Kim", "555-0100 #123"), stay(3, 4)))
+    kim = meg.send(Server.reserving.reserve(contact("Kim", "555-0100 x123"), stay(3, 4)))
     tab = meg.open_tab("/reservations/{kim}")
     expect tab.attribute(css("a.phone"), "href") == "tel:5550100"
+  })
+}
+
+test "a phone that isn't plainly one number is shown as typed, with no link" with test_tabs {
+  play(() => {
+    meg = manager_of(1)
+    for day, phone in [
+      "555-0100 (9am-5pm)",
+      "312-555-0100 8am-5pm",
+      "312-555-0100 (2nd shift)",
+      "(312) 555-0100 (312) 555-0199",
+      "555-0100 555-0199",
+      "555-0100 / 555-0199",
+      "555-0100 #123",
+      "Cell 2 555-0100",
+      "Cell 2 312-555-0100",
+      "1/312/555/0100",
+      "06/12/34/56/78",
+      "1-800-555-CARS",
+    ] {
+      kim = meg.send(Server.reserving.reserve(contact("Kim", phone), stay(day + 1, day + 1)))
+      tab = meg.open_tab("/reservations/{kim}")
+      expect tab.is_visible(phone) and tab.count(css("a.phone")) == 0
+      tab.close()
+    }
   })
 }
