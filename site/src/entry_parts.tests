@@ -1,3 +1,6 @@
+import random
+import sim
+
 fn address_for(phone: Str) -> Text? { link_for(phone).map(link => Text("{link}")) }
 
 // Each is as it's written, and as it's dialed.
@@ -32,4 +35,58 @@ test "a link never dials a digit that follows some other mark" (mark: Char) {
 
 test "there's no link where it isn't clear which digits are the number" {
   expect address_for(each("2nd line 312-555-0100", "Line 2: 555-0100", "030/1234567")) is none
+}
+
+// Each comes before a digit.
+const gaps: [Str] = ["", "", "", " ", ".", "-", " (", ") ", "\u{a0}", "\u{2013}"]
+const labels: [Str] = ["", " ", "cell ", "Fax: ", "Mom + Dad ", "C++: ", "Büro (", "ext "]
+const extensions: [Str] = ["", "", " ", "x1", " x 12", " ext 5550199", " Ext. 12 ", "-X12"]
+
+// Words and marks that are no part of a number, and don't mark an extension.
+const strays: [Str] = [
+  "am",
+  "CARS",
+  "/",
+  ",",
+  "#",
+  "*",
+  "+",
+  ":",
+  "x.",
+  "ext-",
+  "x1x",
+  "٣",
+  "\u{202c}",
+]
+
+fn pick(edit dice: random.Rng, choices: [Str]) -> Text { choices[dice.below(choices.size)] }
+
+test "a phone is a link exactly when it's one whole number, and dials that" (seed: sim.Seed) {
+  var dice = random.new(seed)
+  for count in 1..=20 {
+    for plus in ["", "+"] {
+      var digits = "", written = ""
+      for _ in 0..count {
+        digit = pick(edit dice, ["0", "1", "2", "5", "9"])
+        digits.add(digit)
+        written.add("{pick(edit dice, gaps)}{digit}")
+      }
+
+      if written.contains("(0)") { continue }  // `numbers` has one of those.
+      is_whole = if plus == "+" {
+        8 <= count <= 15
+      } else {
+        count is 7 | 10 or (count == 11 and digits[0] is '0' | '1')
+      }
+
+      (label, extension) = (pick(edit dice, labels), pick(edit dice, extensions))
+      expected: Text? = if is_whole { "tel:{plus}{digits}" } else { none }
+      expect address_for("{label}{plus}{written}{extension}") == expected
+
+      // With something else among or after its digits, it's no longer plain which are the number.
+      spoiled = "{written}{pick(edit dice, strays)}{pick(edit dice, ["", "5", "0199"])}"
+      expect address_for("{label}{plus}{spoiled}{extension}") is none
+      expect address_for("{pick(edit dice, ["Line 2 is ", "２ ", "٣ "])}{plus}{written}") is none
+    }
+  }
 }
