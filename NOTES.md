@@ -73,7 +73,7 @@ The standbys:
 - Logging is refused if the reservation has meanwhile been moved (even there and back), canceled or handed over, or the adviser may no longer change it. So is a call about a car that's no longer overdue, or about a missed pickup once the customer has been told that there's no car for the rest.
 - If a car is lost again during the good-news call, and "Log call" is already open, the good news is saved and the customer comes up again. If it isn't open, the card goes back under "Told", and the good news can't be logged.
 - A call about an overdue car or a missed pickup counts for that day.
-- A phone number's link dials its first number, without any extension. If it isn't clear which digits those are, it's plain text.
+- README.md says which phone numbers are links. An extension is digits alone, and its mark may be in capitals. A no-break space counts as a space, and an en dash as a dash. An unseen mark among or after the digits makes it plain text.
 - Every adviser can read a reservation's history, with the notes on its delays and calls. What's typed in a note or another field is shown as typed, even if it's a phone number.
 - A correction's line gives the old and new name, vehicle and repair order, for whichever changed. Of the phone it says only that the number changed.
 - A delay's form, message and line name each customer whom it leaves short on a new day. If the car is overdue, they name each who has no car on some coming day with the new date, and would have one that day had it come back on time. The form gives all the days that each would lack.

@@ -12,6 +12,8 @@ Open http://127.0.0.1:8081 and sign in with those, as the service manager. Choos
 - **Reservations** has every reservation and its history. On a reservation's page, "Trade dates" swaps its dates with another's in one step.
 - **Standby** has who is waiting for dates that are full. The reserve and move forms offer it when the dates don't work.
 
+A phone number is a link only if it's plainly one number. Set aside a label in front that has no digits, and a final extension marked "x", "ext" or "ext.". What's left has to be nothing but digits, spaces, dots, dashes, parentheses and a leading plus. It needs 7 or 10 digits, or 11 that begin with 0 or 1, or, with a plus, 8 to 15. A "(0)" after a country code is left out. Anything else is accepted all the same, and shown as typed with no link.
+
 NOTES.md has the rules, and the questions that the brief leaves open.
 
 ## What's proved, and what's only tested
@@ -95,6 +97,7 @@ The rest is tested by `stet test --thorough --scripts`. That includes:
 - that a second standby for the same dates is refused;
 - which standbys a form warns of, the days and the ending that a standby is shown with, and that a lapse outlasts a change of time zone;
 - that no reply or line of the history gives away a phone number or an email address;
+- which phone numbers are links, and what they dial;
 - the search, accounts, and the rest of what the page shows.
 
 src/long_runs.tests takes 640 runs of 60 random steps on both the server and a plain model, src/paper_book.tests. They have to accept the same steps, name the same customers, and agree on the board, the standbys, the warnings and every call list. src/invitations.tests compares the team with a plain list in the same way. Seven races are each tried in over a hundred orders. The tests also cover who may call each route, stale screens, lost replies, crashes, and a book of 40 cars, 800 reservations and 300 standbys. One of them needs Chromium. slow/full_year.sh, which takes a few minutes, books those cars for a year, with 4,800 reservations and nearly 1,800 standbys. The board and the call list then each take under half a second.

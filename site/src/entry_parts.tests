@@ -11,6 +11,8 @@ const numbers: [(Str, Str)] = [
   ("1-312-555-0100", "13125550100"),
   ("020 7946 0958", "02079460958"),
   ("+44 (0)20 7946 0958", "+442079460958"),
+  ("(+44) (0)12 3456 7890 123", "+441234567890123"),
+  ("+\u{200e}65 6123 4567", "+6561234567"),
 ]
 
 test "a link dials just the number, without a label or an extension" {
@@ -24,6 +26,10 @@ test "there's no link if anything else follows the number" {
   (written, label) = (numbers[each(0..numbers.size)].0, each("", "cell ", "Work: "))
   rest = each(" #123", "*9", ", 12", "; 12", " / 555-0199", " (after 5)")
   expect address_for("{label}{written}{rest}") is none
+}
+
+test "a (0) that's left out doesn't count as a digit" {
+  expect address_for("+44 (0)20 794") is none
 }
 
 test "a link never dials a digit that follows some other mark" (mark: Char) {
