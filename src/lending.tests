@@ -1,5 +1,5 @@
 import test_tabs { BrowserTab, css }
-import server/scenarios { move_clock, wait }
+import server/scenarios { TestClient, move_clock, wait }
 import ../share/dates { march, stay }
 import ./main { play }
 import ./people { invited }
@@ -229,5 +229,47 @@ test "an overdue car isn't blamed for someone who would have had none anyway" wi
     tab.click("Delay for Priya")
     expect verdict_on(tab, 3) == ["Nobody loses a car."]
     expect verdict_on(tab, 5) == ["Kim Tue, Mar 2 – Fri, Mar 5 · Ann"]
+  })
+}
+
+// Records Priya's return on her page.
+fn after_return(user: TestClient, priya: Int) -> BrowserTab {
+  tab = user.open_tab("/reservations/{priya}")
+  tab.click("Return from Priya")
+  tab.click("Record return")
+  tab
+}
+
+test "a return says which days a customer still lacks" with test_tabs {
+  play(() => {
+    (meg, (ann, _), (bo, _)) = (manager_of(2), invited("Ann"), invited("Bo"))
+    priya = scenes.lend(bo, "Priya", "L1", stay(1, 4))
+    (hal, _) = (reserve(ann, "Hal", stay(5, 8)), reserve(ann, "Kim", stay(3, 8)))
+    set_car_status(meg, "L2", :off_road(none))
+    if each(true, false) {
+      scenes.cancel(ann, hal)
+      expect after_return(bo, priya).is_visible("L1 is back. That frees it for Kim.")
+    } else {
+      expect after_return(bo, priya).is_visible(
+        "L1 is back. Kim gains some days, but still has no car on Fri, Mar 5 – Mon, Mar 8."
+      )
+    }
+  })
+}
+
+test "a return tells apart those who gain all their days, some of them and none" with test_tabs {
+  play(() => {
+    meg = manager_of(3)
+    priya = scenes.lend(meg, "Priya", "L1", stay(1, 1))
+    _ = (reserve(meg, "Hal", stay(3, 3)), reserve(meg, "Ida", stay(5, 6)))
+    _ = (reserve(meg, "Kim", stay(2, 5)), reserve(meg, "Lee", stay(6, 7)))
+    _ = reserve(meg, "Max", stay(3, 3))
+    for tag in ["L2", "L3"] { set_car_status(meg, tag, :off_road(none)) }
+    _ = scenes.delay(meg, priya, march(9))
+    expect after_return(meg, priya).is_visible(
+      "L1 is back. That frees it for Hal and Ida."
+        + " Kim gains some days, but still has no car on Wed, Mar 3 and Fri, Mar 5."
+        + " Lee gains some days, but still has no car on Sat, Mar 6."
+    )
   })
 }
