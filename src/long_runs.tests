@@ -77,10 +77,14 @@ fn compare(seed: sim.Seed, draw: fn(edit random.Rng, PaperBook) -> Step) {
 
     expect expected is not none
     next = expected else never
-    is_return = step is :change(_, :record_return)
     losers = next.losers_since(book.counted_from(step))
-    places = if is_return { book.losers_since(next) } else { losers }
-    if step is not :next_day { expect named == places.map(place => next.lines[place].name) }
+    if step is :change(_, :record_return) {
+      expect named == book.losers_since(next)
+        .map(place => gain(next.lines[place].name, next.short_days()[place]))
+    } else if step is not :next_day {
+      expect named == losers.map(place => next.lines[place].name)
+    }
+
     if step is :change(place, change) and change is not :begin_call {
       check_history(meg, next, place, losers)
     }
@@ -104,6 +108,11 @@ fn compare(seed: sim.Seed, draw: fn(edit random.Rng, PaperBook) -> Step) {
     expect everyones.calls.all(call => own_calls.has(call.topic))  // Nobody is forgotten.
     expect book.ready_slips().all(at => own_standbys.has(id_at(at)))
   }
+}
+
+// What a return has to say of someone who gains a day. A name alone means that they have them all.
+fn gain(name: Str, lacking: [Date]) -> Text {
+  ([Text(name)] + lacking.map(day => Text("{day}"))).join(", not on ")
 }
 
 fn number_at(place: Int) -> Int { 1001 + place }
@@ -233,13 +242,28 @@ fn draw_step_around_late_cars(edit dice: random.Rng, book: PaperBook) -> Step {
   (last, car) = (first.plus_days(dice.below(4)) else never, dice.below(car_count))
   loan = book.lines.find_where(line => line.progress == :out(car))
   waiting = book.lines.find_last_where(line => line.progress is :waiting)
+
+  // A return that only partly mends a shortage is rare, so this takes each chance of one.
+  for place in 0..book.lines.size {
+    back = book.after(:meg, :change(place, :record_return)) else continue
+    if book.losers_since(back).any(it => not back.short_days()[it].is_empty()) {
+      return :change(place, :record_return)
+    }
+  }
+
   match (dice.below(12), loan, waiting) {
     (0 | 1, _, _) => :next_day
     (2 | 3 | 4, some(place), _) => :change(place, :delay(first))
     (5, some(place), _) => :change(place, :record_return)
     (2 | 3 | 4, none, some(place)) => :change(place, :hand_over(car, book.today))
-    (5 | 6, none, _) =>
-      :set_status(car, if dice.below(2) == 0 { :off_road(first) } else { :in_service })
+    (5 | 6, none, _) => :set_status(
+      car,
+      if book.cars[car] is :in_service or dice.below(2) == 0 {
+        :off_road(last)
+      } else {
+        :in_service
+      },
+    )
     (7, _, _) => draw_step(edit dice, book)
     else => :reserve(first, last)
   }
