@@ -79,6 +79,7 @@ The standbys:
 - A delay's form, message and line name each customer whom it leaves short on a new day. If the car is overdue, they name each who has no car on some coming day with the new date, and would have one that day had it come back on time. The form gives all the days that each would lack.
 - The message for a new date of a car that's off the road, and past its expected date, names customers as for an overdue car.
 - The line of a delay, or of an undone return, gives each customer whom it left short with their reservation's number and the name that they had then.
+- A return's message names each customer who gains a day. Of one who still lacks others, it says which, and it then stays until it's dismissed.
 - No two cars have the same tag, whatever its capitals. A car is retired, and never deleted.
 - Disabling or demoting a manager ends each open invitation that they were the last to send, for either role, as withdrawing it does. The message says whose. Restoring the manager brings none back, and anyone who has joined stays.
 - An invitation from before the book recorded senders ends when any manager is next disabled or demoted, even one who is only invited.

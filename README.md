@@ -86,7 +86,7 @@ The rest is tested by `stet test --thorough --scripts`. That includes:
 - today's date, and which weekday a date is;
 - that allowed changes are accepted, and save what was asked for;
 - that a line of the history names the right person, and says what they did;
-- which two recounts a delay, a return, a change to the fleet or the form for a car that isn't overdue compares, and the names that are then shown;
+- which two recounts a delay, a return, a change to the fleet or the form for a car that isn't overdue compares, and the names and days that are then shown;
 - that the board and the forms ask about the right reservation, and are sent every shortage and offer that's found;
 - what each call is about, which days have come back, and whether an overdue car or a missed pickup has been called about today;
 - that a card stays when a car turns up, and when a call can't be logged;

@@ -94,13 +94,16 @@ export query cost_of_delay(
   entries_of(db, user, delayed, delayed.worse_off_than(book.if_on_time(due)))
 }
 
-// Whoever is handed the keys may record this. It returns the names of the customers who gain a day.
+// A customer who gains a day, and the coming days on which they still have no car.
+pub data Gain { name: Text, lacking: List<Date> }
+
+// Whoever is handed the keys may record this.
 export mutation record_return(
   user: User,
   edit db: State,
   edit tx: Tx,
   seen: Seen<Version>,
-) -> List<Text> {
+) -> List<Gain> {
   (number, today) = (seen.value.number, db.calendar.date_at(tx.now))
   saved = access.any_reservation(db, user, number)
   :out(car_id) = saved.stage else fail calls.invalid(saved.stage.explanation())
@@ -109,7 +112,9 @@ export mutation record_return(
   earlier = recount.of(db, today)
   returned = Reservation { ..saved, stage: :returned(Return { car_id, date: today }) }
   history.save(edit db, tx, number, returned, "Returned {fleet.find(db, car_id).details.tag}")
-  recount.customer_names(db, earlier.worse_off_than(recount.of(db, today)))
+  later = recount.of(db, today)
+  entries_of(db, user, later, earlier.worse_off_than(later))
+    .map(it => Gain { name: it.customer.name, lacking: it.short_days })
 }
 
 // For a return that was recorded by mistake. It returns the names of those who are left short.

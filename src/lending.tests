@@ -16,7 +16,7 @@ test "a delay falls on the newest reservation, and a return mends it" {
     expect scenes.delay(meg, kim, march(4)) == ["Max"]
     expect record(meg, max).entry.short_days == [march(4)]
     expect record(meg, lee).entry.standing is :reserved
-    expect scenes.record_return(meg, kim) == ["Max"]
+    expect scenes.record_return(meg, kim) == [Gain { name: "Max", lacking: [] }]
     expect record(meg, max).entry.standing is :reserved
   })
 }

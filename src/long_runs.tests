@@ -307,7 +307,8 @@ fn take_step(
         :cancel => scenes.cancel(user, number)
         :hand_over(car, last) => scenes.hand_over(user, number, "L{car + 1}", last)
         :delay(last) => return delay_as_previewed(user, number, last)
-        :record_return => return scenes.record_return(user, number)
+        :record_return =>
+          return scenes.record_return(user, number).map(it => gain(it.name, it.lacking))
         :undo_return => return scenes.undo_return(user, number)
         :begin_call => open_forms[number] = topic_shown(user, number)
         :call(was_reached) => {

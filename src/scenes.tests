@@ -8,7 +8,7 @@ import ./account { signed_in }
 import ./car { Details, Status }
 import ./entry { Version }
 import ./fleet { Loaner }
-import ./lending
+import ./lending { Gain }
 import ./lookup { Record }
 import ./reservation { Customer, Phone }
 import ./reserving { Contact }
@@ -77,7 +77,7 @@ pub fn delay(user: TestClient, number: Int, last: Date) -> List<Text> {
   user.send(Server.lending.delay(seen(user, number), last, "Waiting on parts"))
 }
 
-pub fn record_return(user: TestClient, number: Int) -> List<Text> {
+pub fn record_return(user: TestClient, number: Int) -> List<Gain> {
   user.send(Server.lending.record_return(seen(user, number)))
 }
 

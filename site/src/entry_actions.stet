@@ -1,6 +1,5 @@
 // The buttons for what can happen next to a reservation.
 import calls { Seen }
-import locale
 import time { Date }
 import widgets/dialog
 import widgets/toasts
@@ -33,9 +32,7 @@ pub view EntryActions(entry: Entry, today: Date) {
       return
     }
 
-    helped = await Server.lending.record_return(@decision.seen)
-    relief: Text = if helped.is_empty() { "" } else { " That frees it for {locale.list(helped)}." }
-    toasts.show("{tag} is back.{relief}", kind: :success)
+    wording.announce_return(tag, await Server.lending.record_return(@decision.seen))
   }
 
   fn undo_return() {
