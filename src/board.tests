@@ -172,6 +172,6 @@ test "a customer who misses their pickup stays on the desk until their days have
     _ = (reserve(meg, "Kim", stay(1, 1)), reserve(meg, "Lee", stay(1, 2)))
     wait(24h)
     tab = meg.open_tab("/today")
-    expect tab.texts(css("#leaving a")) == ["Lee"] and tab.is_visible("Not picked up")
+    expect tab.texts(css("#leaving a")) == ["Lee"] and tab.is_visible("Pickup passed")
   })
 }

@@ -258,7 +258,7 @@ test "a card follows a car that turns up and goes again, and stays past midnight
     wait(1m)
     expect cards(tab, "to-call") == ["Grace", "A car has turned up for Wed, Mar 3 – Sat, Mar 6"]
     tab.click("Dismiss Grace")
-    expect cards(tab, "to-call") == ["Grace", "Didn't pick up on Tue, Mar 2"]
+    expect cards(tab, "to-call") == ["Grace", "Pickup was due on Tue, Mar 2"]
   })
 }
 
@@ -271,8 +271,26 @@ test "no car has turned up if the days without one have merely passed" {
     expect cards(tab, "to-call") == ["Grace", "No car on Mon, Mar 1"]
     scenarios.move_clock(24h)
     wait(1m)
-    missed = "Didn't pick up on Mon, Mar 1"
+    missed = "Pickup was due on Mon, Mar 1"
     expect cards(tab, "to-call") == ["Kim", missed, "Grace", missed]
+  })
+}
+
+test "a customer for whom there was no car isn't blamed for their pickup" {
+  play(() => {
+    (_, (ann, _), (bo, _)) = (manager_of(1), invited("Ann"), invited("Bo"))
+    (_, kim) = (lend(bo, "Priya", "L1", stay(1, 1)), reserve(ann, "Kim", stay(3, 5)))
+    if each(true, false) { _ = delay(bo, priya, march(10)) } else { _ = record_return(bo, priya) }
+    scenarios.move_clock(24h * 5)
+    tab = ann.open_tab("/calls")
+    expect cards(tab, "to-call") == ["Kim", "Pickup was due on Wed, Mar 3"]
+    tab.click("Log call to Kim")
+    tab.click("I told them")
+    tab.click("Save")
+
+    tab.visit("/reservations/{kim}")
+    expect tab.texts(css(".badge")) == ["Pickup passed"]
+    expect tab.texts(css(".history p"))[0] == "Spoke to them about the pickup that was due"
   })
 }
 
