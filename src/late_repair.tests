@@ -294,6 +294,41 @@ test "a customer for whom there was no car isn't blamed for their pickup" {
   })
 }
 
+// The book can't tell why a pickup day passed, so no screen may say.
+test "whatever kept a customer from their pickup, every screen says only that it has passed" {
+  play(() => {
+    Team { meg, ann, bo } = late_repair()
+    match each("the car was there", "it came late", "they were told", "it was off the road") {
+      "the car was there" => _ = record_return(bo, priya)
+      "it came late" => _ = delay(bo, priya, march(2))
+      "they were told" => log_call(ann.open_tab("/calls"))
+      else => {
+        _ = record_return(bo, priya)
+        scenes.set_car_status(meg, "L1", :off_road(march(2)))
+      }
+    }
+
+    // By then there's a car for the rest of the stay, or the stay is over.
+    day = each(4, 7)
+    scenarios.move_clock(24h * (day - 1))
+    _ = record_return(bo, priya) catch _ { [] }
+    scenes.set_car_status(meg, "L1", :in_service)
+    tab = ann.open_tab("/calls")
+    if cards(tab, "to-call")[1].starts_with("Good news") { log_call(tab) }
+    expect tab.is_visible("Pickup was due on Tue, Mar 2")
+    log_call(tab)
+    expect record(ann, grace).history[0].summary == "Spoke to them about the pickup that was due"
+
+    for address in ["/", "/today", "/calls", "/reservations", "/reservations/{grace}"] {
+      tab.visit(address)
+      shown = tab.screen().lower_ascii()
+      expect not ["didn't pick", "not picked", "missed", "no-show"].any(it => shown.contains(it))
+      has_badge = address.starts_with("/reservations") or (address == "/today" and day == 4)
+      expect tab.is_visible("Pickup passed") == has_badge
+    }
+  })
+}
+
 test "one customer's note isn't offered for the next" {
   play(() => {
     Team { ann, .. } = late_repair()
