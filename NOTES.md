@@ -63,6 +63,7 @@ The standbys:
 - The hand-over form names the days that lack a car, from today to the date that's entered. It still lists the keys, since an earlier date may work.
 - A manager who makes a reservation is its adviser, until they give it to someone who can sign in.
 - A customer who misses their pickup keeps the rest of their days. Once those have passed they hold no car, but stay on the call list until they're moved or canceled.
+- The book doesn't know whether there was a car on a past day, so it blames nobody for a missed pickup. The card says "Pickup was due on Wed, Mar 3", the standing is "Pickup passed", and a logged call reads "Spoke to them about the pickup that was due".
 - A car that's off the road past its expected date counts as away until a manager puts it back.
 - A return can be undone on the same day whenever the car is on the lot, even if it has been out again since.
 - A customer is on the call list if they have no car, are overdue, have missed their pickup, or were told that they had no car and now have one.

@@ -398,5 +398,5 @@ table summary_of(news: News, has_days_back: Bool) -> Str {
   :has_car_again | true  => "Told them that there's a car after all"
   :has_car_again | false => "Told them that there's a car"
   :overdue       | _     => "Spoke to them about the overdue car"
-  :missed_pickup | _     => "Spoke to them about the missed pickup"
+  :missed_pickup | _     => "Spoke to them about the pickup that was due"
 }

@@ -39,7 +39,7 @@ pub fn trouble(entry: Entry, today: Date) -> Text? {
       late = time.days_between(entry.stay.last, today).with_noun("day", "days")
       "{entry.car_tag else "The car"} is {late} overdue"
     }
-    :not_picked_up => "Didn't pick up on {dates.label(entry.stay.first)}"
+    :not_picked_up => "Pickup was due on {dates.label(entry.stay.first)}"
     else => none
   }
 }
