@@ -148,12 +148,6 @@ pub State is saved_state.Stored {
       and standby_phones.all_old_rows(before.standby_phones, phone => phone.owner == tx.user_id)
     tx.guard_rule("only its adviser or a manager changes a phone number", own_phones or is_manager)
 
-    are_from_managers = inviters.all().values().all(id => {
-      tx.members.get(id) is some(sender) and roles.is_manager(sender.role) and not sender.disabled
-    })
-
-    tx.guard_rule("an open invitation is from a manager who can sign in", are_from_managers)
-
     // ## The book
 
     stays_out = reservations.all_changes(
@@ -250,6 +244,14 @@ pub State is saved_state.Stored {
       are_for_other_dates,
     )
     proved require kept_other_dates
+
+    // ## The team
+
+    are_from_managers = inviters.all().values().all(id => {
+      tx.members.get(id) is some(sender) and roles.is_manager(sender.role) and not sender.disabled
+    })
+
+    tx.guard_rule("an open invitation is from a manager who can sign in", are_from_managers)
   }
 
   // These are also tested on the rows that a new release starts with.
