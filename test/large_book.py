@@ -88,6 +88,7 @@ def check_large_book():
     timed("call_list/record", seen=calls[0]["topic"], was_reached=True, note="")
 
     # One more late car costs one customer in each round, and its line names them all.
+    assert len(timed("lending/cost_of_delay", number=loans[-1], last=day(360))) == ROUNDS
     timed("lending/delay", seen=seen(loans[-1]), last=day(360), note="")
     assert call("lookup/one", number=loans[-1])["history"][0]["summary"].count("Kim (") == ROUNDS
 
@@ -104,7 +105,8 @@ def check_large_book():
     assert not timed("call_list/mine")["standbys"]
 
     # With the late cars back and ten more, the ten oldest are ready, and every day is full again.
-    for number in loans[: CARS // 2] + loans[-1:]:
+    assert len(timed("lending/record_return", seen=seen(loans[-1]))) == ROUNDS
+    for number in loans[: CARS // 2]:
         call("lending/record_return", seen=seen(number))
 
     for n in range(CARS, CARS + 10):
