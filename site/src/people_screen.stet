@@ -56,7 +56,9 @@ view PersonMenu(person: Person) {
         "Make a manager"
       </menus.MenuItem>
     }
-    <menus.MenuItem on.click={announce_ended(await Server.people.set_disabled(person.id, not person.is_disabled))}>
+    <menus.MenuItem
+      on.click={announce_ended(await Server.people.set_disabled(person.id, not person.is_disabled))}
+    >
       if person.is_disabled { "Enable" } else { "Disable" }
     </menus.MenuItem>
     if person.is_invited {
