@@ -2,7 +2,7 @@
 
 ## Open questions about the spec
 
-- **May a trade cost a third customer their car?** The ticket doesn't list that among the refusals. It happens when a customer who has no car trades with an older reservation, which then goes ahead of someone else on those days. It's refused, since a move never takes a car from another customer. So a customer who is short on any day can't trade at all, and has to be moved.
+- **Should an older book's open invitations end at once, if a manager was removed before it recorded senders?** Such a book can't say who sent them, or who was once a manager. They're left open until a manager is next disabled or demoted, or their week is up. So if you've removed one lately, withdraw any on Team that you don't know.
 
 ## Rules that must always hold
 

@@ -42,7 +42,7 @@ It shows these of the recount (src/recount.stet, forecast.stet and fairness.stet
 - If a reservation has a car on some day, so does every earlier one that wants that day. The coming days on which it has none are exactly those that the recount lists.
 - No day promises more cars than it has, and nobody goes without while one is spare.
 - Comparing two recounts, as a delay does, finds exactly the reservations that are short on a coming day when they weren't before.
-- For an overdue car, the delay form is sent exactly the reservations that are next in line for a car on some day from today to the new date (src/lending.stet). Those are the ones that would have had it. That the message and the history name the same customers is only tested.
+- For an overdue car, the delay form is sent exactly the reservations that are next in line for a car on some day from today to the new date (src/lending.stet). Those are the ones that would have had it. That the form isn't refused, and that the message and the history name the same customers, is only tested.
 
 Dates *work* if the customer would have a car on each day, and nobody else would lose one (`could_grant` in src/forecast.stet). It shows these of them (src/availability.stet and offers.stet):
 
