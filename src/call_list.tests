@@ -128,6 +128,31 @@ test "an overdue car and a missed pickup need a call each day until they're sett
   })
 }
 
+test "an overdue car's card says what to ask, and nothing is offered until it's answered"
+    with test_tabs {
+  play(() => {
+    (_, (ann, _), (bo, _)) = (manager_of(1), invited("Ann"), invited("Bo"))
+    _ = (lend(bo, "Priya", "L1", stay(1, 1)), reserve(ann, "Kim", stay(3, 5)))
+    scenarios.move_clock(48h)
+    tab = bo.open_tab("/calls")
+    expect tab.texts(css("#to-call .trouble")) == ["L1 is 2 days overdue"]
+    expect tab.is_visible(
+      "Ask when it will be back, and record that as a delay. Until then, nobody else can count on it."
+    )
+    tab.click("Log call to Priya")
+    expect tab.texts(css("dialog p")) == ["What it was about: L1 is 2 days overdue"]
+    tab.click("I told them")
+    tab.click("Save")
+    expect tab.texts(css("section :is(h2, h3)")) == ["Told, but not settled", "Priya"]
+
+    anns = ann.open_tab("/calls")
+    expect anns.texts(css(".case .offers p"))
+      == ["No other dates would work until a car comes back, or is given a date when it will."]
+    anns.click("Hand over to Kim")
+    expect anns.is_visible("There are none. Record a return first.")
+  })
+}
+
 test "a customer who has agreed to new dates isn't called again" {
   play(() => {
     meg = manager_of(1)

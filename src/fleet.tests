@@ -76,6 +76,29 @@ test "that form names those whom a car that's past its date leaves short" with t
   })
 }
 
+test "a car that's past its date is shown as late, and may be left with no date" with test_tabs {
+  play(() => {
+    (meg, (ann, _)) = (manager_of(1), invited("Ann"))
+    _ = reserve(ann, "Kim", stay(4, 5))
+    set_car_status(meg, "L1", :off_road(march(2)))
+    tab = meg.open_tab("/fleet")
+    expect tab.is_visible("Through Tue, Mar 2")
+    move_clock(48h)
+    wait(1m)  // An open screen follows the date once a minute.
+    expect tab.is_visible("Was expected back after Tue, Mar 2")
+
+    tab.click("Change L1")
+    tab.click("Change its date")
+    tab.type("Last day off the road", "")
+    tab.click("Take it off")
+    expect tab.is_visible("L1 is off the road. That leaves Kim without a car.")
+    expect tab.is_visible("Until further notice")
+    tab.click("Change L1")
+    tab.click("Put back in service")
+    expect tab.is_visible("L1 is back in service.")
+  })
+}
+
 test "that form doesn't undo a date that another manager has just saved" with test_tabs {
   play(() => {
     meg = manager_of(1)

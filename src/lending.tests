@@ -4,6 +4,7 @@ import ../share/dates { march, stay }
 import ./main { play }
 import ./people { invited }
 import ./scenes { manager_of, record, reserve, set_car_status }
+import ./standing_by { full_week, Team }
 
 with scenarios
 
@@ -113,6 +114,31 @@ test "a return can be undone that day, unless the car has gone out again" {
     _ = scenes.record_return(meg, lee)
     wait(24h)
     expect scenes.undo_return(meg, lee) fails e and e.message.contains("on the same day")
+  })
+}
+
+test "an undone return says whom it leaves short, and a refused one says why" with test_tabs {
+  play(() => {
+    Team { ann, bo, .. } = full_week()
+    expect scenes.delay(bo, 1001, march(6)) fails e
+      and e.message == "The car is already due back that day."
+    _ = scenes.record_return(bo, 1001)
+    kim = reserve(ann, "Kim", stay(1, 2))
+    tab = bo.open_tab("/reservations/1001")
+    tab.click("Undo return from Priya")
+    expect tab.is_visible("The car is out again. That leaves Kim without a car.")
+    expect tab.texts(css(".history p"))[0] == "Undid the return. That left Kim (1002) short"
+
+    _ = scenes.record_return(bo, 1001)
+    if each(true, false) {
+      scenes.hand_over(ann, kim, "L1", march(2))
+      expect scenes.undo_return(bo, 1001) fails e
+        and e.message == "That car has left the lot since, so its return can't be undone."
+    } else {
+      move_clock(24h)
+      expect scenes.undo_return(bo, 1001) fails e
+        and e.message == "A return can only be undone on the same day."
+    }
   })
 }
 

@@ -1,8 +1,11 @@
 import test_tabs { css }
 import server/scenarios
+import ../share/dates { stay }
 import ./lookup
 import ./main { play }
 import ./sample { busy_week }
+import ./scenes
+import ./standing_by { kim_on_standby, Team }
 
 with scenarios
 
@@ -29,5 +32,27 @@ test "reservations can be filtered, sorted and paged" {
     expect short.rows.map(it => it.number) == [1008, 1007]
     second = meg.send(Server.lookup.search(Query { sort: "last", page: 2, page_size: 3 }))
     expect second.total == 10 and second.rows.map(it => it.number) == [1007, 1006, 1003]
+  })
+}
+
+test "each search matches all of its words, in any order, against its own fields" with test_tabs {
+  set_time_limit(2m)
+  (search, is_on_standby, is_in_trade_form) =
+    each(("sienna kim", true, false), ("#1002", false, true), ("kim 1002", false, true))
+  play(() => {
+    Team { ann, .. } = kim_on_standby()
+    tab = ann.open_tab("/reservations/{scenes.reserve(ann, "Ida", stay(11, 12))}")
+    tab.click("Trade dates")
+    tab.type("Trade with", search)
+    expect tab.texts(css("[role=option] span")) == if is_in_trade_form { ["Kim #1002"] } else { [] }
+
+    tab.visit("/reservations")
+    tab.type(css("input[type=search]"), search)
+    scenarios.wait(2s)
+    expect tab.texts(css("td a")) == ["Kim"]
+    tab.visit("/standbys")
+    tab.type(css("input[type=search]"), search)
+    scenarios.wait(2s)
+    expect tab.texts(css("td a")) == if is_on_standby { ["Kim"] } else { [] }
   })
 }

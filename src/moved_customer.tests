@@ -5,7 +5,7 @@ import ../share/dates { march, stay }
 import ./main { play }
 import ./people { invited }
 import ./scenes { record, reserve, stand_by, stand_by_for, standby, standbys }
-import ./standing_by { full_week, priya, Team }
+import ./standing_by { full_week, kim_on_standby, priya, Team }
 
 with scenarios
 
@@ -122,6 +122,26 @@ test "a standby ends with what happens to its reservation, unless it has already
       == if change == "replace" { ["Hal", "Kim"] } else { ["Hal"] }
     expect record(bo, kim).history.count(it => it.summary.starts_with("Ended"))
       == Int(not has_lapsed)
+  })
+}
+
+test "withdrawing a standby that ended with its reservation is refused, with the reason" {
+  change = each("cancel", "hand over", "move")
+  play(() => {
+    Team { ann, bo, .. } = kim_on_standby()
+    _ = scenes.record_return(bo, priya)
+    match change {
+      "cancel" => scenes.cancel(ann, kim)
+      "hand over" => scenes.hand_over(ann, kim, "L1", march(2))
+      else => scenes.move(ann, kim, stay(3, 5))
+    }
+
+    expect scenes.withdraw(ann, kims_standby) fails e
+      and e.message == match change {
+        "cancel" => "This standby ended when its reservation was canceled."
+        "hand over" => "This standby ended when the customer's car was handed over."
+        else => "This standby ended when its reservation was moved to those dates."
+      }
   })
 }
 

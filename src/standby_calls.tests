@@ -6,7 +6,7 @@ import ./main { play }
 import ./people
 import ./people { id_of }
 import ./scenes { record, record_return, reserve, stand_by, standby, standbys }
-import ./standing_by { full_week, priya, Team }
+import ./standing_by { full_week, kim_on_standby, priya, Team }
 
 with scenarios, test_tabs
 
@@ -123,5 +123,28 @@ test "a customer may have a card for their standby and another for their reserva
     tab.click("I told them")
     tab.click("Save")
     expect to_call(tab).size == 2 and badge(tab) == ["1"]
+  })
+}
+
+test "a card and its form say whether booking moves the customer, or adds them to the line" {
+  play(() => {
+    Team { ann, bo, .. } = kim_on_standby()
+    _ = (stand_by(ann, "Hal", stay(2, 2)), record_return(bo, priya))
+    tab = ann.open_tab("/calls")
+    expect tab.texts(css("#to-call h3")) == ["Hal", "Kim"]
+    moves = "They're reserved for Mon, Mar 8 – Tue, Mar 9, and booking would move them."
+    expect tab.texts(css(".case")).map(card => card.contains(moves)) == [false, true]
+
+    tab.click("Book Kim")
+    expect tab.texts(css("dialog p")) == [
+      "This gives up Mon, Mar 8 – Tue, Mar 9, so agree it with them first. They keep their place in line.",
+    ]
+    tab.click("Book it")
+    expect tab.is_visible("The standby is booked, as reservation 1002.")
+
+    tab.click("Book Hal")
+    expect tab.texts(css("dialog p")) == ["They'll get a reservation, at the back of the line."]
+    tab.click("Book it")
+    expect tab.is_visible("The standby is booked, as reservation 1003.")
   })
 }

@@ -1,4 +1,5 @@
-// Correcting the details of a customer who is on standby, and giving them to another adviser.
+// The details of a customer who is on standby: showing them, correcting them, and giving the
+// customer to another adviser.
 import calls { Edit }
 import test_tabs { css }
 import server/scenarios
@@ -9,9 +10,61 @@ import ./main { play }
 import ./people
 import ./people { id_of }
 import ./scenes { contact, record, record_return, seen_standby, stand_by, standby, standbys }
-import ./standing_by { full_week, priya, Team }
+import ./standing_by { full_week, kim_on_standby, priya, Team }
 
 with scenarios, test_tabs
+
+test "a reservation and its standby show the same customer, and each user their own buttons" {
+  play(() => {
+    Team { meg, ann, bo } = kim_on_standby()
+    pages: List<(Str, List<Text>, List<Text>)> = [
+      (
+        "/reservations/1002",
+        ["Pickup", "Due back", "On standby for"],
+        ["Mon, Mar 8, 2027", "Tue, Mar 9, 2027", "Wed, Mar 3 – Fri, Mar 5"],
+      ),
+      (
+        "/standbys/1",
+        ["Pickup", "Return", "Reservation"],
+        ["Wed, Mar 3, 2027", "Fri, Mar 5, 2027", "#1002 · Mon, Mar 8 – Tue, Mar 9"],
+      ),
+    ]
+
+    for (address, labels, facts) in pages {
+      tab = bo.open_tab(address)
+      expect tab.texts(css(".facts dt")) == labels + ["Adviser", "Their vehicle"]
+      expect tab.texts(css(".facts dd")) == facts + ["Ann", "Sienna"]
+      expect tab.count(css("section button")) == 0
+
+      for (user, is_manager) in [(ann, false), (meg, true)] {
+        own = user.open_tab(address)
+        expect own.texts(css(".facts dt")) == labels + ["Adviser", "Their vehicle", "Phone"]
+        expect own.texts(css(".facts dd")) == facts + ["Ann", "Sienna", "555-0100"]
+        expect own.is_visible("Edit details") and own.is_visible("Change adviser") == is_manager
+      }
+    }
+  })
+}
+
+test "a reservation and a standby refuse the same phone, and get the same line for a correction" {
+  play(() => {
+    Team { ann, .. } = kim_on_standby()
+    hal = stand_by(ann, "Hal", stay(2, 2))
+    tab = ann.open_tab(each<Text>("/reservations/1002", "/standbys/{hal}"))
+    earlier = tab.texts(css(".history p"))
+    tab.click("Edit details")
+    tab.type("Phone", "555-01")
+    tab.click("Save")
+    expect tab.is_visible("Enter a phone number of 7 digits or more, in up to 40 characters.")
+
+    tab.type("Phone", "555-0142")
+    tab.type("Repair order", "RO 7")
+    tab.click("Save")
+    lines = tab.texts(css(".history p"))
+    expect lines[0] == "Changed the repair order from nothing to “RO 7”, and the phone number"
+    expect lines[1..] == earlier and tab.is_visible("555-0142")
+  })
+}
 
 test "a standby is corrected and given away as a reservation is, and with it if it has one" {
   set_time_limit(2m)
