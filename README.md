@@ -35,7 +35,7 @@ NOTES.md has the rules, and the questions that the brief leaves open.
 - A reservation is only given a standby while it's waiting, and for other dates. That ends when it's canceled, handed over or moved to those dates.
 - Every change to a reservation or a standby adds a line to a history, which is never rewritten. A standby's lapse has no line. That a change of phone number gets one is only tested.
 
-It shows these of the recount (src/recount.stet, forecast.stet and fairness.stet):
+It shows these of the recount (src/recount.stet, forecast.stet and proofs/fairness.stet):
 
 - It counts each saved car once, and each waiting reservation once, in the order that they were made.
 - A car on the lot is counted on every day. One that's out or off the road isn't counted until the day after it's due back. One that's overdue, retired or has no date isn't counted on any day.
@@ -56,7 +56,7 @@ It shows these of a trade (src/trading.stet):
 - Afterward both have a car on each of their coming days. The check for cars refuses exactly the trades after which one of them wouldn't, or someone else would be newly short.
 - It ends a standby for the very dates that its reservation gets, and changes no other.
 
-It shows these of the standbys (src/readiness.stet, recount.stet and fairness.stet):
+It shows these of the standbys (src/readiness.stet, recount.stet and proofs/fairness.stet):
 
 - Each saved standby that hasn't ended or lapsed is judged once, oldest first.
 - A standby lacks a day exactly when the customer doesn't already have a car for it, and the older ready standbys leave none to spare. It's ready if it lacks no day.
@@ -104,7 +104,7 @@ src/long_runs.tests takes 640 runs of 60 random steps on both the server and a p
 
 ## Reading the code
 
-src/ is the server, site/ is the page, and share/ is what both use. Start with src/forecast.stet, which is the recount, and then src/readiness.stet, src/state.stet and src/access.stet. src/fairness.stet, src/granting.stet and src/proofs/ hold only proofs. To see the screens with data in them:
+src/ is the server, site/ is the page, and share/ is what both use. Start with src/forecast.stet, which is the recount, and then src/readiness.stet, src/state.stet and src/access.stet. src/proofs/ holds only proofs. To see the screens with data in them:
 
     echo 'busy_week().0.open_tab("/").screenshot("board")' | stet eval src/main.stet
 

@@ -13,8 +13,8 @@ import server/http
 import server/private_rows
 import server/saved_state
 import ./access
-import ./fairness  // so that its claims are proved
 import ./people
+import ./proofs/fairness  // so that its claims are proved
 import ./routes
 import ./state { database }
 

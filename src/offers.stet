@@ -4,6 +4,8 @@ import ../share/dates { max_days_ahead, Weekday }
 import ./calendar { OpenDays }
 import ./forecast { Forecast, Request, Span }
 
+part proofs/offers
+
 const days_searched = max_days_ahead + 1  // Today counts too.
 
 // What a query's searches share, so that each day of the coming year is only counted once. Its
@@ -49,21 +51,6 @@ pub fn Openings.search(self, wanted: Request) -> Search {
 // Day 0 was a Thursday.
 fn Search.is_open(self, day: DayNumber) -> Bool {
   @open_days.has(Weekday.all[(day + 3).floor_mod(7)])
-}
-
-// Whether a stay of the wanted length could begin on `first`.
-spec fn Search.would_work(self, first: Int) -> Bool {
-  last = first + (@wanted.span.last - @wanted.span.first)
-  DayNumber.of(first) is some(pickup)
-    and DayNumber.of(last) is some(due)
-    and @today <= pickup
-    and due <= @today + max_days_ahead
-    and @is_open(pickup)
-    and @is_open(due)
-    and @book.could_grant(Request {
-      number: @wanted.number,
-      span: Span { first: pickup, last: due },
-    })
 }
 
 fn Search.starting(self, first: Int) -> Span? {
@@ -121,19 +108,6 @@ pub fn Search.later(self) -> Span? {
   }
 
   none
-}
-
-// Whether these are some of the wanted days, and the customer could have a car for just those.
-spec fn Search.part_would_work(self, part: Span) -> Bool {
-  max(@today, @wanted.span.first) <= part.first <= part.last <= @wanted.span.last
-    and @is_open(part.first)
-    and @is_open(part.last)
-    and @book.could_grant(Request { number: @wanted.number, span: part })
-}
-
-spec fn is_as_good(best: Span, other: Span) -> Bool {
-  extra_days = (best.last - best.first) - (other.last - other.first)
-  extra_days > 0 or (extra_days == 0 and best.first <= other.first)
 }
 
 // The longest run of the wanted days that has a car. Of two that tie, it's the earlier.

@@ -7,7 +7,7 @@ import server/saved_state { Tx }
 import server/store
 import ./calendar { Calendar }
 import ./car { Car, CarIndexes }
-import ./granting
+import ./proofs/granting
 import ./recount
 import ./reservation { Event, Phone, Reservation, ReservationIndexes }
 import ./roles { Role }

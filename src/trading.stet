@@ -7,7 +7,7 @@ import ../share/dates { Stay }
 import ./access
 import ./entry { Version }
 import ./forecast { Forecast, Request }
-import ./granting
+import ./proofs/granting
 import ./recount
 import ./reservation { Reservation }
 import ./reserving

@@ -1,7 +1,7 @@
 // What the recount promises to customers. `stet prove` shows these for every fleet and every book.
 import time { DayNumber }
-import ./forecast { ahead_of, Forecast, is_in_order, Request, rivals_of }
-import ./readiness { is_judged, needs_a_spare, Prospect, spares_needed }
+import ../forecast { ahead_of, Forecast, is_in_order, Request, rivals_of }
+import ../readiness { is_judged, needs_a_spare, Prospect, spares_needed }
 
 // If a reservation has a car on some day, so does every earlier one that wants that day.
 pub proof fn shortages_fall_on_the_newest(

@@ -2,9 +2,9 @@
 // The rule in state.stet is proved from this.
 import time { Date, DayNumber }
 import ./fairness
-import ./forecast { ahead_of, Forecast, Request }
-import ./recount
-import ./state { State }
+import ../forecast { ahead_of, Forecast, Request }
+import ../recount
+import ../state { State }
 
 // Whether all that has changed is that this reservation has taken days that could be granted.
 pub spec fn is_grant(before: State, after: State, earlier: Forecast, number: Int) -> Bool {
