@@ -6,6 +6,7 @@ import extra/text_order
 import server/backend { Now, Staff, Tx, User }
 import ./calendar
 import ./car { Car, Details, Status }
+import ./impact
 import ./recount
 import ./state { State }
 
@@ -52,13 +53,17 @@ export mutation set_status(
 
   seen.check_unchanged(Loaner(db, id, saved))
   if status is :off_road(some(date)) { calendar.check_upcoming(date, today, "through") }
-  var earlier = recount.of(db, today)
-  if saved.status is :off_road(some(due)) and status is :off_road(_) {
-    earlier = earlier.if_on_time(due.day_number())
+
+  // Keeping a car off the road is a delay, so if it's late, the message names everyone whom that
+  // leaves short. Putting it back or retiring it gives no new date.
+  was_due: Date? = match (saved.status, status) {
+    (:off_road(through), :off_road(_)) => through
+    else => none
   }
 
-  db.cars.put(id, Car { ..saved, status })
-  recount.customer_names(db, recount.of(db, today).worse_off_than(earlier))
+  changed = Car { ..saved, status }
+  effect = impact.of_change(edit db, today, it => it.cars.put(id, changed), was_due: was_due)
+  effect.losers(db).map(it => it.name)
 }
 
 pub fn find(db: State, id: Str) -> Car {

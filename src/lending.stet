@@ -10,6 +10,7 @@ import ./entry { Entry, Version }
 import ./fleet
 import ./forecast { Forecast, Request }
 import ./history
+import ./impact { Gain }
 import ./recount
 import ./reservation { Note, Reservation, Return }
 import ./reserving
@@ -60,10 +61,9 @@ export mutation delay(
     fail calls.invalid("The car is already due back that day.", field: "last")
   }
 
-  earlier = recount.of(db, today).if_on_time(saved.stay.last.day_number())
   delayed = Reservation { ..saved, stay: saved.stay.ending(last) }
   summary = "Now due back {dates.label(last)}, instead of {dates.label(saved.stay.last)}"
-  save_with_its_cost(edit db, tx, earlier, number, delayed, summary, note)
+  save_with_its_cost(edit db, tx, number, delayed, summary, note, was_due: saved.stay.last)
 }
 
 // The reservations that would lose a day if this one's car came back on `last`, as they'd be then.
@@ -94,9 +94,6 @@ export query cost_of_delay(
   entries_of(db, user, delayed, delayed.worse_off_than(book.if_on_time(due)))
 }
 
-// A customer who gains a day, and the coming days on which they still have no car.
-pub data Gain { name: Text, lacking: List<Date> }
-
 // Whoever is handed the keys may record this.
 export mutation record_return(
   user: User,
@@ -109,12 +106,11 @@ export mutation record_return(
   :out(car_id) = saved.stage else fail calls.invalid(saved.stage.explanation())
   entry.check_unchanged(db, seen)
 
-  earlier = recount.of(db, today)
   returned = Reservation { ..saved, stage: :returned(Return { car_id, date: today }) }
-  history.save(edit db, tx, number, returned, "Returned {fleet.find(db, car_id).details.tag}")
-  later = recount.of(db, today)
-  entries_of(db, user, later, earlier.worse_off_than(later))
-    .map(it => Gain { name: it.customer.name, lacking: it.short_days })
+  summary = "Returned {fleet.find(db, car_id).details.tag}"
+  effect =
+    impact.of_change(edit db, today, it => history.save(edit it, tx, number, returned, summary))
+  effect.gains(db)
 }
 
 // For a return that was recorded by mistake. It returns the names of those who are left short.
@@ -136,31 +132,29 @@ export mutation undo_return(
     fail calls.invalid("That car has left the lot since, so its return can't be undone.")
   }
 
-  earlier = recount.of(db, today)
   out_again = Reservation { ..saved, stage: :out(back.car_id) }
-  save_with_its_cost(edit db, tx, earlier, number, out_again, "Undid the return")
+  save_with_its_cost(edit db, tx, number, out_again, "Undid the return")
 }
 
-// Saves a change that may leave customers short on days when they aren't in `earlier`. Its line
-// names them, and it returns their names.
+// Saves a change that may leave customers short. Its line names them, and it returns their names.
+// `was_due` is as for `impact.of_change`.
 fn save_with_its_cost(
   edit db: State,
   tx: Tx,
-  earlier: Forecast,
   number: Int,
-  take changed: Reservation,
+  changed: Reservation,
   summary: Str,
   note: Note = "",
+  was_due: Date? = none,
 ) -> List<Text> {
-  db.reservations.put(number, changed)
-  losers = recount.of(db, db.calendar.date_at(tx.now)).worse_off_than(earlier)
-  named = losers.filter_map(it => {
-    db.reservations.get(it.number).map(loser => Text("{loser.customer.name} ({it.number})"))
-  })
-
+  today = db.calendar.date_at(tx.now)
+  effect =
+    impact.of_change(edit db, today, it => it.reservations.put(number, changed), was_due: was_due)
+  losers = effect.losers(db)
+  named = losers.map(it => Text("{it.name} ({it.number})"))
   cost: Text = if named.is_empty() { "" } else { ". That left {named.join(", ")} short" }
   history.add_line(edit db, tx, number, "{summary}{cost}", note)
-  recount.customer_names(db, losers)
+  losers.map(it => it.name)
 }
 
 fn entries_of(db: State, user: User, book: Forecast, requests: [Request]) -> List<Entry> {

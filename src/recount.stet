@@ -175,10 +175,6 @@ pub spec fn waiting_request(db: State, number: Int) -> Request? {
   if saved.stage is :reserved { request(number, saved.stay) } else { none }
 }
 
-pub fn customer_names(db: State, requests: [Request]) -> List<Text> {
-  requests.filter_map(it => db.reservations.get(it.number)?.customer.name)
-}
-
 // The reservation that has this car out, and its number.
 pub fn loan_of(db: State, car_id: Str) -> (Int, Reservation)? {
   db.reservations.find(it => it.car, car_id)

@@ -8,7 +8,8 @@ import ./account { signed_in }
 import ./car { Details, Status }
 import ./entry { Version }
 import ./fleet { Loaner }
-import ./lending { Gain }
+import ./impact { Gain }
+import ./lending
 import ./lookup { Record }
 import ./reservation { Customer, Phone }
 import ./reserving { Contact }

@@ -4,7 +4,7 @@ import time { Date }
 import widgets/toasts
 import ../../share/dates
 import ../../src/entry { Entry }
-import ../../src/lending { Gain }
+import ../../src/impact { Gain }
 
 // Says that something was saved. If it left customers short, the toast stays until it's dismissed.
 pub fn announce(news: Str, left_short: [Text]) {
