@@ -1,6 +1,5 @@
 // Finding reservations.
 import fields
-import text_search
 import time { Date }
 import extra/data_table { Query, ServerPage }
 import extra/text_order
@@ -12,6 +11,7 @@ import ./entry { Entry }
 import ./history { HistoryLine }
 import ./recount
 import ./reservation { Phone }
+import ./searching
 import ./state { State }
 
 // `phone` is none for someone who may not see it.
@@ -56,7 +56,9 @@ export query search(user: User, db: State, now: Now, query: Query) -> ServerPage
   var found =
     db.reservations.all().map(row => Listed(Entry(db, user, book, row.key(), row.value())))
   if not standings.is_empty() { found.retain(row => standings.has(row.standing.name)) }
-  if not words.is_empty() { found.retain(row => row.has_words(words)) }
+  if not words.is_empty() {
+    found.retain(row => searching.has_words(row.searched_text(), words))
+  }
 
   order = query.order("-number")
   match order.field {
@@ -87,7 +89,6 @@ fn Listed.new(shown: Entry) -> Listed {
   }
 }
 
-fn Listed.has_words(self, words: [Text]) -> Bool {
-  text: Text = "#{@number} {@customer} {@vehicle} {@repair_order} {@car_tag} {@adviser}"
-  words.all(word => text_search.contains(text, word))
+fn Listed.searched_text(self) -> Text {
+  "#{@number} {@customer} {@vehicle} {@repair_order} {@car_tag} {@adviser}"
 }

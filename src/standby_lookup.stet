@@ -1,5 +1,4 @@
 // Finding standbys.
-import text_search
 import time { Date }
 import extra/data_table { Query, ServerPage }
 import server/backend { Now, User }
@@ -8,6 +7,7 @@ import ./account
 import ./history { HistoryLine }
 import ./recount
 import ./reservation { Phone }
+import ./searching
 import ./standby { Standby }
 import ./standby_entry { StandbyEntry }
 import ./state { State }
@@ -35,7 +35,8 @@ export query one(user: User, db: State, now: Now, id: Int) -> StandbyRecord {
 export query search(user: User, db: State, now: Now, query: Query) -> ServerPage<StandbyEntry> {
   (words, today) = (query.search_words(), db.calendar.date_at(now))
   found = query.page_of(db.standbys.all().to_list().filter(((_, saved)) => {
-    if words.is_empty() { saved.ending_by(today) is none } else { has_words(db, saved, words) }
+    if words.is_empty() { return saved.ending_by(today) is none }
+    searching.has_words(searched_text(db, saved), words)
   }))
 
   book = recount.of(db, today)
@@ -47,9 +48,8 @@ export query search(user: User, db: State, now: Now, query: Query) -> ServerPage
   }
 }
 
-fn has_words(db: State, saved: Standby, words: [Text]) -> Bool {
+fn searched_text(db: State, saved: Standby) -> Text {
   party = db.party_of(saved)
   (customer, adviser) = (party.customer, account.name_of(db, party.adviser_id))
-  text: Text = "{customer.name} {customer.vehicle} {customer.repair_order} {adviser}"
-  words.all(word => text_search.contains(text, word))
+  "{customer.name} {customer.vehicle} {customer.repair_order} {adviser}"
 }

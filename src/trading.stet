@@ -1,6 +1,5 @@
 // Two customers trading dates, which counts as a move of each.
 import calls { CallError, Seen }
-import text_search
 import time { Date, DayNumber }
 import server/backend { Tx, User }
 import ../share/dates { Stay }
@@ -11,6 +10,7 @@ import ./proofs/granting
 import ./recount
 import ./reservation { Reservation }
 import ./reserving
+import ./searching
 import ./standby { Standby }
 import ./standing_by
 import ./state { State }
@@ -24,13 +24,13 @@ const max_listed = 50  // Typing more finds the rest.
 
 // The other waiting reservations that the user may move, by their pickup day.
 export query partners(user: User, db: State, number: Int, search: Text) -> List<Partner> {
+  words = search.words().list().map(word => Text(word))
   var found = List<Partner>()
   for other_number, other in recount.open_reservations(db) {
-    label: Text = "{other.customer.name} #{other_number}"
     if other_number != number
         and other.stage is :reserved
         and access.may_change(user, other.adviser_id)
-        and search.words().all(word => text_search.contains(label, word)) {
+        and searching.has_words("{other.customer.name} #{other_number}", words) {
       found.push(Partner { number: other_number, name: other.customer.name, stay: other.stay })
     }
   }
