@@ -1,13 +1,11 @@
 // One reservation, with its history.
-import locale
 import ../../share/dates
 import ../../src/account
-import ../../src/history { HistoryLine }
-import ../../src/lookup { Record }
-import ../../src/reserving { Contact }
-import ./customer_forms { CorrectButton, ReassignButton }
+import ../../src/lookup
+import ./customer_details { DetailsAndHistory, Fact }
+import ./customer_forms { ReassignButton }
 import ./entry_actions { CancelButton, EntryActions }
-import ./entry_parts { MoveOffers, PhoneLink, StandingBadge }
+import ./entry_parts { MoveOffers, StandingBadge }
 import ./layout { Shell }
 import ./trade_form { TradeButton }
 import ./wording
@@ -37,33 +35,16 @@ view ReservationScreen(number: Int) at "/reservations/{number}" in Shell {
       }
     </div>
   }
-  <div class="columns">
-    <section>
-      <header>
-        <h2>"Details"</h2>
-        <div class="row">
-          if @me.is_manager { <ReassignButton entry={@entry}/> }
-          if @record.phone is some(phone) {
-            <CorrectButton
-              home={:reservation(number)}
-              contact={Contact { customer: @entry.customer, phone }}
-            />
-          }
-        </div>
-      </header>
-      <Facts record={@record}/>
-    </section>
-    <section>
-      <header><h2>"History"</h2></header>
-      <History lines={@record.history}/>
-    </section>
-  </div>
-}
-
-view Facts(record: Record) {
-  live entry = record.entry
-
-  <dl class="facts">
+  <DetailsAndHistory
+    home={:reservation(number)}
+    customer={@entry.customer}
+    adviser={@entry.adviser}
+    phone={@record.phone}
+    lines={@record.history}
+  >
+    view reassign_button() {
+      if @me.is_manager { <ReassignButton entry={@entry}/> }
+    }
     <Fact label="Pickup" text={dates.label_with_year(@entry.stay.first)}/>
     <Fact
       label={if @entry.standing is :returned { "Returned" } else { "Due back" }}
@@ -75,29 +56,5 @@ view Facts(record: Record) {
       </div>
     }
     <Fact label="Loaner" text={@entry.car_tag else ""}/>
-    <Fact label="Adviser" text={@entry.adviser}/>
-    <Fact label="Their vehicle" text={@entry.customer.vehicle}/>
-    <Fact label="Repair order" text={@entry.customer.repair_order}/>
-    if record.phone is some(phone) {
-      <div><dt>"Phone"</dt><dd><PhoneLink phone={phone}/></dd></div>
-    }
-  </dl>
-}
-
-pub view Fact(label: Str, text: Str) {
-  if not text.is_blank() { <div><dt>{label}</dt><dd>{text}</dd></div> }
-}
-
-pub view History(lines: [HistoryLine]) {
-  <ul class="list history">
-    for i, line in lines key i {
-      <li>
-        <div>
-          <p>{line.summary}</p>
-          if not line.note.is_blank() { <q>{line.note}</q> }
-          <small>"{line.author} · {locale.date_time(line.at)}"</small>
-        </div>
-      </li>
-    }
-  </ul>
+  </DetailsAndHistory>
 }
