@@ -111,7 +111,7 @@ fn give_dates(
 ) {
   proved require db.reservations.row(number) == saved and saved.stay != giver.stay
 
-  // The rules in state.stet are too large to prove of a whole trade without this summary of a half.
+  // The store's rules are too large to prove of a whole trade without this summary of a half.
   claim identical(db, State {
     ..old db,
     reservations: db.reservations,

@@ -1,5 +1,5 @@
 // Why a reservation, a move or a departure leaves nobody newly short, once `check_fits` has passed.
-// The rule in state.stet is proved from this.
+// The rule in rules/book.stet is proved from this.
 import time { Date, DayNumber }
 import ./fairness
 import ../forecast { ahead_of, Forecast, Request }
