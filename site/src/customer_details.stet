@@ -4,7 +4,7 @@ import ../../src/history { HistoryLine }
 import ../../src/reservation { Customer, Phone }
 import ../../src/reserving { Contact }
 import ./customer_forms { CorrectButton, Home }
-import ./entry_parts { PhoneLink }
+import ./phone_link { PhoneLink }
 
 // `children` are the screen's own facts, which come first. `phone` is none for someone who may
 // neither see nor correct it.

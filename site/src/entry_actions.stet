@@ -8,12 +8,12 @@ import ../../src/entry { Entry, Version }
 import ../../src/lending
 import ../../src/reserving
 import ../../src/standing_by
+import ./announcing { announce, announce_return }
 import ./layout { FormButtons, FormDialog }
 import ./lending_forms { DelayDialog, HandOverDialog }
 import ./stay_fields {
   GivenUpField, offers_standby, ReplacementNote, StandbyButton, StayFields, Typed,
 }
-import ./wording
 
 type OpenForm = closed | move | hand_over | delay
 
@@ -32,11 +32,11 @@ pub view EntryActions(entry: Entry, today: Date) {
       return
     }
 
-    wording.announce_return(tag, await Server.lending.record_return(@decision.seen))
+    announce_return(tag, await Server.lending.record_return(@decision.seen))
   }
 
   fn undo_return() {
-    wording.announce("The car is out again.", await Server.lending.undo_return(@decision.seen))
+    announce("The car is out again.", await Server.lending.undo_return(@decision.seen))
   }
 
   <div class="row actions">

@@ -7,8 +7,8 @@ import widgets/dialog
 import widgets/menus
 import ../../src/car { Details, Status }
 import ../../src/fleet { Loaner }
+import ./announcing { announce }
 import ./layout { Field, FormButtons, FormDialog }
-import ./wording
 
 pub view AddCarDialog(on.close) {
   var draft = Draft<Details>.blank()
@@ -67,7 +67,7 @@ pub view CarMenu(loaner: Loaner) {
   var is_taking_off = false
 
   fn set_status(status: Status, news: Text) {
-    wording.announce(news, await Server.fleet.set_status(@decision.seen, status))
+    announce(news, await Server.fleet.set_status(@decision.seen, status))
   }
 
   fn take_off_road(through: Date?) {

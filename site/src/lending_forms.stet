@@ -6,6 +6,7 @@ import ../../share/dates { Stay }
 import ../../src/entry { Entry, Version }
 import ../../src/fleet
 import ../../src/lending
+import ./announcing { announce }
 import ./layout { Field, FormButtons, FormDialog }
 import ./stay_fields { Verdict }
 import ./wording
@@ -63,7 +64,7 @@ pub view DelayDialog(entry: Entry, today: Date, seen: Seen<Version>, on.close) {
   <FormDialog title="New return date for {entry.customer.name}" on.close={on.close()}>
     <form
       on.submit={
-        wording.announce("The new date is recorded.", await Server.lending.delay(seen, form))
+        announce("The new date is recorded.", await Server.lending.delay(seen, form))
         on.close()
       }
     >
