@@ -189,6 +189,20 @@ test "each way of moving a customer who has no car offers a standby" with test_t
   })
 }
 
+test "the box starts unticked each time that a move's form opens" with test_tabs {
+  (opener, closer) =
+    each(("Change dates for Kim", "Close"), ("Later: Wed, Mar 10 – Thu, Mar 11", "Not yet"))
+  play(() => {
+    tab = kim_is_short().ann.open_tab("/calls")
+    for _ in 0..2 {
+      tab.click(opener)
+      expect not tab.is_checked(keeps_first_dates)
+      tab.click(keeps_first_dates)
+      tab.click(closer)
+    }
+  })
+}
+
 test "none is offered to a customer who has a car, or whose pickup day has passed" with test_tabs {
   play(() => {
     Team { ann, bo, .. } = kim_is_short()

@@ -5,8 +5,9 @@ import ../../share/dates
 import ../../src/account
 import ../../src/board { Board }
 import ../../src/fleet { Loaner }
-import ./entry_parts { CaseHeading, MoveOffers }
+import ./entry_parts { CaseHeading }
 import ./layout { Shell }
+import ./move_forms { MoveOffers }
 import ./timeline { Timeline }
 import ./wording
 

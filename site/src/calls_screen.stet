@@ -8,8 +8,9 @@ import ../../src/call_list { Call, CallList }
 import ../../src/standby_entry { StandbyEntry }
 import ./call_cards { Card }
 import ./entry_actions { EntryActions }
-import ./entry_parts { CaseHeading, LatestLine, MoveOffers, PhoneLine }
+import ./entry_parts { CaseHeading, LatestLine, PhoneLine }
 import ./layout { Field, FormButtons, FormDialog, Shell }
+import ./move_forms { MoveOffers }
 import ./standby_calls { NoAnswerDialog, StandbyCard }
 import ./wording
 

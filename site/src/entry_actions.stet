@@ -1,19 +1,13 @@
 // The buttons for what can happen next to a reservation.
-import calls { Seen }
+import calls
 import time { Date }
 import widgets/dialog
-import widgets/toasts
-import ../../share/dates { Stay }
-import ../../src/entry { Entry, Version }
+import ../../src/entry { Entry }
 import ../../src/lending
 import ../../src/reserving
-import ../../src/standing_by
 import ./announcing { announce, announce_return }
-import ./layout { FormButtons, FormDialog }
 import ./lending_forms { DelayDialog, HandOverDialog }
-import ./stay_fields {
-  GivenUpField, offers_standby, ReplacementNote, StandbyButton, StayFields, Typed,
-}
+import ./move_forms { MoveDialog }
 
 type OpenForm = closed | move | hand_over | delay
 
@@ -97,37 +91,4 @@ pub view CancelButton(entry: Entry) {
   }
 
   <button class="ghost" on.click={await cancel()}>"Cancel reservation"</button>
-}
-
-view MoveDialog(entry: Entry, today: Date, seen: Seen<Version>, on.close) {
-  var typed = Typed(entry.stay)
-  var is_ticked = false
-
-  fn send(stay: Stay, stands_by: Bool = false, is_standby: Bool = false) {
-    if is_standby {
-      _ = await Server.standing_by.add_for(seen, stay)
-      toasts.show("They're on standby, and keep their dates meanwhile.", kind: :success)
-    } else {
-      await Server.reserving.move(seen, stay, stands_by: stands_by)
-      toasts.show("The reservation is moved.", kind: :success)
-    }
-
-    await on.close()
-  }
-
-  <FormDialog title="New dates for {entry.customer.name}" on.close={on.close()}>
-    // allow(unchecked-edit): `seen` refuses this if the reservation has changed.
-    <form on.submit={await send(form)}>
-      <StayFields
-        number={entry.number}
-        typed={edit @typed}
-        ends_standby={@is_ticked and offers_standby(entry, today)}
-      />
-      <GivenUpField entry={entry} today={today} is_ticked={edit @is_ticked}/>
-      <ReplacementNote entry={entry}/>
-      <FormButtons submit="Move it" on.close={on.close()}>
-        if @typed != Typed(entry.stay) { <StandbyButton number={entry.number} typed={@typed}/> }
-      </FormButtons>
-    </form>
-  </FormDialog>
 }

@@ -5,8 +5,9 @@ import ../../src/lookup
 import ./customer_details { DetailsAndHistory, Fact }
 import ./customer_forms { ReassignButton }
 import ./entry_actions { CancelButton, EntryActions }
-import ./entry_parts { MoveOffers, StandingBadge }
+import ./entry_parts { StandingBadge }
 import ./layout { Shell }
+import ./move_forms { MoveOffers }
 import ./trade_form { TradeButton }
 import ./wording
 

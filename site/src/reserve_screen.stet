@@ -6,7 +6,8 @@ import ../../src/department
 import ../../src/reserving { Contact }
 import ../../src/standing_by
 import ./layout { Field, Shell }
-import ./stay_fields { StandbyButton, StayFields, Typed }
+import ./standby_fields { StandbyButton }
+import ./stay_fields { StayFields, Typed }
 
 view ReserveScreen() at "/reserve" in Shell {
   live today = await Server.department.today()

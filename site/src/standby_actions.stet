@@ -6,7 +6,7 @@ import widgets/toasts
 import ../../src/standby_entry { StandbyEntry }
 import ../../src/standing_by
 import ./layout { FormButtons, FormDialog }
-import ./stay_fields { GivenUpField }
+import ./standby_fields { GivenUpField }
 
 pub view StandbyActions(entry: StandbyEntry, today: Date) {
   live name = entry.customer.name

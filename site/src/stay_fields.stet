@@ -1,9 +1,9 @@
 // A stay's two dates, which say whether they'd work as soon as they're entered.
 import time { Date }
 import ../../share/dates { Stay }
-import ../../src/availability { Offer, OfferKind }
-import ../../src/entry { Entry }
+import ../../src/availability
 import ./layout { Field }
+import ./offer_list { Offers }
 import ./wording
 
 // What has been typed for a stay.
@@ -11,7 +11,7 @@ pub data Typed { first: Date?, last: Date? }
 
 pub fn Typed.new(stay: Stay) -> Typed { Typed { first: stay.first, last: stay.last } }
 
-fn Typed.stay(self) -> Stay? {
+pub fn Typed.stay(self) -> Stay? {
   (first, last) = (try @first, try @last)
   if first <= last { Stay { first, last } } else { none }
 }
@@ -66,78 +66,4 @@ pub view Verdict(
       <Offers offers={answer.offers} may_pick={true} on.pick={on.pick(value)}/>
     }
   }
-}
-
-// Sends its form with `is_standby`, and is only there while the dates don't work. It goes after the
-// form's own button, since Enter presses the first.
-pub view StandbyButton(number: Int?, typed: Typed) {
-  if typed.stay() is some(stay) { <ButtonIfFull number={number} stay={stay}/> }
-}
-
-view ButtonIfFull(number: Int?, stay: Stay) {
-  live found = Server.availability.check(number, stay)
-
-  if @found?.full_days.is_empty() == false {
-    <button class="standby-button" name="is_standby" value="true">"Put on standby"</button>
-  }
-}
-
-// Whether a form that moves this customer offers a standby for the dates that they give up.
-pub fn offers_standby(entry: Entry, today: Date) -> Bool {
-  entry.standing is :no_car and today <= entry.stay.first
-}
-
-pub view GivenUpField(entry: Entry, today: Date, edit is_ticked: Bool) {
-  if offers_standby(entry, today) {
-    <label>
-      <input type="checkbox" name="stands_by" checked={edit @is_ticked}/>
-      "Once moved, put them on standby for {entry.stay.label()}"
-    </label>
-  }
-}
-
-// For a form that may add a standby to a reservation.
-pub view ReplacementNote(entry: Entry) {
-  if entry.standby is some(own) {
-    <p class="muted">
-      "They're on standby for {own.stay.label()}. A standby for other dates would replace that."
-    </p>
-  }
-}
-
-pub view Offers(offers: [Offer], may_pick: Bool, on.pick: Stay) {
-  <div class="offers">
-    if offers.is_empty() {
-      <p class="muted">
-        "No other dates would work until a car comes back, or is given a date when it will."
-      </p>
-    } else {
-      <p class="muted">"Nearest dates that would work"</p>
-    }
-    for offer in offers {
-      if may_pick {
-        <button
-          type="button"
-          class="offer"
-          aria-label="{heading(offer.kind)}: {offer.stay.label()}"
-          on.click={await on.pick(offer.stay)}
-        >
-          <OfferText offer={offer}/>
-        </button>
-      } else {
-        <div class="offer"><OfferText offer={offer}/></div>
-      }
-    }
-  </div>
-}
-
-view OfferText(offer: Offer) {
-  <small>{heading(offer.kind)}</small>
-  <span>{offer.stay.label()}</span>
-}
-
-table heading(kind: OfferKind) -> Str {
-  :earlier => "Earlier"
-  :later   => "Later"
-  :shorter => "Part of the stay"
 }
