@@ -3,10 +3,9 @@ import server/access_test { Customer }
 import server/scenarios { anonymous, move_clock }
 import server/two_worlds
 import ../share/dates { march, stay, Stay }
-import ./account { signed_in }
 import ./main { play }
-import ./people { invited }
-import ./scenes { contact, manager_of, seen }
+import ./people
+import ./scenes { contact, invited, manager_of, seen, signed_in }
 import ./reserving
 import ./customers
 import ./fleet

@@ -4,9 +4,8 @@ import server/scenarios { becomes_true, wait }
 import ../share/dates { march, stay, Stay }
 import ./department { Settings }
 import ./main { play }
-import ./people { invited }
 import ./sample { busy_week }
-import ./scenes { lend, manager_of, reserve, set_car_status }
+import ./scenes { invited, lend, manager_of, reserve, set_car_status }
 
 with scenarios, test_tabs
 

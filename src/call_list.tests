@@ -4,8 +4,7 @@ import ../share/dates { march, stay }
 import ./call_list
 import ./main { play }
 import ./people
-import ./people { invited }
-import ./scenes { lend, manager_of, reserve, set_car_status }
+import ./scenes { invited, lend, manager_of, reserve, set_car_status, Team, team_with }
 
 with scenarios
 
@@ -131,7 +130,7 @@ test "an overdue car and a missed pickup need a call each day until they're sett
 test "an overdue car's card says what to ask, and nothing is offered until it's answered"
     with test_tabs {
   play(() => {
-    (_, (ann, _), (bo, _)) = (manager_of(1), invited("Ann"), invited("Bo"))
+    Team { ann, bo, .. } = team_with(1)
     _ = (lend(bo, "Priya", "L1", stay(1, 1)), reserve(ann, "Kim", stay(3, 5)))
     scenarios.move_clock(48h)
     tab = bo.open_tab("/calls")

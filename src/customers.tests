@@ -4,9 +4,8 @@ import ../share/dates { stay }
 import ./customers
 import ./main { play }
 import ./people
-import ./people { invited }
 import ./reservation { Customer }
-import ./scenes { contact, manager_of, record, reserve, seen }
+import ./scenes { contact, invited, manager_of, record, reserve, seen }
 
 with scenarios
 

@@ -1,9 +1,9 @@
 import test_tabs
 import server/scenarios { wait }
 import ../share/dates { march }
-import ./account { sign_in_by_form, signed_in }
 import ./department
 import ./main { play }
+import ./scenes { sign_in_by_form, signed_in }
 
 test "the day changes at the dealership's midnight" with scenarios, test_tabs {
   play(() => {

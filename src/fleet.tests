@@ -3,8 +3,7 @@ import server/scenarios { move_clock, wait }
 import ../share/dates { march, stay }
 import ./fleet
 import ./main { play }
-import ./people { invited }
-import ./scenes { loaner, manager_of, reserve, set_car_status }
+import ./scenes { invited, loaner, manager_of, reserve, set_car_status }
 
 with scenarios
 

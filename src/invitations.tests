@@ -4,12 +4,12 @@ import sim
 import tasks
 import test_tabs { css }
 import server/scenarios { TestClient, anonymous, checkpoint, kill, run_command, start }
-import ./account { mailed_code, signed_in }
+import ./account
 import ./main { play }
 import ./people
-import ./people { id_of, invited }
 import ./reset
 import ./roles { Role }
+import ./scenes { id_of, invited, mailed_code, signed_in }
 
 with scenarios
 

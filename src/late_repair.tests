@@ -1,37 +1,21 @@
 // One late repair, and the calls and history that follow from it.
 import test_tabs { BrowserTab, css }
-import server/scenarios { TestClient, wait }
+import server/scenarios { wait }
 import ../share/dates { march, stay }
 import ./car { Details }
 import ./customers
 import ./fleet
 import ./main { play }
 import ./people
-import ./people { id_of, invited }
-import ./scenes { delay, lend, manager_of, record, record_return, reserve }
+import ./scenes {
+  cards, delay, grace, id_of, late_repair, lend, log_call, manager_of, priya, record, record_return,
+  reserve, Team, team_with,
+}
 
 with scenarios, test_tabs
 
-const priya = 1001
-const grace = 1002
 const turned_up = "A car has turned up for Tue, Mar 2 – Sat, Mar 6"
 const good_news = "Good news: they have a car for Tue, Mar 2 – Sat, Mar 6 after all"
-
-data Team { meg: TestClient, ann: TestClient, bo: TestClient }
-
-// Bo's customer Priya keeps the only car until March 6, so Ann's customer Grace has none.
-fn late_repair() -> Team {
-  (meg, (ann, _), (bo, _)) = (manager_of(1), invited("Ann"), invited("Bo"))
-  expect lend(bo, "Priya", "L1", stay(1, 1)) == priya and reserve(ann, "Grace", stay(2, 6)) == grace
-  expect delay(bo, priya, march(6)) == ["Grace"]
-  Team { meg, ann, bo }
-}
-
-fn log_call(tab: BrowserTab, outcome: Str = "I told them") {
-  tab.click("Log call to Grace")
-  tab.click(outcome)
-  tab.click("Save")
-}
 
 // Fills in the form, but doesn't save it.
 fn begin_log(tab: BrowserTab) {
@@ -40,17 +24,11 @@ fn begin_log(tab: BrowserTab) {
   tab.type("Note for the team", "She'll rent one")
 }
 
-// The names and the news under one heading, once the screen has caught up.
-fn cards(tab: BrowserTab, section: Str) -> List<Text> {
-  wait(5s)
-  tab.texts(css("#{section} :is(h3, .trouble, .days-back)"))
-}
-
 test "a customer is called when some of their days come back, but not if they go again" {
   play(() => {
     Team { ann, bo, .. } = late_repair()
     tab = ann.open_tab("/calls")
-    log_call(tab)
+    log_call(tab, "Grace")
     _ = delay(bo, priya, march(2))
     expect cards(tab, "to-call")
       == ["Grace", "No car on Tue, Mar 2", "Wed, Mar 3 – Sat, Mar 6 have come back"]
@@ -64,7 +42,7 @@ test "a customer is called when some of their days come back, but not if they go
 test "a day that merely passes needs no new call" {
   play(() => {
     Team { ann, .. } = late_repair()
-    log_call(ann.open_tab("/calls"))
+    log_call(ann.open_tab("/calls"), "Grace")
     scenarios.move_clock(72h)
     tab = ann.open_tab("/calls")
     expect cards(tab, "told") == ["Grace", "No car on Thu, Mar 4 – Sat, Mar 6"]
@@ -76,12 +54,12 @@ test "a customer whose days without a car have passed isn't told of one after al
   play(() => {
     Team { ann, bo, .. } = late_repair()
     _ = delay(bo, priya, march(2))
-    log_call(ann.open_tab("/calls"))
+    log_call(ann.open_tab("/calls"), "Grace")
     scenarios.move_clock(48h)
     _ = record_return(bo, priya)
     tab = ann.open_tab("/calls")
     expect cards(tab, "to-call") == ["Grace", "They have a car for Wed, Mar 3 – Sat, Mar 6"]
-    log_call(tab)
+    log_call(tab, "Grace")
     expect record(ann, grace).history[0].summary == "Told them that there's a car"
   })
 }
@@ -92,7 +70,7 @@ test "good news names the days that are left, and says \"after all\" only of one
   play(() => {
     Team { ann, bo, .. } = late_repair()
     if last_short < 6 { _ = delay(bo, priya, march(last_short)) }
-    log_call(ann.open_tab("/calls"))
+    log_call(ann.open_tab("/calls"), "Grace")
     scenarios.move_clock(24h * (today - 1))
     _ = record_return(bo, priya)
 
@@ -100,7 +78,7 @@ test "good news names the days that are left, and says \"after all\" only of one
     news = copy cards(tab, "to-call")[1]
     expect news.contains("after all") == is_back
     expect news.contains("have a car for {stay(max(today, 2), 6).label()}")
-    log_call(tab)
+    log_call(tab, "Grace")
     expect record(ann, grace).history[0].summary.contains("after all") == is_back
   })
 }
@@ -111,7 +89,7 @@ test "a card stays when a car turns up, and logging the call brings up the good 
     tab = ann.open_tab("/calls")
     _ = record_return(bo, priya)
     expect cards(tab, "to-call") == ["Grace", turned_up]
-    log_call(tab)
+    log_call(tab, "Grace")
     expect record(ann, grace).history[0].summary == "Told them that there's no car"
     expect cards(tab, "to-call") == ["Grace", good_news]
   })
@@ -126,7 +104,7 @@ test "if the customer never heard of the shortage, there's nobody to call once t
     expect cards(tab, "to-call") == ["Grace", turned_up]
     match each("dismiss", "no answer", "leave") {
       "dismiss" => tab.click("Dismiss Grace")
-      "no answer" => log_call(tab, "I didn't reach them")
+      "no answer" => log_call(tab, "Grace", "I didn't reach them")
       else => for link in ["Fleet", "Calls"] { tab.click(link) }
     }
 
@@ -158,7 +136,7 @@ test "however a shortage ends, and whenever the form opens, the customer is rung
     // She may have heard of a shorter shortage, and her pickup day may have passed.
     if was_told {
       _ = delay(bo, priya, march(4))
-      log_call(ann.open_tab("/calls"))
+      log_call(ann.open_tab("/calls"), "Grace")
       _ = delay(bo, priya, march(6))
     }
 
@@ -184,7 +162,7 @@ test "a form stays open when its card moves to another heading, and logs what wa
   play(() => {
     Team { ann, bo, .. } = late_repair()
     tab = ann.open_tab("/calls")
-    log_call(tab)
+    log_call(tab, "Grace")
     _ = record_return(bo, priya)
     expect cards(tab, "to-call") == ["Grace", good_news]
     begin_log(tab)
@@ -278,7 +256,7 @@ test "no car has turned up if the days without one have merely passed" {
 
 test "a customer for whom there was no car isn't blamed for their pickup" {
   play(() => {
-    (_, (ann, _), (bo, _)) = (manager_of(1), invited("Ann"), invited("Bo"))
+    Team { ann, bo, .. } = team_with(1)
     (_, kim) = (lend(bo, "Priya", "L1", stay(1, 1)), reserve(ann, "Kim", stay(3, 5)))
     if each(true, false) { _ = delay(bo, priya, march(10)) } else { _ = record_return(bo, priya) }
     scenarios.move_clock(24h * 5)
@@ -301,7 +279,7 @@ test "whatever kept a customer from their pickup, every screen says only that it
     match each("the car was there", "it came late", "they were told", "it was off the road") {
       "the car was there" => _ = record_return(bo, priya)
       "it came late" => _ = delay(bo, priya, march(2))
-      "they were told" => log_call(ann.open_tab("/calls"))
+      "they were told" => log_call(ann.open_tab("/calls"), "Grace")
       else => {
         _ = record_return(bo, priya)
         scenes.set_car_status(meg, "L1", :off_road(march(2)))
@@ -314,9 +292,9 @@ test "whatever kept a customer from their pickup, every screen says only that it
     _ = record_return(bo, priya) catch _ { [] }
     scenes.set_car_status(meg, "L1", :in_service)
     tab = ann.open_tab("/calls")
-    if cards(tab, "to-call")[1].starts_with("Good news") { log_call(tab) }
+    if cards(tab, "to-call")[1].starts_with("Good news") { log_call(tab, "Grace") }
     expect tab.is_visible("Pickup was due on Tue, Mar 2")
-    log_call(tab)
+    log_call(tab, "Grace")
     expect record(ann, grace).history[0].summary == "Spoke to them about the pickup that was due"
 
     for address in ["/", "/today", "/calls", "/reservations", "/reservations/{grace}"] {
@@ -353,7 +331,7 @@ test "a disabled adviser's customer is in the manager's own list, until someone 
     expect tab.texts(css("nav .count")) == ["1"]
     expect bo.open_tab("/calls").count(css(".case")) == 0
 
-    log_call(tab)
+    log_call(tab, "Grace")
     expect cards(tab, "told") == ["Grace", "No car on Tue, Mar 2 – Sat, Mar 6"]
     expect tab.count(css("nav .count")) == 0 and record(meg, grace).entry.adviser == "Ann"
     if each(true, false) {

@@ -2,9 +2,7 @@ import test_tabs { BrowserTab, css }
 import server/scenarios { TestClient, move_clock, wait }
 import ../share/dates { march, stay }
 import ./main { play }
-import ./people { invited }
-import ./scenes { manager_of, record, reserve, set_car_status }
-import ./standing_by { full_week, Team }
+import ./scenes { full_week, invited, manager_of, record, reserve, set_car_status, Team, team_with }
 
 with scenarios
 
@@ -217,7 +215,7 @@ fn verdict_on(tab: BrowserTab, day: Int) -> List<Text> {
 
 test "an overdue car's form, message and line name those whom it leaves short" with test_tabs {
   play(() => {
-    (_, (ann, _), (bo, _)) = (manager_of(1), invited("Ann"), invited("Bo"))
+    Team { ann, bo, .. } = team_with(1)
     priya = scenes.lend(bo, "Priya", "L1", stay(1, 1))
     _ = (reserve(ann, "Kim", stay(3, 5)), reserve(ann, "Hal", stay(8, 9)))
     move_clock(24h)
@@ -237,7 +235,7 @@ test "an overdue car's form, message and line name those whom it leaves short" w
 
 test "an overdue car isn't blamed for someone who would have had none anyway" with test_tabs {
   play(() => {
-    (meg, (ann, _), (bo, _)) = (manager_of(2), invited("Ann"), invited("Bo"))
+    Team { meg, ann, bo } = team_with(2)
     priya = scenes.lend(bo, "Priya", "L1", stay(1, 1))
     _ = (reserve(ann, "Kim", stay(2, 5)), reserve(ann, "Hal", stay(2, 5)))
     set_car_status(meg, "L2", :off_road(none))
@@ -268,7 +266,7 @@ fn after_return(user: TestClient, priya: Int) -> BrowserTab {
 
 test "a return says which days a customer still lacks" with test_tabs {
   play(() => {
-    (meg, (ann, _), (bo, _)) = (manager_of(2), invited("Ann"), invited("Bo"))
+    Team { meg, ann, bo } = team_with(2)
     priya = scenes.lend(bo, "Priya", "L1", stay(1, 4))
     (hal, _) = (reserve(ann, "Hal", stay(5, 8)), reserve(ann, "Kim", stay(3, 8)))
     set_car_status(meg, "L2", :off_road(none))

@@ -7,7 +7,6 @@ import time { Date }
 import extra/data_table { Query }
 import server/scenarios { move_clock, TestClient }
 import ../share/dates { Stay }
-import ./account { signed_in }
 import ./availability
 import ./board
 import ./call_list { Booking, CallList, Topic }
@@ -17,9 +16,8 @@ import ./lending
 import ./main { play }
 import ./paper_book { Act, Change, PaperBook, Person, Step }
 import ./people
-import ./people { id_of, invited }
 import ./reservation { News }
-import ./scenes { loaner, manager_of, seen, seen_standby }
+import ./scenes { id_of, invited, loaner, manager_of, seen, seen_standby, signed_in }
 import ./standby_lookup
 import ./standing_by
 

@@ -4,8 +4,7 @@ import ../share/dates { stay }
 import ./lookup
 import ./main { play }
 import ./sample { busy_week }
-import ./scenes
-import ./standing_by { kim_on_standby, Team }
+import ./scenes { kim_on_standby, Team }
 
 with scenarios
 

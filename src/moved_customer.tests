@@ -3,9 +3,11 @@ import test_tabs { css }
 import server/scenarios { move_clock }
 import ../share/dates { march, stay }
 import ./main { play }
-import ./people { invited }
-import ./scenes { record, reserve, stand_by, stand_by_for, standby, standbys }
-import ./standing_by { full_week, kim_on_standby, priya, Team }
+import ./scenes {
+  full_week, kim_on_standby, priya, record, reserve, stand_by, stand_by_for, standby, standbys,
+  Team, team_with,
+}
+import ./standing_by
 
 with scenarios
 
@@ -65,7 +67,7 @@ test "a reservation's standby is only for its own adviser to add, and for other 
 
 test "a second standby for the same dates is refused, so the customer keeps their place" {
   play(() => {
-    (_, (ann, _), (bo, _)) = (scenes.manager_of(1), invited("Ann"), invited("Bo"))
+    Team { ann, bo, .. } = team_with(1)
     (own, hal) = (reserve(ann, "Kim", stay(3, 5)), reserve(ann, "Hal", stay(8, 9)))
     _ = (stand_by_for(ann, own, stay(8, 9)), stand_by(bo, "Ida", stay(8, 9)))
     before = record(ann, own)

@@ -11,9 +11,8 @@ import ./fleet
 import ./lending
 import ./main { play }
 import ./people
-import ./people { id_of, invited }
 import ./reserving
-import ./scenes { contact, lend, loaner, manager_of, record, reserve, seen }
+import ./scenes { contact, id_of, invited, lend, loaner, manager_of, record, reserve, seen }
 import ./standing_by
 import ./trading
 

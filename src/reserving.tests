@@ -2,8 +2,7 @@ import test_tabs { css }
 import server/scenarios
 import ../share/dates { march, stay }
 import ./main { play }
-import ./people { invited }
-import ./scenes { manager_of, record, set_car_status }
+import ./scenes { invited, manager_of, record, set_car_status }
 
 with scenarios
 

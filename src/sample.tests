@@ -3,10 +3,9 @@ import server/scenarios { TestClient, wait }
 import ../share/dates { march, stay, Stay }
 import ./car { Details }
 import ./fleet
-import ./people { invited }
 import ./reservation { Customer }
 import ./reserving { Contact }
-import ./scenes
+import ./scenes { invited }
 
 const models: [Str] = [
   "2026 Camry, silver",
@@ -24,24 +23,25 @@ pub fn busy_week() -> (TestClient, TestClient, TestClient) {
     meg.send(Server.fleet.add(Details { tag: "L{i + 1}", model, plate: "8KLM20{i}" }))
   }
 
-  scenes.hand_over(dana, book(dana, "Harold Finch", stay(1, 2)), "L1", march(2))
-  scenes.hand_over(dana, book(dana, "Mei Tanaka", stay(1, 3)), "L2", march(3))
-  priya = book(luis, "Priya Raman", stay(1, 2))
+  scenes.hand_over(dana, reserve_in_full(dana, "Harold Finch", stay(1, 2)), "L1", march(2))
+  scenes.hand_over(dana, reserve_in_full(dana, "Mei Tanaka", stay(1, 3)), "L2", march(3))
+  priya = reserve_in_full(luis, "Priya Raman", stay(1, 2))
   scenes.hand_over(luis, priya, "L3", march(2))
-  _ = book(luis, "Tom Okafor", stay(3, 5))
-  _ = book(dana, "Grace Whitfield", stay(3, 8))
-  _ = book(luis, "Sam Delgado", stay(4, 6))
-  _ = book(dana, "Alexandra Montgomery-Reyes", stay(4, 5))
-  _ = book(luis, "Ben Adler", stay(5, 9))
-  _ = book(dana, "Ruth Kowalski", stay(9, 12))
-  _ = book(luis, "Omar Haddad", stay(11, 16))
+  _ = reserve_in_full(luis, "Tom Okafor", stay(3, 5))
+  _ = reserve_in_full(dana, "Grace Whitfield", stay(3, 8))
+  _ = reserve_in_full(luis, "Sam Delgado", stay(4, 6))
+  _ = reserve_in_full(dana, "Alexandra Montgomery-Reyes", stay(4, 5))
+  _ = reserve_in_full(luis, "Ben Adler", stay(5, 9))
+  _ = reserve_in_full(dana, "Ruth Kowalski", stay(9, 12))
+  _ = reserve_in_full(luis, "Omar Haddad", stay(11, 16))
   scenes.set_car_status(meg, "L6", :off_road(march(6)))
   _ = scenes.delay(luis, priya, march(8))
   wait(48h)
   (meg, dana, luis)
 }
 
-fn book(adviser: TestClient, name: Str, days: Stay) -> Int {
+// Unlike `scenes.reserve`, this fills in every detail.
+fn reserve_in_full(adviser: TestClient, name: Str, days: Stay) -> Int {
   customer = Customer { name, vehicle: "2019 Sienna", repair_order: "RO 482{name.size}" }
   adviser.send(
     Server.reserving.reserve(

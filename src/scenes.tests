@@ -1,22 +1,68 @@
 // What the scenes share. Each begins on Monday, March 1, 2027.
 import calls { Seen }
+import test_tabs { BrowserTab, css }
 import time { Date }
 import extra/data_table { Query }
-import server/scenarios { TestClient }
-import ../share/dates { Stay }
-import ./account { signed_in }
+import server/scenarios {
+  anonymous, as_user, becomes_true, checkpoint, Checkpoint, last_as_reply, TestClient, wait,
+}
+import ../share/dates { march, stay, Stay }
+import ./account
 import ./car { Details, Status }
+import ./customers
 import ./entry { Version }
 import ./fleet { Loaner }
 import ./impact { Gain }
 import ./lending
 import ./lookup { Record }
+import ./people
 import ./reservation { Customer, Phone }
 import ./reserving { Contact }
+import ./reset
+import ./roles { Role }
 import ./standby_entry { StandbyVersion }
 import ./standby_lookup { StandbyRecord }
 import ./standing_by
 import ./trading
+
+// ## The team
+
+// The settings in `play` add a manager, who is `signed_in("admin")`.
+pub fn signed_in(name: Str) -> TestClient {
+  signing_in = Server.account.sign_in("{name}@example.com", "a-password")
+  as_user(name).with_login(anonymous().post_call(signing_in))
+}
+
+pub fn sign_in_by_form(tab: BrowserTab, name: Str, password: Str) {
+  tab.type("Email", "{name}@example.com")
+  tab.type("Password", password)
+  tab.click("Sign in")
+}
+
+// Returns the code in the newest mail to them, which starts with that or with a link that ends in
+// it.
+pub fn mailed_code(name: Str, since: Checkpoint) -> Text {
+  to_them: Text = "MAIL {name.lower_ascii()}@example.com"
+  expect becomes_true(20s, () => not since.outgoing_calls(to_them).is_empty())
+  line = copy last_as_reply(since.outgoing_calls(to_them)).body.lines()[0]
+  Text(line.cut('#').1 else line)
+}
+
+// Returns someone whom the first manager has invited, and their account's id.
+pub fn invited(name: Str, role: Role = :adviser) -> (TestClient, Text) {
+  (admin, since) = (signed_in("admin"), checkpoint())
+  admin.send(Server.people.invite(name, "{name.lower_ascii()}@example.com", role))
+  anonymous().send(Server.reset.set_password(mailed_code(name, since), "a-password"))
+  (signed_in(name), id_of(admin, name))
+}
+
+pub fn id_of(staff: TestClient, name: Str) -> Text {
+  everyone = staff.send(Server.people.list())
+  copy (everyone.first_where(it => it.email == "{name.lower_ascii()}@example.com")
+    else panic("not listed")).id
+}
+
+// ## What they do
 
 // Returns the manager, who has listed the cars L1, L2 and so on.
 pub fn manager_of(car_count: Int) -> TestClient {
@@ -114,4 +160,75 @@ pub fn book(user: TestClient, id: Int) -> Int {
 
 pub fn withdraw(user: TestClient, id: Int) {
   user.send(Server.standing_by.withdraw(seen_standby(user, id)))
+}
+
+// ## On the Calls screen
+
+// The names and the news under one heading, "to-call" or "told", once the screen has caught up.
+pub fn cards(tab: BrowserTab, section: Str) -> List<Text> {
+  wait(5s)
+  tab.texts(css("#{section} :is(h3, .trouble, .days-back)"))
+}
+
+pub fn log_call(tab: BrowserTab, name: Str, outcome: Str = "I told them") {
+  tab.click("Log call to {name}")
+  tab.click(outcome)
+  tab.click("Save")
+}
+
+// ## Where scenes begin
+
+// Meg is the manager, and Ann and Bo are advisers.
+pub data Team { meg: TestClient, ann: TestClient, bo: TestClient }
+
+pub fn team_with(car_count: Int) -> Team {
+  Team { meg: manager_of(car_count), ann: invited("Ann").0, bo: invited("Bo").0 }
+}
+
+// Their reservations' numbers, in the next three scenes.
+pub const priya = 1001
+pub const grace = 1002
+
+// Bo's customer Priya keeps the only car until March 6, so Ann's customer Grace has none.
+pub fn late_repair() -> Team {
+  Team { meg, ann, bo } = team_with(1)
+  expect lend(bo, "Priya", "L1", stay(1, 1)) == priya and reserve(ann, "Grace", stay(2, 6)) == grace
+  expect delay(bo, priya, march(6)) == ["Grace"]
+  Team { meg, ann, bo }
+}
+
+// Bo's customer Priya has the only car, until March 6.
+pub fn full_week() -> Team {
+  Team { meg, ann, bo } = team_with(1)
+  expect lend(bo, "Priya", "L1", stay(1, 6)) == priya
+  Team { meg, ann, bo }
+}
+
+// Ann has also reserved it for Kim on March 8–9, as 1002, and made standby 1 for her on March 3–5.
+pub fn kim_on_standby() -> Team {
+  team = full_week()
+  details = Contact { customer: Customer { name: "Kim", vehicle: "Sienna" }, phone: "555-0100" }
+  expect team.ann.send(Server.reserving.reserve(details, stay(8, 9))) == 1002
+  expect stand_by_for(team.ann, 1002, stay(3, 5)) == 1
+  team
+}
+
+// Their reservations' numbers, in `kim_and_hal`.
+pub const kim = 1001
+pub const hal = 1002
+
+// There's one car. Ann has reserved it for Kim on March 3–5, and for Hal on March 8–9.
+pub fn kim_and_hal() -> Team {
+  Team { meg, ann, bo } = team_with(1)
+  expect reserve(ann, "Kim", stay(3, 5)) == kim and reserve(ann, "Hal", stay(8, 9)) == hal
+  Team { meg, ann, bo }
+}
+
+// Kim's dates, and then Hal's.
+pub fn stays(user: TestClient) -> (Stay, Stay) {
+  (record(user, kim).entry.stay, record(user, hal).entry.stay)
+}
+
+pub fn give_hal_to_bo(meg: TestClient) {
+  meg.send(Server.customers.reassign(seen(meg, hal), id_of(meg, "Bo")))
 }

@@ -4,19 +4,15 @@ import server/scenarios { move_clock, wait }
 import ../share/dates { march, stay }
 import ./main { play }
 import ./people
-import ./people { id_of }
-import ./scenes { record, record_return, reserve, stand_by, standby, standbys }
-import ./standing_by { full_week, kim_on_standby, priya, Team }
+import ./scenes {
+  cards, full_week, id_of, kim_on_standby, priya, record, record_return, reserve, stand_by, standby,
+  standbys, Team,
+}
+import ./standing_by
 
 with scenarios, test_tabs
 
 const graces_card: List<Text> = ["Grace", "A loaner is free for Wed, Mar 3 – Fri, Mar 5"]
-
-// The names and the news under "To call", once the screen has caught up.
-fn to_call(tab: BrowserTab) -> List<Text> {
-  wait(5s)
-  tab.texts(css("#to-call :is(h3, .trouble)"))
-}
 
 fn badge(tab: BrowserTab) -> List<Text> { tab.texts(css("nav .count")) }
 
@@ -26,14 +22,14 @@ test "a standby comes up to call when a car is back early, and goes once it's bo
     (grace, tab) = (stand_by(ann, "Grace", stay(3, 5)), ann.open_tab("/calls"))
     expect tab.is_visible("There's nobody to call.") and badge(tab).is_empty()
     expect record_return(bo, priya).is_empty()
-    expect to_call(tab) == graces_card and badge(tab) == ["1"]
+    expect cards(tab, "to-call") == graces_card and badge(tab) == ["1"]
     expect tab.is_visible("555-0100") and not tab.is_visible("There's nobody to call.")
-    for other in [bo, meg] { expect to_call(other.open_tab("/calls")).is_empty() }
-    expect to_call(meg.open_tab("/calls/everyone")) == graces_card
+    for other in [bo, meg] { expect cards(other.open_tab("/calls"), "to-call").is_empty() }
+    expect cards(meg.open_tab("/calls/everyone"), "to-call") == graces_card
 
     tab.click("Book Grace")
     tab.click("Book it")
-    expect to_call(tab).is_empty() and badge(tab).is_empty()
+    expect cards(tab, "to-call").is_empty() and badge(tab).is_empty()
     expect record(ann, 1002).entry.stay == stay(3, 5)
     expect scenes.book(ann, grace) fails e and e.message == "This standby has already been booked."
   })
@@ -46,7 +42,7 @@ test "a card goes when its standby is withdrawn, or lapses" {
     move_clock(48h)
     _ = record_return(bo, priya)
     tab = ann.open_tab("/calls")
-    expect to_call(tab) == graces_card
+    expect cards(tab, "to-call") == graces_card
     if each(true, false) {
       tab.click("Withdraw the standby for Grace")
       tab.click("Withdraw it")
@@ -55,7 +51,7 @@ test "a card goes when its standby is withdrawn, or lapses" {
       wait(1m)
     }
 
-    expect to_call(tab).is_empty() and badge(tab).is_empty()
+    expect cards(tab, "to-call").is_empty() and badge(tab).is_empty()
   })
 }
 
@@ -76,7 +72,7 @@ test "a colleague only sees a standby, and a manager calls for an adviser who is
     tab.click("Log unanswered call to Grace")
     tab.type("Note for the team", "Left a message")
     tab.click("Save")
-    expect to_call(tab) == graces_card and badge(tab) == ["1"]
+    expect cards(tab, "to-call") == graces_card and badge(tab) == ["1"]
     expect tab.has_text(css(".latest"), "Left a message")
     line = copy standby(bo, grace).history[0]
     expect (line.author, line.summary)
@@ -95,7 +91,7 @@ test "an unanswered call can be saved after its card has gone, until the standby
     tab.click("Log unanswered call to Grace")
     tab.type("Note for the team", "Left a message")
     if has_ended { scenes.withdraw(ann, grace) } else { _ = reserve(bo, "Hal", stay(5, 6)) }
-    expect to_call(tab).is_empty()
+    expect cards(tab, "to-call").is_empty()
     tab.click("Save")
     expect tab.is_visible("This standby has been withdrawn.") == has_ended
     expect (standby(ann, grace).history[0].note == "Left a message") == not has_ended
@@ -110,7 +106,7 @@ test "a customer may have a card for their standby and another for their reserva
     scenes.cancel(bo, max)
     _ = scenes.delay(bo, priya, march(9))
     tab = ann.open_tab("/calls")
-    expect to_call(tab) == [
+    expect cards(tab, "to-call") == [
       "Kim",
       "No car on Mon, Mar 8 – Tue, Mar 9",
       "Kim",
@@ -122,7 +118,7 @@ test "a customer may have a card for their standby and another for their reserva
     tab.click("Log call to Kim")
     tab.click("I told them")
     tab.click("Save")
-    expect to_call(tab).size == 2 and badge(tab) == ["1"]
+    expect cards(tab, "to-call").size == 2 and badge(tab) == ["1"]
   })
 }
 

@@ -8,9 +8,10 @@ import ./call_list
 import ./customers
 import ./main { play }
 import ./people
-import ./people { id_of }
-import ./scenes { contact, record, record_return, seen_standby, stand_by, standby, standbys }
-import ./standing_by { full_week, kim_on_standby, priya, Team }
+import ./scenes {
+  contact, full_week, id_of, kim_on_standby, priya, record, record_return, seen_standby, stand_by,
+  standby, standbys, Team,
+}
 
 with scenarios, test_tabs
 

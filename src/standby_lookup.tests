@@ -2,8 +2,7 @@ import test_tabs { css }
 import server/scenarios
 import ../share/dates { stay }
 import ./main { play }
-import ./scenes { stand_by }
-import ./standing_by { full_week, priya, Team }
+import ./scenes { full_week, priya, stand_by, Team }
 
 with scenarios, test_tabs
 

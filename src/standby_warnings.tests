@@ -6,8 +6,8 @@ import ./board
 import ./car { Details }
 import ./fleet
 import ./main { play }
-import ./scenes { record, record_return, reserve, stand_by, standbys }
-import ./standing_by { full_week, priya, Team }
+import ./scenes { full_week, priya, record, record_return, reserve, stand_by, standbys, Team }
+import ./standing_by
 
 with scenarios, test_tabs
 

@@ -1,37 +1,15 @@
 import calls { Edit }
 import test_tabs { css }
-import server/scenarios { move_clock, TestClient }
+import server/scenarios { move_clock }
 import ../share/dates { march, stay }
 import ./board
 import ./car { Details }
 import ./department { Settings }
 import ./fleet
 import ./main { play }
-import ./people { invited }
-import ./reservation { Customer }
-import ./scenes { lend, manager_of, record, stand_by, standby, standbys }
+import ./scenes { full_week, priya, record, stand_by, standby, standbys, Team }
 
 with scenarios
-
-pub const priya = 1001
-
-pub data Team { meg: TestClient, ann: TestClient, bo: TestClient }
-
-// Bo's customer Priya has the only car, until March 6.
-pub fn full_week() -> Team {
-  (meg, (ann, _), (bo, _)) = (manager_of(1), invited("Ann"), invited("Bo"))
-  expect lend(bo, "Priya", "L1", stay(1, 6)) == priya
-  Team { meg, ann, bo }
-}
-
-// Ann has also reserved it for Kim on March 8–9, as 1002, and made standby 1 for her on March 3–5.
-pub fn kim_on_standby() -> Team {
-  team = full_week()
-  kim = Contact { customer: Customer { name: "Kim", vehicle: "Sienna" }, phone: "555-0100" }
-  expect team.ann.send(Server.reserving.reserve(kim, stay(8, 9))) == 1002
-  expect scenes.stand_by_for(team.ann, 1002, stay(3, 5)) == 1
-  team
-}
 
 test "a standby holds no car, and is ready once one is spare" {
   play(() => {

@@ -3,9 +3,7 @@ import test_tabs { BrowserTab, css }
 import server/scenarios { TestClient, wait }
 import ../share/dates { stay }
 import ./main { play }
-import ./scenes { record, reserve }
-import ./standing_by { Team }
-import ./trading { give_hal_to_bo, hal, kim, kim_and_hal, stays }
+import ./scenes { give_hal_to_bo, hal, kim, kim_and_hal, record, reserve, stays, Team }
 
 with scenarios, test_tabs
 

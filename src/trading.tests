@@ -1,36 +1,17 @@
 import server/scenarios { move_clock, TestClient }
-import ../share/dates { march, stay, Stay }
+import ../share/dates { march, stay }
 import ./board
 import ./call_list
 import ./car { Details }
-import ./customers
 import ./fleet
 import ./lookup { Record }
 import ./main { play }
-import ./people { id_of, invited }
-import ./scenes { manager_of, record, reserve, seen, stand_by_for, standby, standbys }
-import ./standing_by { Team }
+import ./scenes {
+  give_hal_to_bo, hal, kim, kim_and_hal, record, reserve, seen, stand_by_for, standby, standbys,
+  stays, Team,
+}
 
 with scenarios
-
-pub const kim = 1001
-pub const hal = 1002
-
-// There's one car. Ann has reserved it for Kim on March 3–5, and for Hal on March 8–9.
-pub fn kim_and_hal() -> Team {
-  (meg, (ann, _), (bo, _)) = (manager_of(1), invited("Ann"), invited("Bo"))
-  expect reserve(ann, "Kim", stay(3, 5)) == kim and reserve(ann, "Hal", stay(8, 9)) == hal
-  Team { meg, ann, bo }
-}
-
-// Kim's dates, and then Hal's.
-pub fn stays(user: TestClient) -> (Stay, Stay) {
-  (record(user, kim).entry.stay, record(user, hal).entry.stay)
-}
-
-pub fn give_hal_to_bo(meg: TestClient) {
-  meg.send(Server.customers.reassign(seen(meg, hal), id_of(meg, "Bo")))
-}
 
 fn add_second_car(meg: TestClient) {
   meg.send(Server.fleet.add(Details { tag: "L2", model: "Camry" }))
