@@ -2,9 +2,13 @@ import test_tabs { css }
 import server/scenarios { becomes_true, TestClient, wait }
 import ../share/dates { march, stay }
 import ./call_list
+import ./customers
 import ./main { play }
 import ./people
-import ./scenes { invited, lend, manager_of, reserve, set_car_status, Team, team_with }
+import ./scenes {
+  cards, grace, id_of, invited, late_repair, lend, log_call, manager_of, record, reserve,
+  set_car_status, Team, team_with,
+}
 
 with scenarios
 
@@ -69,6 +73,31 @@ test "every manager has the calls of anyone who is disabled, even another manage
     }
 
     expect still_to_call(ann) == [("Lee", :no_car([march(4)]))]
+  })
+}
+
+test "a disabled adviser's customer is in the manager's own list, until someone else can call"
+    with test_tabs {
+  play(() => {
+    Team { meg, bo, .. } = late_repair()
+    (tab, ann_id) = (meg.open_tab("/calls"), id_of(meg, "Ann"))
+    expect tab.is_visible("There's nobody to call.")
+    _ = meg.send(Server.people.set_disabled(ann_id, true))
+    expect cards(tab, "to-call") == ["Grace", "No car on Tue, Mar 2 – Sat, Mar 6"]
+    expect tab.texts(css(".case-heading small")) == ["Tue, Mar 2 – Sat, Mar 6 · Ann"]
+    expect tab.texts(css("nav .count")) == ["1"]
+    expect bo.open_tab("/calls").count(css(".case")) == 0
+
+    log_call(tab, "Grace")
+    expect cards(tab, "told") == ["Grace", "No car on Tue, Mar 2 – Sat, Mar 6"]
+    expect tab.count(css("nav .count")) == 0 and record(meg, grace).entry.adviser == "Ann"
+    if each(true, false) {
+      _ = meg.send(Server.people.set_disabled(ann_id, false))
+    } else {
+      meg.send(Server.customers.reassign(scenes.seen(meg, grace), id_of(meg, "Bo")))
+    }
+
+    expect cards(tab, "told").is_empty() and tab.count(css(".case")) == 0
   })
 }
 
