@@ -12,6 +12,7 @@ import ./board
 import ./call_list { Booking, CallList, Topic }
 import ./customers
 import ./fleet
+import ./impact { Gain }
 import ./lending
 import ./main { play }
 import ./paper_book { Act, Change, PaperBook, Person, Step }
@@ -77,10 +78,11 @@ fn compare(seed: sim.Seed, draw: fn(edit random.Rng, PaperBook) -> Step) {
     next = expected else never
     losers = next.losers_since(book.counted_from(step))
     if step is :change(_, :record_return) {
-      expect named == book.losers_since(next)
-        .map(place => gain(next.lines[place].name, next.short_days()[place]))
+      gains = book.losers_since(next)
+        .map(place => Gain { name: next.lines[place].name, lacking: next.short_days()[place] })
+      expect named == :gains(gains)
     } else if step is not :next_day {
-      expect named == losers.map(place => next.lines[place].name)
+      expect named == :losers(losers.map(place => next.lines[place].name))
     }
 
     if step is :change(place, change) and change is not :begin_call {
@@ -106,11 +108,6 @@ fn compare(seed: sim.Seed, draw: fn(edit random.Rng, PaperBook) -> Step) {
     expect everyones.calls.all(call => own_calls.has(call.topic))  // Nobody is forgotten.
     expect book.ready_slips().all(at => own_standbys.has(id_at(at)))
   }
-}
-
-// What a return has to say of someone who gains a day. A name alone means that they have them all.
-fn gain(name: Str, lacking: [Date]) -> Text {
-  ([Text(name)] + lacking.map(day => Text("{day}"))).join(", not on ")
 }
 
 fn number_at(place: Int) -> Int { 1001 + place }
@@ -267,14 +264,16 @@ fn draw_step_around_late_cars(edit dice: random.Rng, book: PaperBook) -> Step {
   }
 }
 
-// Returns the customers whom the server names as losing a day, or after a return as gaining one.
+// Whom the server's reply names. Only a return names those who gain a day.
+type Named = losers(List<Text>) | gains(List<Gain>)
+
 fn take_step(
   user: TestClient,
   team: [(TestClient, Text)],
   edit open_forms: Map<Int, Topic>,
   book: PaperBook,
   step: Step,
-) -> List<Text> {
+) -> Named {
   match step {
     :reserve(first, last) => _ = scenes.reserve(user, book.new_name(), Stay { first, last })
     :stand_by(first, last) => _ = scenes.stand_by(user, book.new_name(), Stay { first, last })
@@ -290,8 +289,9 @@ fn take_step(
           user.send(Server.customers.reassign_standby(shown, team[Int(adviser)].1))
       }
     }
-    :set_status(car, status) =>
-      return user.send(Server.fleet.set_status(Seen.of(loaner(user, "L{car + 1}")), status))
+    :set_status(car, status) => return :losers(
+      user.send(Server.fleet.set_status(Seen.of(loaner(user, "L{car + 1}")), status))
+    )
     :set_disabled(person, is_disabled) =>
       _ = user.send(Server.people.set_disabled(team[Int(person)].1, is_disabled))
     :next_day => move_clock(24h)
@@ -304,10 +304,9 @@ fn take_step(
         :stand_by(first, last) => _ = scenes.stand_by_for(user, number, Stay { first, last })
         :cancel => scenes.cancel(user, number)
         :hand_over(car, last) => scenes.hand_over(user, number, "L{car + 1}", last)
-        :delay(last) => return delay_as_previewed(user, number, last)
-        :record_return =>
-          return scenes.record_return(user, number).map(it => gain(it.name, it.lacking))
-        :undo_return => return scenes.undo_return(user, number)
+        :delay(last) => return :losers(delay_as_previewed(user, number, last))
+        :record_return => return :gains(scenes.record_return(user, number))
+        :undo_return => return :losers(scenes.undo_return(user, number))
         :begin_call => open_forms[number] = topic_shown(user, number)
         :call(was_reached) => {
           topic = open_forms.get(number) else topic_at(book, place, book.news(place) else :overdue)
@@ -320,7 +319,7 @@ fn take_step(
     }
   }
 
-  []
+  :losers([])
 }
 
 // Opening a form asks nothing of the server, so this refuses it if the user has no such card.
